@@ -1,0 +1,21 @@
+# Notes
+
+## Open questions
+- **Does a grade hold for a part that also meets a better grade?** Here it does: a grade holds
+  wherever all of its limits do. The best grade that holds is the part's *outcome*, and the package
+  reports both.
+- **What's the cautious verdict if every value earns some grade, but no one grade is certain?** With
+  "up to 10" and "over 10", a reading of 9 to 11 gets no grade, since either could be wrong.
+- **Where will a more precise reading fall?** Nobody knows, so the precision that would settle a
+  matter is worked out for readings that keep their present centers.
+
+## Rules that must always hold
+1. A grade called certain holds for every value within the intervals.
+2. A grade called excluded holds for no value within the intervals.
+3. A grade called possible really could go either way.
+4. Narrowing an interval never brings an excluded grade back.
+5. Readings of one quantity that don't overlap are reported as inconsistent. Those that do are
+   narrowed to exactly the values that they share.
+6. The cautious verdict never awards a grade that the part might miss, and the lenient one never
+   denies a grade that it might earn.
+7. Measuring as precisely as the package asks settles the matter, and nothing less would.

@@ -1,0 +1,3 @@
+# grading
+
+Grades things from measurements that have error ranges.

@@ -1,0 +1,3 @@
+// Grades things from measurements that have error ranges.
+
+pub module
