@@ -1,0 +1,103 @@
+// Exact rational numbers of any size. A value that lies on a limit has to be seen to lie on it, so
+// nothing here rounds or overflows.
+import big { Integer }
+import ./fraction { Fraction, whole }
+
+// Always in lowest terms, so that `==` compares values.
+pub type Number { pub readonly numerator: Integer, pub readonly denominator: Integer }
+  claim @denominator.value() > 0
+
+Number is Equal
+
+pub spec fn Number.value(self) -> Fraction {
+  Fraction { top: @numerator.value(), bottom: @denominator.value() }
+}
+
+pub fn Number.from_int(n: Int) -> Number {
+  claim result.value() == whole(n)
+
+  Number { numerator: Integer.from_int(n), denominator: Integer.from_int(1) }
+}
+
+// Returns none if the denominator is 0.
+pub fn Number.from_ratio(numerator: Integer, denominator: Integer) -> Number? {
+  match denominator.compare(Integer.from_int(0)) {
+    0 => none
+    1 => reduced(numerator, denominator)
+    else => reduced(numerator.neg(), denominator.neg())
+  }
+}
+
+pub fn Number.add(self, other: Number) -> Number {
+  claim result.value().equals(@value().plus(other.value()))
+
+  numerator = @numerator.mul(other.denominator).add(other.numerator.mul(@denominator))
+  reduced(numerator, @denominator.mul(other.denominator))
+}
+
+pub fn Number.sub(self, other: Number) -> Number { @add(other.neg()) }
+
+pub fn Number.mul(self, other: Number) -> Number {
+  claim result.value().equals(@value().times(other.value()))
+
+  reduced(@numerator.mul(other.numerator), @denominator.mul(other.denominator))
+}
+
+// Returns none if the divisor is 0.
+pub fn Number.div(self, divisor: Number) -> Number? {
+  Number.from_ratio(@numerator.mul(divisor.denominator), @denominator.mul(divisor.numerator))
+}
+
+pub fn Number.neg(self) -> Number {
+  claim result.value() == whole(-1).times(@value())
+
+  Number { numerator: @numerator.neg(), denominator: @denominator }
+}
+
+pub fn Number.abs(self) -> Number {
+  Number { numerator: @numerator.abs(), denominator: @denominator }
+}
+
+// Returns -1, 0 or 1, as this number is less than, equal to or greater than the other.
+pub fn Number.compare(self, other: Number) -> Int {
+  claim (result <= 0) == @value().at_most(other.value())
+  claim (result >= 0) == other.value().at_most(@value())
+
+  @numerator.mul(other.denominator).compare(other.numerator.mul(@denominator))
+}
+
+// Returns -1, 0 or 1, as this number is negative, zero or positive.
+pub fn Number.sign(self) -> Int {
+  claim (result <= 0) == @value().at_most(whole(0))
+  claim (result >= 0) == whole(0).at_most(@value())
+
+  @numerator.compare(Integer.from_int(0))
+}
+
+pub fn Number.min(self, other: Number) -> Number {
+  if @compare(other) <= 0 { self } else { other }
+}
+
+pub fn Number.max(self, other: Number) -> Number {
+  if @compare(other) >= 0 { self } else { other }
+}
+
+fn reduced(numerator: Integer, denominator: Integer) -> Number {
+  proved require denominator.value() > 0
+  claim result.value().equals(Fraction { top: numerator.value(), bottom: denominator.value() })
+
+  common = numerator.magnitude.gcd(denominator.magnitude).to_integer()
+  Number {
+    numerator: exact_quotient(numerator, common),
+    denominator: exact_quotient(denominator, common),
+  }
+}
+
+// Divides a number by one of its factors.
+pub fn exact_quotient(multiple: Integer, factor: Integer) -> Integer {
+  claim factor.value() != 0 and result.value() * factor.value() == multiple.value()
+
+  division = multiple.div_rem_truncated(factor) else panic("a factor isn't 0")
+  if not division.remainder.is_zero() { panic("a factor leaves no remainder") }
+  division.quotient
+}
