@@ -1,6 +1,10 @@
 // Exact rational numbers of any size. A value that lies on a limit has to be seen to lie on it, so
 // nothing here rounds or overflows.
+
+part number_text
+
 import big { Integer }
+import decimal
 import ./fraction { Fraction, whole }
 
 // Always in lowest terms, so that `==` compares values.

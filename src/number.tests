@@ -30,3 +30,33 @@ test "numbers outgrow an Int" {
   largest = Number.from_int(Int.max_value())
   expect largest.mul(largest).add(largest).div(largest) == largest.add(Number.from_int(1))
 }
+
+expect Number("9.98") == ratio(499, 50)
+expect Number(" -5e-3 ") == ratio(-1, 200)
+expect Number("1.2E3") == ratio(1200, 1)
+expect Number("1 / 25.4") == ratio(5, 127)
+expect Number("-0.0") == ratio(0, 1)
+expect Number("1/4").to_float() == 0.25
+
+test "what isn't a number is refused" {
+  text = each("", " ", "ten", "1,5", "1/0", "1/", "/2", "1/2/3", "inf", "NaN", "1e")
+  expect Number(text) fails :malformed(_)
+}
+
+test "a huge number is refused, unless the caller allows it" {
+  expect Number(each("1e99999999999", "1e-99999999999999999999999", "1/1e5001")) fails :too_long(
+    5000
+  )
+  expect Number("1".repeat(5001)) fails :too_long(5000)
+  expect Number("1e6000", max_digits: 6000) == Number("1e3000").mul(Number("1e3000"))
+}
+
+test "numbers print as people write them" {
+  text = each("0", "1", "10", "-1200", "9.98", "-0.05", "0.0009765625", "1/3", "-7/30")
+  expect "{Number(text)}" == text
+}
+
+test "what's printed reads back the same" (numerator: Int, denominator: Divisor) {
+  number = ratio(numerator, denominator)
+  expect Number("{number}") == number
+}
