@@ -3,10 +3,18 @@
 pub module
 
 import ./src/fraction
+import ./src/interval
 import ./src/number
+import ./src/readings
 
 pub type Number = number.Number
 pub type BadNumber = number.BadNumber
+
+pub type Interval = interval.Interval
+pub type EmptyInterval = interval.EmptyInterval
+pub type Readings = readings.Readings
+pub type Inconsistent = readings.Inconsistent
+pub type Values = readings.Values
 
 // Only claims use this. It's the value of a Number.
 pub type Fraction = fraction.Fraction

@@ -1,0 +1,61 @@
+// The values that a measured quantity may really have.
+import ./fraction { Fraction, whole }
+import ./number { Number }
+
+// Both ends are included.
+pub type Interval { pub readonly low: Number, pub readonly high: Number }
+  claim @low.value().at_most(@high.value())
+
+Interval is Equal
+
+pub Interval is Shown {
+  fn text(self) -> Text { "[{@low}, {@high}]" }
+}
+
+pub data EmptyInterval { low: Number, high: Number }
+
+EmptyInterval is Shown {
+  fn text(self) -> Text { "an interval can't run from {@low} down to {@high}" }
+}
+
+pub spec fn Interval.contains(self, value: Fraction) -> Bool {
+  @low.value().at_most(value) and value.at_most(@high.value())
+}
+
+pub fn Interval.new(take low: Number, take high: Number) -> Interval fails EmptyInterval {
+  claim succeeds == (old low).value().at_most((old high).value())
+  claim if succeeds { result.low == old low and result.high == old high }
+
+  if low.compare(high) > 0 { fail EmptyInterval { low, high } }
+  Interval { low, high }
+}
+
+// Returns the center, give or take the uncertainty. It fails if the uncertainty is negative.
+pub fn Interval.around(center: Number, uncertainty: Number) -> Interval fails EmptyInterval {
+  Interval(center.sub(uncertainty), center.add(uncertainty))
+}
+
+pub fn Interval.exactly(value: Number) -> Interval { Interval { low: value, high: value } }
+
+pub fn Interval.center(self) -> Number { half(@low.add(@high)) }
+
+// The distance from the center to either end.
+pub fn Interval.uncertainty(self) -> Number { half(@high.sub(@low)) }
+
+pub fn Interval.has(self, number: Number) -> Bool {
+  claim result == @contains(number.value())
+
+  @low.compare(number) <= 0 and number.compare(@high) <= 0
+}
+
+// Returns the values that are in both intervals, or none if there aren't any.
+pub fn Interval.intersection(self, other: Interval) -> Interval? {
+  claim every value: Fraction {
+    (result is some(both) and both.contains(value)) == (@contains(value) and other.contains(value))
+  }
+
+  (low, high) = (@low.max(other.low), @high.min(other.high))
+  if low.compare(high) <= 0 { Interval { low, high } } else { none }
+}
+
+fn half(number: Number) -> Number { number.div(Number.from_int(2)) else panic("2 isn't 0") }

@@ -1,0 +1,52 @@
+// What's known of the quantities of one thing, after any number of readings.
+import ./interval { Interval }
+import ./number { Number }
+import ./fraction { Fraction }
+
+// An exact value for each quantity, by its name.
+pub type Values = Map<Text, Number>
+
+// Each quantity's interval holds the values that all of its readings share.
+pub type Readings { pub readonly intervals: Map<Text, Interval> }
+
+// A reading has nothing in common with what the earlier ones had narrowed its quantity to.
+pub data Inconsistent { quantity: Text, earlier: Interval, reading: Interval }
+
+Inconsistent is Shown {
+  fn text(self) -> Text {
+    "the readings of {@quantity} are inconsistent: {@reading} doesn't overlap {@earlier}"
+  }
+}
+
+pub fn Readings.new() -> Readings {
+  claim result.intervals.is_empty()
+
+  Readings { intervals: Map() }
+}
+
+// Whether these could be the true values.
+pub spec fn Readings.allow(self, values: Values) -> Bool {
+  every quantity, interval in @intervals { lies_in(values, quantity, interval) }
+}
+
+pub spec fn lies_in(values: Values, quantity: Str, interval: Interval) -> Bool {
+  values.get(quantity) is some(number) and interval.contains(number.value())
+}
+
+// Narrows a quantity by a reading. One that's inconsistent is refused, and changes nothing.
+pub fn Readings.add(edit self, quantity: Str, reading: Interval) fails Inconsistent {
+  claim fails
+    == ((old @intervals).get(quantity) is some(earlier)
+      and not any value: Fraction { earlier.contains(value) and reading.contains(value) })
+  claim if fails { identical(self, old self) }
+  claim if succeeds {
+    every values: Values {
+      @allow(values) == ((old self).allow(values) and lies_in(values, quantity, reading))
+    }
+  }
+
+  earlier = @intervals.get(quantity) else reading
+  narrowed = earlier.intersection(reading)
+    else fail Inconsistent { quantity, earlier: copy earlier, reading }
+  @intervals[quantity] = narrowed
+}
