@@ -6,6 +6,7 @@ import ./src/fraction
 import ./src/interval
 import ./src/number
 import ./src/readings
+import ./src/sum
 
 pub type Number = number.Number
 pub type BadNumber = number.BadNumber
@@ -15,6 +16,9 @@ pub type EmptyInterval = interval.EmptyInterval
 pub type Readings = readings.Readings
 pub type Inconsistent = readings.Inconsistent
 pub type Values = readings.Values
+
+pub type Sum = sum.Sum
+pub type Unmeasured = sum.Unmeasured
 
 // Only claims use this. It's the value of a Number.
 pub type Fraction = fraction.Fraction

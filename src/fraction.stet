@@ -34,3 +34,20 @@ pub proof fn order_is_transitive(a: Fraction, b: Fraction, c: Fraction) {
   about a.at_most(b), b.at_most(c)
   claim if a.at_most(b) and b.at_most(c) { a.at_most(c) }
 }
+
+// How far a is below b, times both of their bottoms.
+spec fn gap(a: Fraction, b: Fraction) -> Int { b.top * a.bottom - a.top * b.bottom }
+
+pub proof fn adding_keeps_order(a: Fraction, b: Fraction, c: Fraction, d: Fraction) {
+  claim if a.at_most(b) and c.at_most(d) { a.plus(c).at_most(b.plus(d)) }
+
+  prove gap(a.plus(c), b.plus(d))
+    == gap(a, b) * (c.bottom * d.bottom) + gap(c, d) * (a.bottom * b.bottom)
+}
+
+pub proof fn scaling_keeps_order(factor: Fraction, a: Fraction, b: Fraction) {
+  claim if a.at_most(b) and whole(0).at_most(factor) { factor.times(a).at_most(factor.times(b)) }
+  claim if a.at_most(b) and factor.at_most(whole(0)) { factor.times(b).at_most(factor.times(a)) }
+
+  prove gap(factor.times(a), factor.times(b)) == gap(a, b) * (factor.top * factor.bottom)
+}

@@ -1,5 +1,5 @@
 // The values that a measured quantity may really have.
-import ./fraction { Fraction, whole }
+import ./fraction { Fraction, adding_keeps_order, scaling_keeps_order, whole }
 import ./number { Number }
 
 // Both ends are included.
@@ -56,6 +56,34 @@ pub fn Interval.intersection(self, other: Interval) -> Interval? {
 
   (low, high) = (@low.max(other.low), @high.min(other.high))
   if low.compare(high) <= 0 { Interval { low, high } } else { none }
+}
+
+// Returns the range of the sum of a value from each interval.
+pub fn Interval.add(self, other: Interval) -> Interval {
+  claim every a: Fraction {
+    every b: Fraction {
+      if @contains(a) and other.contains(b) { result.contains(a.plus(b)) }
+    }
+  } by {
+    adding_keeps_order(@low.value(), a, other.low.value(), b)
+    adding_keeps_order(a, @high.value(), b, other.high.value())
+  }
+
+  proof adding_keeps_order(@low.value(), @high.value(), other.low.value(), other.high.value())
+  Interval { low: @low.add(other.low), high: @high.add(other.high) }
+}
+
+// Returns the range of a value from this interval times the factor.
+pub fn Interval.mul(self, factor: Number) -> Interval {
+  claim every a: Fraction {
+    if @contains(a) { result.contains(factor.value().times(a)) }
+  } by {
+    scaling_keeps_order(factor.value(), @low.value(), a)
+    scaling_keeps_order(factor.value(), a, @high.value())
+  }
+
+  (at_low, at_high) = (factor.mul(@low), factor.mul(@high))
+  Interval { low: at_low.min(at_high), high: at_low.max(at_high) }
 }
 
 fn half(number: Number) -> Number { number.div(Number.from_int(2)) else panic("2 isn't 0") }

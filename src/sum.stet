@@ -1,0 +1,86 @@
+// Weighted sums of quantities, and the range that one can take.
+import ./fraction { Fraction, whole }
+import ./interval { Interval }
+import ./number { Number }
+import ./readings { Readings, Values }
+
+// Each quantity has just one weight. If it could appear twice, `range` would let it take two values
+// at once, and would find x - x uncertain.
+pub type Sum { pub readonly weights: Map<Text, Number> }
+
+Sum is Equal
+
+pub Sum is Shown {
+  fn text(self) -> Text {
+    var text = ""
+    for quantity, weight in @weights {
+      text.add(sign_text(text.is_empty(), weight.sign() < 0))
+      if weight.abs() != Number.from_int(1) { text.add("{weight.abs()} * ") }
+      text.add(quantity)
+    }
+
+    if text.is_empty() { "0" } else { text }
+  }
+}
+
+table sign_text(is_first: Bool, is_negative: Bool) -> Str {
+  true  | false => ""
+  true  | true  => "-"
+  false | false => " + "
+  false | true  => " - "
+}
+
+pub data Unmeasured { quantity: Text }
+
+Unmeasured is Shown {
+  fn text(self) -> Text { "there's no reading of {@quantity}" }
+}
+
+// What the sum comes to at these values.
+pub spec fn Sum.at(self, values: Values) -> Fraction { total(@weights.entry_list(), values) }
+
+pub spec fn total(terms: [MapEntry<Text, Number>], values: Values) -> Fraction {
+  last = terms.last() else return whole(0)
+  total(terms[..terms.size - 1], values).plus(last.value.value().times(value_of(last.key, values)))
+}
+
+// The 0 only makes this total, since nothing is assessed until all of its quantities have readings.
+pub spec fn value_of(quantity: Str, values: Values) -> Fraction {
+  if values.get(quantity) is some(number) { number.value() } else { whole(0) }
+}
+
+// Returns the sum of nothing, which is 0.
+pub fn Sum.new() -> Sum { Sum { weights: Map() } }
+
+pub fn Sum.of(quantity: Str, weight: Number = Number.from_int(1)) -> Sum {
+  Sum().plus(quantity, weight)
+}
+
+pub fn Sum.plus(take self, quantity: Str, weight: Number = Number.from_int(1)) -> Sum {
+  combined = if @weights.get(quantity) is some(earlier) { earlier.add(weight) } else { weight }
+  @weights[quantity] = combined
+  self
+}
+
+// Returns the lowest and the highest that the sum can be.
+pub fn Sum.range(self, readings: Readings) -> Interval fails Unmeasured {
+  claim succeeds == every quantity, _ in @weights { readings.intervals.has(quantity) }
+  claim if succeeds {
+    every values: Values {
+      if readings.allow(values) { result.contains(@at(values)) }
+    }
+  }
+
+  terms = @weights.entry_list()
+  var range = Interval.exactly(Number.from_int(0))
+  for done, term in terms {
+    invariant every values: Values {
+      if readings.allow(values) { range.contains(total(terms[..done], values)) }
+    }
+
+    interval = readings.intervals.get(term.key) else fail Unmeasured { quantity: term.key }
+    range = range.add(interval.mul(term.value))
+  }
+
+  range
+}
