@@ -4,6 +4,7 @@ pub module
 
 import ./src/fraction
 import ./src/interval
+import ./src/limit
 import ./src/number
 import ./src/readings
 import ./src/sum
@@ -19,6 +20,9 @@ pub type Values = readings.Values
 
 pub type Sum = sum.Sum
 pub type Unmeasured = sum.Unmeasured
+pub type Limit = limit.Limit
+pub type Relation = limit.Relation
+pub type Standing = limit.Standing
 
 // Only claims use this. It's the value of a Number.
 pub type Fraction = fraction.Fraction

@@ -51,3 +51,10 @@ pub proof fn scaling_keeps_order(factor: Fraction, a: Fraction, b: Fraction) {
 
   prove gap(factor.times(a), factor.times(b)) == gap(a, b) * (factor.top * factor.bottom)
 }
+
+pub proof fn adding_equals(a: Fraction, b: Fraction, c: Fraction, d: Fraction) {
+  claim if a.equals(b) and c.equals(d) { a.plus(c).equals(b.plus(d)) }
+
+  adding_keeps_order(a, b, c, d)
+  adding_keeps_order(b, a, d, c)
+}

@@ -1,7 +1,9 @@
 // Short ways for tests to write their inputs.
 import ./interval { Interval }
+import ./limit { Limit, Relation }
 import ./number { Number }
 import ./readings { Readings }
+import ./sum { Sum }
 
 pub fn between(low: Str, high: Str) -> Interval { Interval(Number(low), Number(high)) }
 
@@ -14,4 +16,21 @@ pub fn measured(text: Str) -> Readings {
   }
 
   readings
+}
+
+// Reads a text such as "x + -2 y <= 10".
+pub fn limit_of(text: Str) -> Limit {
+  relation = Relation.all.first_where(each => text.contains(" {each.symbol} "))
+    else panic("a limit has a relation")
+  (terms, bound) = text.cut_text(relation.symbol)
+  var sum = Sum()
+  for term in terms.split('+') {
+    sum = match term.words().list() {
+      [quantity] => sum.plus(quantity)
+      [weight, quantity] => sum.plus(quantity, Number(weight))
+      else => panic("a term has one word or two")
+    }
+  }
+
+  Limit(sum, relation, Number(bound else ""))
 }

@@ -1,5 +1,5 @@
 // Weighted sums of quantities, and the range that one can take.
-import ./fraction { Fraction, whole }
+import ./fraction { Fraction, adding_equals, whole }
 import ./interval { Interval }
 import ./number { Number }
 import ./readings { Readings, Values }
@@ -60,6 +60,28 @@ pub fn Sum.plus(take self, quantity: Str, weight: Number = Number.from_int(1)) -
   combined = if @weights.get(quantity) is some(earlier) { earlier.add(weight) } else { weight }
   @weights[quantity] = combined
   self
+}
+
+pub fn Sum.evaluate(self, values: Values) -> Number fails Unmeasured {
+  claim if succeeds { result.value().equals(@at(values)) }
+
+  terms = @weights.entry_list()
+  var so_far = Number.from_int(0)
+  for done, term in terms {
+    invariant so_far.value().equals(total(terms[..done], values))
+
+    number = values.get(term.key) else fail Unmeasured { quantity: term.key }
+    product = term.value.mul(number)
+    proof adding_equals(
+      so_far.value(),
+      total(terms[..done], values),
+      product.value(),
+      term.value.value().times(number.value()),
+    )
+    so_far = so_far.add(product)
+  }
+
+  so_far
 }
 
 // Returns the lowest and the highest that the sum can be.

@@ -1,0 +1,80 @@
+// A limit on a weighted sum, and whether the readings meet it.
+import ./fraction { Fraction }
+import ./number { Number }
+import ./readings { Readings, Values }
+import ./sum { Sum, Unmeasured }
+
+pub table Relation | symbol: Str | is_upper: Bool | is_strict: Bool {
+  under            | "<"         | true           | true
+  at_most          | "<="        | true           | false
+  at_least         | ">="        | false          | false
+  over             | ">"         | false          | true
+}
+
+// A limit prints as its formula, after its name if it has one.
+pub data Limit { sum: Sum, relation: Relation, bound: Number, name: Text = "" }
+
+pub Limit is Shown {
+  fn text(self) -> Text {
+    formula = "{@sum} {@relation.symbol} {@bound}"
+    if @name.is_empty() { formula } else { "{@name} ({formula})" }
+  }
+}
+
+// Whether something holds for all, only some or none of the values that the readings allow.
+pub type Standing = certain | possible | excluded
+
+pub spec fn Limit.holds(self, values: Values) -> Bool {
+  (amount, bound) = (@sum.at(values), @bound.value())
+  match @relation {
+    :under => not bound.at_most(amount)
+    :at_most => amount.at_most(bound)
+    :at_least => bound.at_most(amount)
+    :over => not amount.at_most(bound)
+  }
+}
+
+pub fn Limit.new(take sum: Sum, relation: Relation, take bound: Number, name: Str = "") -> Limit {
+  Limit { sum, relation, bound, name }
+}
+
+pub fn Limit.is_met(self, values: Values) -> Bool fails Unmeasured {
+  claim if succeeds { result == @holds(values) }
+
+  @accepts(@sum.evaluate(values))
+}
+
+pub fn Limit.standing(self, readings: Readings) -> Standing fails Unmeasured {
+  claim succeeds == every quantity, _ in @sum.weights { readings.intervals.has(quantity) }
+  claim if succeeds and result != :possible {
+    every values: Values {
+      if readings.allow(values) { @holds(values) == (result == :certain) }
+    }
+  }
+
+  range = @sum.range(readings)
+  match (@accepts(range.low), @accepts(range.high)) {
+    (true, true) => :certain
+    (false, false) => :excluded
+    else => :possible
+  }
+}
+
+// Returns the limit that holds just where this one doesn't.
+pub fn Limit.negated(self) -> Limit {
+  claim every values: Values { result.holds(values) != @holds(values) }
+
+  Limit(@sum, opposite(@relation), @bound)
+}
+
+table opposite(relation: Relation) -> Relation {
+  :under    => :at_least
+  :at_most  => :over
+  :at_least => :under
+  :over     => :at_most
+}
+
+fn Limit.accepts(self, amount: Number) -> Bool {
+  order = amount.compare(@bound)
+  if order == 0 { not @relation.is_strict } else { (order < 0) == @relation.is_upper }
+}
