@@ -34,6 +34,10 @@ pub spec fn Limit.holds(self, values: Values) -> Bool {
   }
 }
 
+pub spec fn all_hold(limits: [Limit], values: Values) -> Bool {
+  every limit in limits { limit.holds(values) }
+}
+
 pub fn Limit.new(take sum: Sum, relation: Relation, take bound: Number, name: Str = "") -> Limit {
   Limit { sum, relation, bound, name }
 }

@@ -1,5 +1,8 @@
 // Weighted sums of quantities, and the range that one can take.
-import ./fraction { Fraction, adding_equals, whole }
+
+part sum_lemmas
+
+import ./fraction { Fraction, adding_equals, distributing, multiplying_equals, regrouping, whole }
 import ./interval { Interval }
 import ./number { Number }
 import ./readings { Readings, Values }
@@ -57,9 +60,62 @@ pub fn Sum.of(quantity: Str, weight: Number = Number.from_int(1)) -> Sum {
 }
 
 pub fn Sum.plus(take self, quantity: Str, weight: Number = Number.from_int(1)) -> Sum {
-  combined = if @weights.get(quantity) is some(earlier) { earlier.add(weight) } else { weight }
-  @weights[quantity] = combined
+  @add(quantity, weight)
   self
+}
+
+pub fn Sum.add(edit self, quantity: Str, weight: Number) {
+  claim every values: Values {
+    @at(values).equals((old self).at(values).plus(weight.value().times(value_of(quantity, values))))
+  }
+
+  spec terms = @weights.entry_list()
+  at = @weights.position(quantity) else {
+    @weights[quantity] = weight
+    return
+  }
+
+  combined = @weights.value_at(at).add(weight)
+  prove every values: Values {
+    total(terms.with_item_at(at, MapEntry { key: terms[at].key, value: combined }), values)
+      .equals(total(terms, values).plus(weight.value().times(value_of(quantity, values))))
+  } by {
+    raising_a_weight(terms, at, weight, combined, values)
+  }
+
+  @weights[quantity] = combined
+}
+
+// Adds each of the other sum's terms, times the factor.
+pub fn Sum.add_multiple(edit self, other: Sum, factor: Number) {
+  claim every values: Values {
+    @at(values).equals((old self).at(values).plus(factor.value().times(other.at(values))))
+  }
+
+  terms = other.weights.entry_list()
+  for done, term in terms {
+    invariant every values: Values {
+      @at(values)
+        .equals((old self).at(values).plus(factor.value().times(total(terms[..done], values))))
+    }
+
+    spec before = self
+    weight = factor.mul(term.value)
+    @add(term.key, weight)
+    prove every values: Values {
+      @at(values)
+        .equals((old self).at(values).plus(factor.value().times(total(terms[..done + 1], values))))
+    } by {
+      scaling_the_last_term(
+        (old self).at(values),
+        before.at(values),
+        factor.value(),
+        terms[..done + 1],
+        weight.value(),
+        values,
+      )
+    }
+  }
 }
 
 pub fn Sum.evaluate(self, values: Values) -> Number fails Unmeasured {
