@@ -55,7 +55,7 @@ pub fn Number.div(self, divisor: Number) -> Number? {
 pub fn Number.neg(self) -> Number {
   claim result.value() == whole(-1).times(@value())
 
-  Number { numerator: @numerator.neg(), denominator: @denominator }
+  Number { numerator: @numerator.neg(), denominator: copy @denominator }
 }
 
 pub fn Number.abs(self) -> Number {

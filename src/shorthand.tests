@@ -34,3 +34,24 @@ pub fn limit_of(text: Str) -> Limit {
 
   Limit(sum, relation, Number(bound else ""))
 }
+
+// Reads limits that have commas between them.
+pub fn limits_of(text: Str) -> List<Limit> {
+  if text.is_empty() { [] } else { text.split(',').map(each => limit_of(each)) }
+}
+
+// Generated cases use three quantities and small whole numbers, so that ties are common.
+pub type Small = Int where -3 <= it <= 3
+
+pub data SmallLimit { weights: [Small; 3], relation: Relation, bound: Small }
+
+pub fn SmallLimit.build(self) -> Limit {
+  limit_of("{@weights[0]} x + {@weights[1]} y + {@weights[2]} z {@relation.symbol} {@bound}")
+}
+
+pub data SmallReadings { ends: [(Small, Small); 3] }
+
+pub fn SmallReadings.build(self) -> Readings {
+  spans = @ends.map(((a, b)) => "{min(a, b)} {max(a, b)}")
+  measured("x {spans[0]}, y {spans[1]}, z {spans[2]}")
+}
