@@ -50,3 +50,20 @@ pub fn Readings.add(edit self, quantity: Str, reading: Interval) fails Inconsist
     else fail Inconsistent { quantity, earlier: copy earlier, reading }
   @intervals[quantity] = narrowed
 }
+
+// Whether each quantity that was measured has a value within its interval.
+pub fn Readings.has(self, values: Values) -> Bool {
+  claim result == @allow(values)
+
+  for quantity, interval in @intervals {
+    if not (values.get(quantity) is some(number) and interval.has(number)) { return false }
+  }
+
+  true
+}
+
+pub fn Readings.centers(self) -> Values {
+  var values = Values()
+  for quantity, interval in @intervals { values[quantity] = interval.center() }
+  values
+}

@@ -1,4 +1,5 @@
 // Short ways for tests to write their inputs.
+import ./grade { Grade }
 import ./interval { Interval }
 import ./limit { Limit, Relation }
 import ./number { Number }
@@ -54,4 +55,12 @@ pub data SmallReadings { ends: [(Small, Small); 3] }
 pub fn SmallReadings.build(self) -> Readings {
   spans = @ends.map(((a, b)) => "{min(a, b)} {max(a, b)}")
   measured("x {spans[0]}, y {spans[1]}, z {spans[2]}")
+}
+
+// Names the grades A, B, C and so on.
+pub fn grades_of(limits: [Str]) -> List<Grade> {
+  List.filled_by(limits.size, at => Grade {
+    name: "{Char(u8(65 + at))}",
+    limits: limits_of(limits[at]),
+  })
 }

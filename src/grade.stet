@@ -1,0 +1,24 @@
+// A grade is a name for a set of limits.
+import ./limit { Limit, all_hold }
+import ./readings { Readings, Values }
+
+// A grade with no limits always holds, which suits the last on a scale.
+pub data Grade { name: Text, limits: List<Limit> = [] }
+
+pub spec fn Grade.holds(self, values: Values) -> Bool { all_hold(@limits, values) }
+
+pub spec fn Grade.always_holds(self, readings: Readings) -> Bool {
+  every values: Values {
+    if readings.allow(values) { @holds(values) }
+  }
+}
+
+pub spec fn Grade.never_holds(self, readings: Readings) -> Bool {
+  every values: Values {
+    if readings.allow(values) { not @holds(values) }
+  }
+}
+
+pub spec fn none_holds(grades: [Grade], values: Values) -> Bool {
+  every grade in grades { not grade.holds(values) }
+}

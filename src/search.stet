@@ -1,0 +1,144 @@
+// Finds values within the readings that meet some limits and miss some grades, or shows that there
+// are none. The simplex method proposes each answer, and its evidence is checked here.
+//
+// Each quantity that a limit names has to have a reading.
+import ./consequence { consequence_of }
+import ./grade { Grade, none_holds }
+import ./limit { Limit, Standing, all_hold }
+import ./readings { Readings, Values }
+import ./simplex
+
+// A refutation is a limit that follows from the given ones, and that the readings exclude.
+pub type Evidence = example(Values) | refutation(Limit)
+
+// Decides whether the limits can all hold at once.
+pub fn decide(limits: [Limit], readings: Readings) -> Evidence {
+  claim match result {
+    :example(values) => readings.allow(values) and all_hold(limits, values)
+    :refutation(_) => every values: Values {
+      not (readings.allow(values) and all_hold(limits, values))
+    }
+  }
+
+  var undecided = List<Limit>()
+  for limit in limits {
+    invariant every values: Values {
+      if all_hold(limits, values) { all_hold(undecided, values) }
+    }
+
+    match standing_of(limit, readings) {
+      :certain => {}
+      :possible => undecided.push(limit)
+      :excluded => return :refutation(limit)
+    }
+  }
+
+  match simplex.propose(undecided, readings) {
+    :example(proposed) => {
+      var values = readings.centers()
+      for quantity, number in proposed { values[quantity] = number }
+      if not (readings.has(values) and all_met(limits, values)) { panic("the example is wrong") }
+      :example(values)
+    }
+    :conflict(multipliers) => {
+      consequence = consequence_of(undecided, multipliers)
+      if standing_of(consequence, readings) != :excluded { panic("the refutation is wrong") }
+      :refutation(consequence)
+    }
+  }
+}
+
+pub spec fn is_example(
+  values: Values,
+  limits: [Limit],
+  avoided: [Grade],
+  readings: Readings,
+) -> Bool {
+  readings.allow(values) and all_hold(limits, values) and none_holds(avoided, values)
+}
+
+// Returns values that meet all of the limits and none of the avoided grades, if there are any.
+pub fn find_example(limits: [Limit], avoided: [Grade], readings: Readings) -> Values? {
+  claim match result {
+    some(values) => is_example(values, limits, avoided, readings)
+    none => every values: Values { not is_example(values, limits, avoided, readings) }
+  }
+
+  :example(candidate) = decide(limits, readings) else return none
+  at = grade_in_the_way(candidate, limits, avoided, readings) else return candidate
+
+  // Try each of its limits as the first to be missed, so that no values are searched twice.
+  var narrowed = copy limits
+  for done, limit in avoided[at].limits {
+    invariant every values: Values {
+      is_example(values, narrowed, avoided, readings)
+        == is_example(values, limits, avoided, readings)
+    }
+
+    invariant every values: Values {
+      if is_example(values, limits, avoided, readings) {
+        all_hold(avoided[at].limits[..done], values)
+      }
+    }
+
+    if standing_of(limit, readings) == :certain { continue }
+    missing_it = with_limit(copy narrowed, limit.negated())
+
+    // allow(deep-input): each level rules out one of the avoided grades, which bounds the depth.
+    if find_example(missing_it, avoided, readings) is some(values) { return values }
+    narrowed = with_limit(narrowed, limit)
+  }
+
+  none
+}
+
+// Returns the position of a grade that the candidate meets. Any would do, but one that the limits
+// leave no way around ends the search at once, and a later one is usually wider and rules out more.
+fn grade_in_the_way(
+  candidate: Values,
+  limits: [Limit],
+  avoided: [Grade],
+  readings: Readings,
+) -> Int? {
+  claim if result is none { none_holds(avoided, candidate) }
+
+  var last_met: Int? = none
+  for at, grade in avoided {
+    invariant if last_met is none { none_holds(avoided[..at], candidate) }
+
+    if not all_met(grade.limits, candidate) { continue }
+    if not grade.limits.any(limit => can_miss(limit, limits, readings)) { return at }
+    last_met = at
+  }
+
+  last_met
+}
+
+fn can_miss(missed: Limit, kept: [Limit], readings: Readings) -> Bool {
+  standing_of(missed, readings) != :certain
+    and decide(with_limit(kept, missed.negated()), readings) is :example(_)
+}
+
+fn with_limit(take limits: List<Limit>, limit: Limit) -> List<Limit> {
+  claim every values: Values {
+    all_hold(result, values) == (all_hold(old limits, values) and limit.holds(values))
+  }
+
+  limits.push(limit)
+  limits
+}
+
+fn all_met(limits: [Limit], values: Values) -> Bool {
+  claim result == all_hold(limits, values)
+
+  for limit in limits {
+    is_met = limit.is_met(values) catch _ { panic("each quantity has a value") }
+    if not is_met { return false }
+  }
+
+  true
+}
+
+fn standing_of(limit: Limit, readings: Readings) -> Standing {
+  limit.standing(readings) catch _ { panic("each quantity has a reading") }
+}
