@@ -2,11 +2,14 @@
 
 pub module
 
+import ./src/assessment
 import ./src/fraction
+import ./src/grade
 import ./src/interval
 import ./src/limit
 import ./src/number
 import ./src/readings
+import ./src/scale
 import ./src/sum
 
 pub type Number = number.Number
@@ -22,7 +25,14 @@ pub type Sum = sum.Sum
 pub type Unmeasured = sum.Unmeasured
 pub type Limit = limit.Limit
 pub type Relation = limit.Relation
+pub type Grade = grade.Grade
+pub type Scale = scale.Scale
+pub type DuplicateGrade = scale.DuplicateGrade
+
+pub type Assessment = assessment.Assessment
+pub type Finding = assessment.Finding
 pub type Standing = limit.Standing
+pub type Policy = assessment.Policy
 
 // Only claims use this. It's the value of a Number.
 pub type Fraction = fraction.Fraction

@@ -19,6 +19,12 @@ pub spec fn Grade.never_holds(self, readings: Readings) -> Bool {
   }
 }
 
+pub spec fn Grade.is_measured_by(self, readings: Readings) -> Bool {
+  every limit in @limits {
+    every quantity, _ in limit.sum.weights { readings.intervals.has(quantity) }
+  }
+}
+
 pub spec fn none_holds(grades: [Grade], values: Values) -> Bool {
   every grade in grades { not grade.holds(values) }
 }

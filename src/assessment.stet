@@ -1,0 +1,137 @@
+// What a set of readings says about each grade, and the verdict that follows.
+import ./grade { Grade }
+import ./limit { Standing }
+import ./readings { Readings, Values }
+import ./search { find_example }
+import ./sum { Unmeasured }
+
+// A cautious verdict is the best grade that's certain, and a lenient one is the best that isn't
+// excluded.
+pub type Policy = cautious | lenient
+
+// `passing` and `failing` are values within the readings that meet the grade and that miss it. Each
+// is none if there are no such values.
+pub data Finding { grade: Grade, standing: Standing, passing: Values?, failing: Values? }
+
+// The findings are in the order of the grades, with the best first.
+pub type Assessment { pub readonly readings: Readings, pub readonly findings: List<Finding> }
+  claim every finding in @findings { finding.is_true_of(@readings) }
+
+pub spec fn Finding.is_true_of(self, readings: Readings) -> Bool {
+  (@standing == :certain) == @grade.always_holds(readings)
+    and (@standing == :excluded) == @grade.never_holds(readings)
+    and match @passing {
+      some(values) => readings.allow(values) and @grade.holds(values)
+      none => @standing == :excluded
+    }
+    and match @failing {
+      some(values) => readings.allow(values) and not @grade.holds(values)
+      none => @standing == :certain
+    }
+}
+
+pub spec fn qualifies(grade: Grade, readings: Readings, policy: Policy) -> Bool {
+  match policy {
+    :cautious => grade.always_holds(readings)
+    :lenient => not grade.never_holds(readings)
+  }
+}
+
+pub fn assess(grades: [Grade], readings: Readings) -> Assessment fails Unmeasured {
+  claim succeeds == every grade in grades { grade.is_measured_by(readings) }
+  claim if succeeds { result.is_about(grades, readings) }
+
+  var findings = List<Finding>()
+  for done, grade in grades {
+    invariant findings.size == done
+    invariant every at, finding in findings {
+      identical(finding.grade, grades[at]) and finding.is_true_of(readings)
+    }
+
+    findings.push(examine(grade, readings))
+  }
+
+  Assessment { readings, findings }
+}
+
+pub spec fn Assessment.is_about(self, grades: [Grade], readings: Readings) -> Bool {
+  identical(@readings, readings)
+    and @findings.size == grades.size
+    and every at, finding in @findings { identical(finding.grade, grades[at]) }
+}
+
+fn examine(grade: Grade, readings: Readings) -> Finding fails Unmeasured {
+  claim succeeds == grade.is_measured_by(readings)
+  claim if succeeds {
+    identical(result.grade, grade) and result.is_true_of(readings)
+  }
+
+  for limit in grade.limits {
+    for quantity, _ in limit.sum.weights {
+      if not readings.intervals.has(quantity) { fail Unmeasured { quantity } }
+    }
+  }
+
+  passing = find_example(grade.limits, [], readings)
+  failing = find_example([], [grade], readings)
+  standing: Standing = match (passing is not none, failing is not none) {
+    (true, true) => :possible
+    (true, false) => :certain
+    (false, true) => :excluded
+    (false, false) => panic("readings always allow some values")
+  }
+
+  Finding { grade, standing, passing, failing }
+}
+
+// Returns the names of the grades that have this standing, with the best first.
+pub fn Assessment.grades(self, standing: Standing) -> List<Text> {
+  claim every name: Text {
+    result.has(name)
+      == any finding in @findings { finding.grade.name == name and finding.standing == standing }
+  }
+
+  var names = List<Text>()
+  for finding in @findings {
+    if finding.standing == standing { names.push(finding.grade.name) }
+  }
+
+  names
+}
+
+// Returns the name of the best grade that the policy awards, or none if it awards none.
+pub fn Assessment.verdict(self, policy: Policy = :cautious) -> Text? {
+  claim match result {
+    some(name) => any at, finding in @findings {
+      finding.grade.name == name and @is_best(at, policy)
+    }
+    none => every finding in @findings { not qualifies(finding.grade, @readings, policy) }
+  }
+
+  @findings.get(@rank(policy))?.grade.name
+}
+
+// Returns how many grades are better than the verdict, which is all of them if it awards none.
+pub fn Assessment.rank(self, policy: Policy = :cautious) -> Size {
+  claim result <= @findings.size
+  claim every at in 0..result { not qualifies(@findings[at].grade, @readings, policy) }
+  claim result == @findings.size or qualifies(@findings[result].grade, @readings, policy)
+
+  @findings.find_where(finding => awards(policy, finding.standing)) else @findings.size
+}
+
+pub spec fn Assessment.is_best(self, at: Int, policy: Policy) -> Bool {
+  0 <= at < @findings.size
+    and qualifies(@findings[at].grade, @readings, policy)
+    and every better in 0..at { not qualifies(@findings[better].grade, @readings, policy) }
+}
+
+// Whether both policies agree, so that no further reading could change the verdict.
+pub fn Assessment.is_settled(self) -> Bool { @rank(:cautious) == @rank(:lenient) }
+
+table awards(policy: Policy, standing: Standing) -> Bool {
+  _         | :certain  => true
+  :lenient  | :possible => true
+  :cautious | :possible => false
+  _         | :excluded => false
+}

@@ -1,0 +1,28 @@
+import ./shorthand { grades_of, measured }
+
+fn verdicts(grades: [Str], readings: Str) -> Text {
+  assessment = assess(grades_of(grades), measured(readings))
+  expect assessment.is_settled() == (assessment.verdict(:cautious) == assessment.verdict(:lenient))
+  "{assessment.verdict(:cautious) else "-"} {assessment.verdict(:lenient) else "-"}"
+}
+
+test "a part at 9.98, give or take 0.05, may or may not be under 10" {
+  assessment = assess(grades_of(["x < 9.9", "x < 10", "x < 10.1", ""]), measured("x 9.93 10.03"))
+  expect assessment.grades(:excluded) == ["A"]
+  expect assessment.grades(:possible) == ["B"]
+  expect assessment.grades(:certain) == ["C", "D"]
+  expect assessment.verdict() == "C" and assessment.verdict(:lenient) == "B"
+}
+
+expect verdicts(["x < 10"], "x 9 9.5") == "A A"
+expect verdicts(["x < 10"], "x 9 10") == "- A"
+expect verdicts(["x < 10"], "x 10 11") == "- -"
+expect verdicts([], "x 10 11") == "- -"
+
+test "a grade whose limits can't hold together isn't awarded, even leniently" {
+  expect verdicts(["x + y >= 1.5, x + -1 y >= 0.6", ""], "x 0 1, y 0 1") == "B B"
+}
+
+test "a cautious verdict doesn't guess between grades that don't overlap" {
+  expect verdicts(["x <= 10", "x > 10"], "x 9 11") == "- A"
+}
