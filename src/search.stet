@@ -84,7 +84,7 @@ pub fn find_example(limits: [Limit], avoided: [Grade], readings: Readings) -> Va
     if standing_of(limit, readings) == :certain { continue }
     missing_it = with_limit(copy narrowed, limit.negated())
 
-    // allow(deep-input): each level rules out one of the avoided grades, which bounds the depth.
+    // allow(may-not-terminate): each level rules out one more of the avoided grades.
     if find_example(missing_it, avoided, readings) is some(values) { return values }
     narrowed = with_limit(narrowed, limit)
   }
