@@ -8,6 +8,7 @@ import ./src/grade
 import ./src/interval
 import ./src/limit
 import ./src/number
+import ./src/outcomes
 import ./src/readings
 import ./src/scale
 import ./src/sum
@@ -33,6 +34,7 @@ pub type Assessment = assessment.Assessment
 pub type Finding = assessment.Finding
 pub type Standing = limit.Standing
 pub type Policy = assessment.Policy
+pub type Outcomes = outcomes.Outcomes
 
 // Only claims use this. It's the value of a Number.
 pub type Fraction = fraction.Fraction

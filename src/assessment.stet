@@ -66,12 +66,7 @@ fn examine(grade: Grade, readings: Readings) -> Finding fails Unmeasured {
     identical(result.grade, grade) and result.is_true_of(readings)
   }
 
-  for limit in grade.limits {
-    for quantity, _ in limit.sum.weights {
-      if not readings.intervals.has(quantity) { fail Unmeasured { quantity } }
-    }
-  }
-
+  grade.check_measured(readings)
   passing = find_example(grade.limits, [], readings)
   failing = find_example([], [grade], readings)
   standing: Standing = match (passing is not none, failing is not none) {

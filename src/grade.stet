@@ -1,6 +1,7 @@
 // A grade is a name for a set of limits.
 import ./limit { Limit, all_hold }
 import ./readings { Readings, Values }
+import ./sum { Unmeasured }
 
 // A grade with no limits always holds, which suits the last on a scale.
 pub data Grade { name: Text, limits: List<Limit> = [] }
@@ -27,4 +28,14 @@ pub spec fn Grade.is_measured_by(self, readings: Readings) -> Bool {
 
 pub spec fn none_holds(grades: [Grade], values: Values) -> Bool {
   every grade in grades { not grade.holds(values) }
+}
+
+pub fn Grade.check_measured(self, readings: Readings) fails Unmeasured {
+  claim succeeds == @is_measured_by(readings)
+
+  for limit in @limits {
+    for quantity, _ in limit.sum.weights {
+      if not readings.intervals.has(quantity) { fail Unmeasured { quantity } }
+    }
+  }
 }

@@ -1,6 +1,7 @@
 // The grades that a thing can earn, in order.
 import ./assessment { Assessment }
 import ./grade { Grade }
+import ./outcomes { Outcomes, possible_outcomes }
 import ./readings { Readings }
 import ./sum { Unmeasured }
 
@@ -32,4 +33,14 @@ pub fn Scale.assess(self, readings: Readings) -> Assessment fails Unmeasured {
   claim if succeeds { result.is_about(@grades, readings) }
 
   assessment.assess(@grades, readings)
+}
+
+// Finds which grades could turn out to be the best that holds. It fails as `assess` does, and is a
+// separate call since its time can grow exponentially with the number of grades that overlap.
+pub fn Scale.outcomes(self, readings: Readings) -> Outcomes fails Unmeasured {
+  claim succeeds == every grade in @grades { grade.is_measured_by(readings) }
+  claim if succeeds { result.are_true_of(@grades, readings) }
+
+  for grade in @grades { grade.check_measured(readings) }
+  possible_outcomes(@grades, readings)
 }

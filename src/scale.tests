@@ -5,6 +5,7 @@ expect Scale(grades_of(["x < 1", "x < 2"]) + grades_of([""])) fails DuplicateGra
 test "a missing reading is refused, even if the verdict wouldn't depend on it" {
   scale = Scale(grades_of(["x < 5", "x > 5, y < 1"]))
   expect scale.assess(measured("x 0 1")) fails Unmeasured { quantity: "y" }
+  expect scale.outcomes(measured("x 0 1")) fails Unmeasured { quantity: "y" }
 }
 
 test "a reading that no limit names does no harm" {
