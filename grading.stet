@@ -3,6 +3,7 @@
 pub module
 
 import ./src/assessment
+import ./src/borderline
 import ./src/fraction
 import ./src/grade
 import ./src/interval
@@ -35,6 +36,8 @@ pub type Finding = assessment.Finding
 pub type Standing = limit.Standing
 pub type Policy = assessment.Policy
 pub type Outcomes = outcomes.Outcomes
+pub type Borderline = borderline.Borderline
+pub type Precision = borderline.Precision
 
 // Only claims use this. It's the value of a Number.
 pub type Fraction = fraction.Fraction

@@ -1,8 +1,9 @@
 // What a set of readings says about each grade, and the verdict that follows.
+import ./borderline { Borderline }
 import ./grade { Grade }
 import ./limit { Standing }
 import ./readings { Readings, Values }
-import ./search { find_example }
+import ./search { find_example, standing_of }
 import ./sum { Unmeasured }
 
 // A cautious verdict is the best grade that's certain, and a lenient one is the best that isn't
@@ -129,4 +130,19 @@ table awards(policy: Policy, standing: Standing) -> Bool {
   :lenient  | :possible => true
   :cautious | :possible => false
   _         | :excluded => false
+}
+
+// Returns the limits that could go either way, in the grades that could go either way.
+pub fn Assessment.borderline(self) -> List<Borderline> {
+  var open = List<Borderline>()
+  for finding in @findings {
+    if finding.standing != :possible { continue }
+    for limit in finding.grade.limits {
+      if standing_of(limit, @readings) == :possible {
+        open.push(borderline.describe(finding.grade.name, limit, @readings))
+      }
+    }
+  }
+
+  open
 }

@@ -26,3 +26,12 @@ test "a grade whose limits can't hold together isn't awarded, even leniently" {
 test "a cautious verdict doesn't guess between grades that don't overlap" {
   expect verdicts(["x <= 10", "x > 10"], "x 9 11") == "- A"
 }
+
+test "only the open limits of open grades are borderline" {
+  grades = grades_of(["x < 10, y > 5", "x < 10, y < 5, x + y >= 11.9", "y < 5"])
+  borderline = assess(grades, measured("x 9.93 10.03, y 1 2")).borderline()
+  expect borderline.map(each => "{each}") == [
+    "B: x < 10 has a margin of 0.02, give or take 0.05",
+    "B: x + y >= 11.9 has a margin of -0.42, give or take 0.55",
+  ]
+}

@@ -78,7 +78,13 @@ table opposite(relation: Relation) -> Relation {
   :over     => :at_most
 }
 
-fn Limit.accepts(self, amount: Number) -> Bool {
+// How far a value of the sum is from the bound. It's negative if the value is on the wrong side.
+pub fn Limit.margin(self, amount: Number) -> Number {
+  if @relation.is_upper { @bound.sub(amount) } else { amount.sub(@bound) }
+}
+
+// Whether the limit is met if its sum has this value.
+pub fn Limit.accepts(self, amount: Number) -> Bool {
   order = amount.compare(@bound)
   if order == 0 { not @relation.is_strict } else { (order < 0) == @relation.is_upper }
 }

@@ -139,6 +139,6 @@ fn all_met(limits: [Limit], values: Values) -> Bool {
   true
 }
 
-fn standing_of(limit: Limit, readings: Readings) -> Standing {
+pub fn standing_of(limit: Limit, readings: Readings) -> Standing {
   limit.standing(readings) catch _ { panic("each quantity has a reading") }
 }

@@ -1,0 +1,54 @@
+import ./shorthand { SmallLimit, SmallReadings, limit_of, measured }
+
+fn needed_for(limit: Str, readings: Str) -> Text {
+  "{describe("A", limit_of(limit), measured(readings)).needed}"
+}
+
+expect needed_for("x < 10", "x 9.93 10.03") == "under 0.02"
+expect needed_for("x <= 10", "x 9.93 10.03") == "at most 0.02"
+expect needed_for("x >= 10", "x 9.93 10.03") == "under 0.02"
+expect needed_for("x > 10", "x 9.93 10.03") == "at most 0.02"
+
+test "a reading that's centered on the bound has to be exact" {
+  expect needed_for("x {each("<", "<=", ">=", ">")} 10", "x 9 11") == "at most 0"
+}
+
+test "a quantity is suggested only if it could settle the limit alone" {
+  readings = measured("x 0.9 1.1, y 3 5, z 0 9")
+  borderline = describe("A", limit_of("x + 2 y + 0 z <= 10"), readings)
+  expect borderline.needed == :at_most(Number("1"))
+  expect borderline.needed_alone.keys() == ["y"]
+  expect borderline.needed_alone["y"] == :at_most(Number("0.45"))
+}
+
+fn settles(limit: Limit, readings: Readings, quantity: Str, uncertainty: Number) -> Bool {
+  var changed = Readings()
+  for name, interval in readings.intervals {
+    changed.add(
+      name,
+      if name == quantity { Interval.around(interval.center(), uncertainty) } else { interval },
+    )
+  }
+
+  limit.standing(changed) != :possible
+}
+
+test "what's asked of one quantity is just enough" (drawn: SmallLimit, ends: SmallReadings) {
+  (limit, readings, hair) = (drawn.build(), ends.build(), Number("1e-9"))
+  if limit.standing(readings) != :possible { return }
+
+  borderline = describe("A", limit, readings)
+  for quantity in ["x", "y", "z"] {
+    match borderline.needed_alone.get(quantity) {
+      some(:at_most(threshold)) => {
+        expect settles(limit, readings, quantity, threshold)
+        expect not settles(limit, readings, quantity, threshold.add(hair))
+      }
+      some(:under(threshold)) => {
+        expect settles(limit, readings, quantity, threshold.sub(hair))
+        expect not settles(limit, readings, quantity, threshold)
+      }
+      none => expect not settles(limit, readings, quantity, Number("0"))
+    }
+  }
+}
