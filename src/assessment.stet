@@ -1,9 +1,11 @@
 // What a set of readings says about each grade, and the verdict that follows.
-import ./borderline { Borderline }
+import ./borderline { Borderline, Precision }
 import ./grade { Grade }
 import ./limit { Standing }
+import ./number { Number }
 import ./readings { Readings, Values }
 import ./search { find_example, standing_of }
+import ./settling { certain_below, excluded_below }
 import ./sum { Unmeasured }
 
 // A cautious verdict is the best grade that's certain, and a lenient one is the best that isn't
@@ -145,4 +147,31 @@ pub fn Assessment.borderline(self) -> List<Borderline> {
   }
 
   open
+}
+
+// Returns the factor by which every uncertainty has to be multiplied to settle the verdict, if the
+// readings keep their centers. It's none if the verdict is settled already.
+pub fn Assessment.factor_to_settle(self) -> Precision? {
+  if @is_settled() { return none }
+
+  // The grade that the centers earn has to become certain, and each better one excluded.
+  earned = @with_uncertainty_times(Number.from_int(0)).rank()
+  var factor = Number.from_int(1)
+  if @findings.get(earned) is some(finding) { factor = certain_below(finding.grade, @readings) }
+  for finding in @findings[..earned] {
+    if finding.standing == :possible {
+      factor = factor.min(excluded_below(finding.grade, @readings))
+    }
+  }
+
+  borderline.precision(factor, is_included: @with_uncertainty_times(factor).is_settled())
+}
+
+fn Assessment.with_uncertainty_times(self, factor: Number) -> Assessment {
+  assess(
+    @findings.map(finding => finding.grade),
+    @readings.with_uncertainty_times(factor),
+  ) catch _ {
+    panic("the same quantities have readings")
+  }
 }

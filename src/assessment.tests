@@ -35,3 +35,23 @@ test "only the open limits of open grades are borderline" {
     "B: x + y >= 11.9 has a margin of -0.42, give or take 0.55",
   ]
 }
+
+fn factor_for(grades: [Str], readings: Str) -> Text? {
+  "{try assess(grades_of(grades), measured(readings)).factor_to_settle()}"
+}
+
+expect factor_for(["x < 10"], "x 9.93 10.03") == "under 0.4"
+expect factor_for(["x <= 10"], "x 9.93 10.03") == "at most 0.4"
+expect factor_for(["x <= 10"], "x 9 11") == "at most 0"
+expect factor_for(["x < 10"], "x 9 10") == "under 1"
+expect factor_for(["x <= 10"], "x 9 10") is none
+
+test "a better grade has to be ruled out, but a worse one doesn't matter" {
+  expect factor_for(["x <= 9.97", "x <= 10"], "x 9.93 10.03") == "under 0.2"
+  expect factor_for(["x <= 10", "x <= 9.97"], "x 9.93 10.03") == "at most 0.4"
+}
+
+test "limits can exclude a grade together, before any does alone" {
+  expect factor_for([each("x + y >= 0.5", "x + -1 y >= 0.5")], "x -1 1, y -1 1") == "under 0.25"
+  expect factor_for(["x + y >= 0.5, x + -1 y >= 0.5"], "x -1 1, y -1 1") == "under 0.5"
+}

@@ -67,3 +67,20 @@ pub fn Readings.centers(self) -> Values {
   for quantity, interval in @intervals { values[quantity] = interval.center() }
   values
 }
+
+// Returns readings with the same centers, and each uncertainty multiplied by the factor.
+pub fn Readings.with_uncertainty_times(self, factor: Number) -> Readings {
+  require factor.sign() >= 0
+
+  var intervals = Map<Text, Interval>()
+  for quantity, interval in @intervals {
+    intervals[quantity] = Interval.around(
+      interval.center(),
+      interval.uncertainty().mul(factor),
+    ) catch _ {
+      panic("the new uncertainty isn't negative")
+    }
+  }
+
+  Readings { intervals }
+}

@@ -1,0 +1,46 @@
+// Where a grade's standing changes, as every uncertainty is multiplied by one factor from 0 to 1
+// and the readings keep their centers.
+import ./grade { Grade }
+import ./limit { Limit }
+import ./number { Number }
+import ./readings { Readings }
+import ./search { decide, standing_of }
+
+// For a grade that holds at the centers, returns the factor below which it's certain.
+pub fn certain_below(grade: Grade, readings: Readings) -> Number {
+  var factor = Number.from_int(1)
+  for limit in grade.limits {
+    if standing_of(limit, readings) == :possible {
+      factor = factor.min(factor_to_reach(limit, readings))
+    }
+  }
+
+  factor
+}
+
+// For a grade that's possible, returns the factor below which it's excluded.
+//
+// Taking its limits one at a time would ask for too much precision, since they may exclude it
+// together. So this widens the readings just enough to defeat each refutation, until there's none.
+// That ends, since no refutation can recur, and the simplex method only has finitely many.
+pub fn excluded_below(grade: Grade, readings: Readings) -> Number {
+  // With a strict limit, there might be no least factor at which the grade is possible.
+  limits = grade.limits.map(including_bound)
+  var factor = Number.from_int(0)
+  while decide(limits, readings.with_uncertainty_times(factor)) is :refutation(obstacle) {
+    factor = factor_to_reach(obstacle, readings)
+  }
+
+  factor
+}
+
+fn including_bound(limit: Limit) -> Limit {
+  Limit(limit.sum, if limit.relation.is_upper { :at_most } else { :at_least }, limit.bound)
+}
+
+// Returns the factor at which the range of the limit's sum ends on its bound.
+fn factor_to_reach(limit: Limit, readings: Readings) -> Number {
+  range = limit.sum.range(readings) catch _ { panic("each quantity has a reading") }
+  limit.margin(range.center()).abs().div(range.uncertainty())
+    else panic("a limit whose standing can change has some uncertainty")
+}
