@@ -1,0 +1,93 @@
+// Tries the package's rules on generated scales, through the names that a user sees.
+import grading { Assessment, Grade, Number, Readings, Relation, Scale, Standing }
+import random
+import ../src/shorthand { SmallLimit, SmallReadings }
+import ./model { can_happen }
+
+// The model's time is exponential in these sizes.
+type Limits = List<SmallLimit> where it.size <= 3
+type Grades = List<Limits> where it.size <= 3
+
+fn scale_of(grades: [List<SmallLimit>]) -> Scale {
+  var built = List<Grade>()
+  for at, limits in grades {
+    built.push(Grade { name: "{at}", limits: limits.map(limit => limit.build()) })
+  }
+
+  Scale(built)
+}
+
+fn expect_same_as_model(grades: [List<SmallLimit>], readings: SmallReadings) {
+  var standings = List<Standing>(), outcomes = List<Text>()
+  for at, limits in grades {
+    (may_pass, may_fail) = (can_happen(limits, [], readings), can_happen([], [limits], readings))
+    standings.push(if not may_pass { :excluded } else if may_fail { :possible } else { :certain })
+    if can_happen(limits, grades[..at], readings) { outcomes.push("{at}") }
+  }
+
+  assessment = scale_of(grades).assess(readings.build())
+  expect assessment.findings.map(finding => finding.standing) == standings
+  expect assessment.verdict(:cautious) == standings.find(:certain).map(at => "{at}")
+  expect assessment.verdict(:lenient)
+    == standings.find_where(each => each != :excluded).map(at => "{at}")
+
+  found = scale_of(grades).outcomes(readings.build())
+  expect found.grades == outcomes and found.may_miss_all == can_happen([], grades, readings)
+}
+
+fn expect_factor_is_just_enough(scale: Scale, readings: Readings) {
+  hair = Number("1e-12")
+  (enough, too_much) = match scale.assess(readings).factor_to_settle() {
+    some(:at_most(factor)) => (factor, factor.add(hair))
+    some(:under(factor)) => (factor.sub(hair), factor)
+    none => {
+      expect policies_agree(scale.assess(readings))
+      return
+    }
+  }
+
+  expect policies_agree(scale.assess(readings.with_uncertainty_times(enough)))
+  expect not policies_agree(scale.assess(readings.with_uncertainty_times(too_much)))
+}
+
+fn policies_agree(assessment: Assessment) -> Bool {
+  assessment.verdict(:cautious) == assessment.verdict(:lenient)
+}
+
+fn expect_borderline_as_in_model(limits: List<SmallLimit>, readings: SmallReadings) {
+  open = if can_happen(limits, [], readings) {
+    limits.filter(limit => can_happen([], [[limit]], readings))
+  } else {
+    []
+  }
+
+  borderline = scale_of([limits]).assess(readings.build()).borderline()
+  expect borderline.map(each => each.limit) == open.map(limit => limit.build())
+}
+
+fn expect_rules(grades: [List<SmallLimit>], readings: SmallReadings) {
+  expect_same_as_model(grades, readings)
+  expect_factor_is_just_enough(scale_of(grades), readings.build())
+  for limits in grades { expect_borderline_as_in_model(limits, readings) }
+}
+
+test "the rules hold at ties, zeros and empty lists" (grades: Grades, readings: SmallReadings) {
+  expect_rules(grades.map(limits => copy limits[..]), readings)
+}
+
+// Generated values lean toward 0, so few of those cases leave several grades open.
+test "the rules hold on scales that are mostly undecided" {
+  var rng = random.new(each(0..300)), grades = List<List<SmallLimit>>()
+  for _ in 0..3 { grades.push(List.filled_by(3, _ => random_limit(edit rng))) }
+  var readings = SmallReadings { ends: [(0, 0); 3] }
+  for edit ends in readings.ends { ends = (-rng.below(4), rng.below(4)) }
+  expect_rules(grades, readings)
+}
+
+fn random_limit(edit rng: random.Rng) -> SmallLimit {
+  SmallLimit {
+    weights: [rng.below(7) - 3, rng.below(7) - 3, rng.below(7) - 3],
+    relation: Relation.all[rng.below(4)],
+    bound: rng.below(7) - 3,
+  }
+}
