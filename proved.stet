@@ -1,0 +1,64 @@
+// Laws about several calls. This file is only here for its proofs, and users can't import it.
+import ./grading { Assessment, Interval, Readings, Scale, Values }
+
+// Each interval of the wide readings contains the one that the narrow readings have.
+pub spec fn is_narrowing(wide: Readings, narrow: Readings) -> Bool {
+  every quantity, outer in wide.intervals {
+    narrow.intervals.get(quantity) is some(inner)
+      and outer.contains(inner.low.value())
+      and outer.contains(inner.high.value())
+  }
+}
+
+// Each grade that was certain or excluded still is.
+pub spec fn keeps_decisions(before: Assessment, after: Assessment) -> Bool {
+  after.findings.size == before.findings.size and every at, finding in before.findings {
+    finding.standing == :possible or after.findings[at].standing == finding.standing
+  }
+}
+
+pub fn narrowing_never_reopens_a_grade(
+  scale: Scale,
+  wide: Readings,
+  narrow: Readings,
+) -> ProofOnly<Bool> {
+  claim if succeeds and is_narrowing(wide, narrow) { result }
+
+  (before, after) = (scale.assess(wide), scale.assess(narrow))
+  prove every values: Values {
+    if is_narrowing(wide, narrow) and narrow.allow(values) { wide.allow(values) }
+  }
+
+  proof_only(keeps_decisions(before, after))
+}
+
+pub fn another_reading_never_reopens_a_grade(
+  scale: Scale,
+  edit readings: Readings,
+  quantity: Str,
+  reading: Interval,
+) -> ProofOnly<Bool> {
+  claim if succeeds { result }
+
+  before = scale.assess(readings)
+  readings.add(quantity, reading)
+  after = scale.assess(readings)
+  proof_only(keeps_decisions(before, after))
+}
+
+pub proof fn a_settled_verdict_stands(before: Assessment, after: Assessment) {
+  require keeps_decisions(before, after)
+  claim if before.is_settled() { after.is_settled() and after.rank() == before.rank() }
+}
+
+// Whatever the true values are, they meet the cautious verdict, and nothing above the lenient one.
+pub proof fn the_verdicts_enclose_the_truth(assessment: Assessment, truth: Values) {
+  require assessment.readings.allow(truth)
+  claim if assessment.verdict(:cautious) is some(name) {
+    any finding in assessment.findings { finding.grade.name == name and finding.grade.holds(truth) }
+  }
+
+  claim every at, finding in assessment.findings {
+    if finding.grade.holds(truth) { assessment.rank(:lenient) <= at }
+  }
+}
