@@ -8,16 +8,11 @@ import ./limit { Limit, Standing, all_hold }
 import ./readings { Readings, Values }
 import ./simplex
 
-// A refutation is a limit that follows from the given ones, and that the readings exclude.
-pub type Evidence = example(Values) | refutation(Limit)
-
-// Decides whether the limits can all hold at once.
-pub fn decide(limits: [Limit], readings: Readings) -> Evidence {
+// Returns values that meet all of the limits, if there are any.
+fn find_meeting(limits: [Limit], readings: Readings) -> Values? {
   claim match result {
-    :example(values) => readings.allow(values) and all_hold(limits, values)
-    :refutation(_) => every values: Values {
-      not (readings.allow(values) and all_hold(limits, values))
-    }
+    some(values) => readings.allow(values) and all_hold(limits, values)
+    none => every values: Values { not (readings.allow(values) and all_hold(limits, values)) }
   }
 
   var undecided = List<Limit>()
@@ -29,7 +24,7 @@ pub fn decide(limits: [Limit], readings: Readings) -> Evidence {
     match standing_of(limit, readings) {
       :certain => {}
       :possible => undecided.push(limit)
-      :excluded => return :refutation(limit)
+      :excluded => return none
     }
   }
 
@@ -38,12 +33,12 @@ pub fn decide(limits: [Limit], readings: Readings) -> Evidence {
       var values = readings.centers()
       for quantity, number in proposed { values[quantity] = number }
       if not (readings.has(values) and all_met(limits, values)) { panic("the example is wrong") }
-      :example(values)
+      values
     }
     :conflict(multipliers) => {
       consequence = consequence_of(undecided, multipliers)
-      if standing_of(consequence, readings) != :excluded { panic("the refutation is wrong") }
-      :refutation(consequence)
+      if standing_of(consequence, readings) != :excluded { panic("the conflict isn't one") }
+      none
     }
   }
 }
@@ -64,7 +59,7 @@ pub fn find_example(limits: [Limit], avoided: [Grade], readings: Readings) -> Va
     none => every values: Values { not is_example(values, limits, avoided, readings) }
   }
 
-  :example(candidate) = decide(limits, readings) else return none
+  candidate = try find_meeting(limits, readings)
   at = grade_in_the_way(candidate, limits, avoided, readings) else return candidate
 
   // Try each of its limits as the first to be missed, so that no values are searched twice.
@@ -116,7 +111,7 @@ fn grade_in_the_way(
 
 fn can_miss(missed: Limit, kept: [Limit], readings: Readings) -> Bool {
   standing_of(missed, readings) != :certain
-    and decide(with_limit(kept, missed.negated()), readings) is :example(_)
+    and find_meeting(with_limit(kept, missed.negated()), readings) is not none
 }
 
 fn with_limit(take limits: List<Limit>, limit: Limit) -> List<Limit> {

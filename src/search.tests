@@ -7,8 +7,8 @@ fn example_in_square(limits: Str, avoided: [Str]) -> Text? {
 
 test "limits that are each possible may be impossible together" {
   limits = limits_of("x + y >= 1.5, x + -1 y >= 0.6")
-  expect decide([limits[each(0, 1)]], measured("x 0 1, y 0 1")) is :example(_)
-  expect decide(limits, measured("x 0 1, y 0 1")) is :refutation(_)
+  expect find_meeting([limits[each(0, 1)]], measured("x 0 1, y 0 1")) is not none
+  expect find_meeting(limits, measured("x 0 1, y 0 1")) is none
 }
 
 test "a single value that slips between two grades is found" {

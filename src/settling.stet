@@ -4,7 +4,8 @@ import ./grade { Grade }
 import ./limit { Limit }
 import ./number { Number }
 import ./readings { Readings }
-import ./search { decide, standing_of }
+import ./search { standing_of }
+import ./simplex
 
 // For a grade that holds at the centers, returns the factor below which it's certain.
 pub fn certain_below(grade: Grade, readings: Readings) -> Number {
@@ -18,20 +19,11 @@ pub fn certain_below(grade: Grade, readings: Readings) -> Number {
   factor
 }
 
-// For a grade that's possible, returns the factor below which it's excluded.
-//
-// Taking its limits one at a time would ask for too much precision, since they may exclude it
-// together. So this widens the readings just enough to defeat each refutation, until there's none.
-// That ends, since no refutation can recur, and the simplex method only has finitely many.
+// For a grade that's possible, returns the factor below which it's excluded. Taking its limits one
+// at a time would ask for too much precision, since they may exclude it together.
 pub fn excluded_below(grade: Grade, readings: Readings) -> Number {
   // With a strict limit, there might be no least factor at which the grade is possible.
-  limits = grade.limits.map(including_bound)
-  var factor = Number.from_int(0)
-  while decide(limits, readings.with_uncertainty_times(factor)) is :refutation(obstacle) {
-    factor = factor_to_reach(obstacle, readings)
-  }
-
-  factor
+  simplex.least_factor(grade.limits.map(including_bound), readings)
 }
 
 fn including_bound(limit: Limit) -> Limit {

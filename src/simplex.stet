@@ -1,9 +1,10 @@
 // Looks for values that meet several limits at once, by the simplex method in exact arithmetic.
-// Nothing here is proved. It only proposes an answer, with the evidence for a caller to check.
+// Nothing here is proved, so a proposal comes with the evidence for a caller to check.
 //
-// Each limit has a variable for its slack, which mustn't be negative, and each quantity has one for
-// its position in its interval, from 0 to 1. A strict limit has to be met with some room to spare,
-// called epsilon, which counts as smaller than any positive number until the search ends.
+// Each limit has a variable for its slack, which mustn't be negative. Each quantity has one for its
+// position in its interval, from 0 to 2 * factor, where the factor multiplies every uncertainty. A
+// strict limit has to be met with some room to spare, called epsilon, which counts as smaller than
+// any positive number until the search ends.
 import big { Integer }
 import ./equation { Equation }
 import ./limit { Limit }
@@ -14,61 +15,84 @@ import ./readings { Readings, Values }
 // each limit, such that their consequence is excluded.
 pub type Proposal = example(Values) | conflict(List<Number>)
 
-// In an equation, these two unknowns stand for constants. The slacks are numbered from 0, and the
+// In an equation, these unknowns stand for constants. The slacks are numbered from 0, and the
 // positions follow them.
 const one = -1
-const epsilon = -2
+const factor = -2
+const epsilon = -3
 
-// A quantity's value is start + span * position. The span is negative if it starts at the high end.
-type Axis { start: Number, span: Number }
+// A quantity's value is center + step * (position - factor). The step is its uncertainty, which is
+// negated if positions start at the high end.
+type Axis { center: Number, step: Number }
 
 // An equation that's solved for its basic variable, which is in no other row and has a negative
 // coefficient. The variables that aren't basic in any row are 0.
 type Row { basic: Int, equation: Equation }
 
-type Tableau { rows: List<Row> = [], axes: Map<Text, Axis> = Map() }
+type Tableau { factor: Number, rows: List<Row> = [], axes: Map<Text, Axis> = Map() }
 
 // An amount of `constant + epsilons * epsilon`.
 type Room { constant: Integer, epsilons: Integer }
 
 // Each quantity that the limits name has to have a reading.
 pub fn propose(limits: [Limit], readings: Readings) -> Proposal {
-  var tableau = Tableau {}
-  for limit in limits { tableau.add_row(limit, readings, limits.size) }
+  var tableau = Tableau(limits, readings, Number.from_int(1))
+  stuck = tableau.repair() else return :example(tableau.values())
+  :conflict(tableau.multipliers(stuck))
+}
 
-  // Both choices take the lowest variable that will do, so that no state recurs (Bland's rule).
-  loop {
-    at = tableau.first_row_out_of_range() else return :example(tableau.values())
-    if tableau.is_above_range(tableau.rows[at]) { tableau.reverse_axis(at) }
-    entering =
-      tableau.rows[at].first_variable_that_helps() else return :conflict(tableau.multipliers(at))
-    tableau.pivot(at, entering)
+// Returns the least factor on the uncertainties at which the limits can hold together. They have to
+// be able to at some factor, and none may be strict.
+pub fn least_factor(limits: [Limit], readings: Readings) -> Number {
+  var tableau = Tableau(limits, readings, Number.from_int(0))
+
+  // Each row that gets stuck shows how far the factor has to rise, and can't get stuck again.
+  while tableau.repair() is some(stuck) {
+    equation = tableau.rows[stuck].equation
+    tableau.factor = ratio(equation.get(one).neg(), equation.get(factor))
   }
+
+  tableau.factor
+}
+
+fn Tableau.new(limits: [Limit], readings: Readings, take first_factor: Number) -> Tableau {
+  var tableau = Tableau { factor: first_factor }
+  for limit in limits { tableau.add_row(limit, readings, limits.size) }
+  tableau
+}
+
+// Brings every variable into its range, or else returns a row for which that can't be done.
+fn Tableau.repair(edit self) -> Int? {
+  // Both choices take the lowest variable that will do, so that no state recurs (Bland's rule).
+  while @first_row_out_of_range() is some(at) {
+    if @is_above_range(@rows[at]) { @reverse_axis(at) }
+    entering = @rows[at].first_variable_that_helps() else return at
+    @pivot(at, entering)
+  }
+
+  none
 }
 
 fn Tableau.add_row(edit self, limit: Limit, readings: Readings, first_position: Int) {
   direction = Number.from_int(if limit.relation.is_upper { -1 } else { 1 })
   slack = @rows.size
   var terms: List<(Int, Number)> = [(slack, Number.from_int(-1))]
-  var constant = limit.bound.mul(direction).neg()
+  var at_centers = limit.bound.mul(direction).neg(), per_factor = Number.from_int(0)
   for quantity, weight in limit.sum.weights {
     gain = weight.mul(direction)
 
     // A quantity starts at the end that suits the first limit to name it.
     interval = readings.intervals[quantity]
-    (start, end) = if gain.sign() > 0 {
-      (interval.high, interval.low)
-    } else {
-      (interval.low, interval.high)
-    }
+    step = if gain.sign() > 0 { interval.uncertainty().neg() } else { interval.uncertainty() }
+    at = @axes.position_or_insert(quantity, Axis { center: interval.center(), step })
 
-    at = @axes.position_or_insert(quantity, Axis { start, span: end.sub(start) })
     axis = @axes.value_at(at)
-    constant = constant.add(gain.mul(axis.start))
-    terms.push((first_position + at, gain.mul(axis.span)))
+    at_centers = at_centers.add(gain.mul(axis.center))
+    per_factor = per_factor.sub(gain.mul(axis.step))
+    terms.push((first_position + at, gain.mul(axis.step)))
   }
 
-  terms.push((one, constant))
+  terms.extend([(one, at_centers), (factor, per_factor)])
   if limit.relation.is_strict { terms.push((epsilon, Number.from_int(-1))) }
   @rows.push(Row { basic: slack, equation: Equation(terms) })
 }
@@ -77,7 +101,7 @@ fn Tableau.first_row_out_of_range(self) -> Int? {
   var first: Int? = none
   for at, row in @rows {
     if first is some(best) and @rows[best].basic < row.basic { continue }
-    if row.room_below().is_negative() or @is_above_range(row) { first = at }
+    if @room_below(row).is_negative() or @is_above_range(row) { first = at }
   }
 
   first
@@ -86,19 +110,19 @@ fn Tableau.first_row_out_of_range(self) -> Int? {
 fn Tableau.is_position(self, variable: Int) -> Bool { variable >= @rows.size }
 
 fn Tableau.is_above_range(self, row: Row) -> Bool {
-  @is_position(row.basic) and row.room_above().is_negative()
+  @is_position(row.basic) and @room_above(row).is_negative()
 }
 
-// Measures a row's position from the other end, so that one that was above 1 is below 0.
+// Measures a row's position from the other end, so that one that was too high is negative.
 fn Tableau.reverse_axis(edit self, at: Int) {
   edit axis = @axes.value_at(@rows[at].basic - @rows.size)
-  axis = Axis { start: axis.start.add(axis.span), span: axis.span.neg() }
+  axis.step = axis.step.neg()
 
   edit row = @rows[at]
-  (room, scale) = (row.room_above(), row.scale())
+  scale = row.scale()
   row.equation.negate()
   row.equation.set(row.basic, scale.neg())
-  row.equation.set(one, room.constant)
+  row.equation.set(factor, row.equation.get(factor).add(scale.mul_int(2)))
 }
 
 // Solves a row for another variable, and removes that variable from the other rows.
@@ -119,13 +143,14 @@ fn Tableau.multipliers(self, at: Int) -> List<Number> {
 fn Tableau.values(self) -> Values {
   spare = @largest_epsilon()
   var values = Values()
-  for quantity, axis in @axes { values[quantity] = axis.start }
+  for quantity, axis in @axes { values[quantity] = axis.center.sub(axis.step.mul(@factor)) }
   for row in @rows {
     if not @is_position(row.basic) { continue }
-    (at, room) = (row.basic - @rows.size, row.room_below())
-    position = ratio(room.constant, row.scale()).add(ratio(room.epsilons, row.scale()).mul(spare))
-    axis = @axes.value_at(at)
-    values[@axes.key_at(at)] = axis.start.add(axis.span.mul(position))
+    (room, scale) = (@room_below(row), row.scale().mul(@factor.denominator))
+    position = ratio(room.constant, scale).add(ratio(room.epsilons, scale).mul(spare))
+    at = row.basic - @rows.size
+    edit value = values.value_at(at)
+    value = value.add(@axes.value_at(at).step.mul(position))
   }
 
   values
@@ -135,11 +160,26 @@ fn Tableau.values(self) -> Values {
 fn Tableau.largest_epsilon(self) -> Number {
   var largest = Number.from_int(1)
   for row in @rows {
-    largest = row.room_below().cap(largest)
-    if @is_position(row.basic) { largest = row.room_above().cap(largest) }
+    largest = @room_below(row).cap(largest)
+    if @is_position(row.basic) { largest = @room_above(row).cap(largest) }
   }
 
   largest
+}
+
+// How far a row's basic variable is above 0, times the row's scale and the factor's denominator.
+fn Tableau.room_below(self, row: Row) -> Room {
+  fixed = row.equation.get(one).mul(@factor.denominator)
+  Room {
+    constant: fixed.add(row.equation.get(factor).mul(@factor.numerator)),
+    epsilons: row.equation.get(epsilon).mul(@factor.denominator),
+  }
+}
+
+// How far it is below 2 * factor, in the same units.
+fn Tableau.room_above(self, row: Row) -> Room {
+  (below, width) = (@room_below(row), row.scale().mul(@factor.numerator).mul_int(2))
+  Room { constant: width.sub(below.constant), epsilons: below.epsilons.neg() }
 }
 
 fn Row.first_variable_that_helps(self) -> Int? {
@@ -153,16 +193,6 @@ fn Row.first_variable_that_helps(self) -> Int? {
 }
 
 fn Row.scale(self) -> Integer { @equation.get(@basic).neg() }
-
-// How far the basic variable is above 0, times the row's scale.
-fn Row.room_below(self) -> Room {
-  Room { constant: @equation.get(one), epsilons: @equation.get(epsilon) }
-}
-
-// How far the basic variable is below 1, times the row's scale.
-fn Row.room_above(self) -> Room {
-  Room { constant: @scale().sub(@equation.get(one)), epsilons: @equation.get(epsilon).neg() }
-}
 
 fn Room.is_negative(self) -> Bool {
   if @constant.is_zero() { @epsilons.negative } else { @constant.negative }

@@ -1,0 +1,97 @@
+// Assesses scales that are far larger than one that's written by hand, and prints each one's time.
+import grading { Grade, Interval, Limit, Number, Readings, Scale, Sum }
+import random
+
+data WrongAnswer { scale: Text }
+
+fn main() {
+  many_tolerances(1000)
+  one_long_sum(10_000)
+  many_bins(100)
+  many_nested_grades(100)
+  tangled_limits(30)
+}
+
+fn many_tolerances(count: Size) {
+  var limits = List<Limit>()
+  for n in 0..count {
+    limits.push(Limit(Sum.of("q{n}"), :over, Number("-0.5")))
+    limits.push(Limit(Sum.of("q{n}"), :under, Number("0.25")))
+  }
+
+  run("{count} tolerances", [Grade { name: "pass", limits }], around_zero(count))
+}
+
+fn one_long_sum(count: Size) {
+  var sum = Sum()
+  for n in 0..count { sum.add("q{n}", Number("{n}e-2")) }
+  grade = Grade { name: "pass", limits: [Limit(sum, :under, Number("7"))] }
+  run("a sum of {count}", [grade], around_zero(count))
+}
+
+fn many_bins(count: Size) {
+  grades = List.filled_by(count, n => {
+    from = Limit(Sum.of("q0"), :at_least, Number("{2 * n - count}/{2 * count}"))
+    to = Limit(Sum.of("q0"), :under, Number("{2 * n + 2 - count}/{2 * count}"))
+    Grade { name: "{n}", limits: [from, to] }
+  })
+
+  run("{count} bins", grades, around_zero(1))
+}
+
+fn many_nested_grades(count: Size) {
+  grades = List.filled_by(count, n => {
+    limits = List.filled_by(5, q => Limit(Sum.of("q{q}"), :under, Number("{n}/{count}")))
+    Grade { name: "{n}", limits }
+  })
+
+  run("{count} nested grades", grades, around_zero(5))
+}
+
+// Every limit names every quantity, and is only just met at one hidden point.
+fn tangled_limits(count: Size) {
+  var rng = random.new(1), limits = List<Limit>()
+  hidden = List.filled_by(count, _ => rng.below(199) - 99)
+  for _ in 0..2 * count {
+    var sum = Sum(), total = 0
+    for n, hundredths in hidden {
+      weight = rng.below(199) - 99
+      sum.add("q{n}", Number.from_int(weight))
+      total += weight * hundredths
+    }
+
+    limits.push(Limit(sum, :under, Number("{total + 1}e-2")))
+  }
+
+  run(
+    "{limits.size} limits on {count} quantities",
+    [Grade { name: "pass", limits }],
+    around_zero(count),
+  )
+}
+
+fn around_zero(count: Size) -> Readings {
+  var readings = Readings()
+  for n in 0..count { readings.add("q{n}", Interval(Number("-1"), Number("1"))) }
+  readings
+}
+
+// Every grade here could go either way, and so could each of its limits.
+fn run(title: Str, grades: List<Grade>, readings: Readings) {
+  (scale, started) = (Scale(grades), Clock.monotonic())
+  assessment = scale.assess(readings)
+  assessed = Clock.monotonic()
+  (borderline, factor) = (assessment.borderline(), assessment.factor_to_settle())
+  advised = Clock.monotonic()
+  outcomes = scale.outcomes(readings)
+  times =
+    [assessed - started, advised - assessed, Clock.monotonic() - advised].map(time => time.ms())
+  Console.print("{title}: assess {times[0]} ms, precision {times[1]} ms, outcomes {times[2]} ms")
+
+  is_right = assessment.grades(:possible).size == grades.size
+    and borderline.size == grades.sum(grade => grade.limits.size)
+    and factor is not none
+    and outcomes.grades.size == grades.size
+    and outcomes.may_miss_all
+  if not is_right { fail WrongAnswer { scale: title } }
+}
