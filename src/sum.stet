@@ -56,10 +56,19 @@ pub spec fn value_of(quantity: Str, values: Values) -> Fraction {
 pub fn Sum.new() -> Sum { Sum { weights: Map() } }
 
 pub fn Sum.of(quantity: Str, weight: Number = Number.from_int(1)) -> Sum {
+  claim every values: Values {
+    result.at(values).equals(weight.value().times(value_of(quantity, values)))
+  }
+
   Sum().plus(quantity, weight)
 }
 
 pub fn Sum.plus(take self, quantity: Str, weight: Number = Number.from_int(1)) -> Sum {
+  claim every values: Values {
+    result.at(values)
+      .equals((old self).at(values).plus(weight.value().times(value_of(quantity, values))))
+  }
+
   @add(quantity, weight)
   self
 }
