@@ -38,6 +38,8 @@ pub Borderline is Shown {
 
 // Describes a limit whose standing is `possible`.
 pub fn describe(grade: Str, limit: Limit, readings: Readings) -> Borderline {
+  require limit.has_readings(readings)
+
   range = limit.sum.range(readings) catch _ { panic("each quantity has a reading") }
   margin = limit.margin(range.center())
 

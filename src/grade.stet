@@ -30,6 +30,11 @@ pub spec fn none_holds(grades: [Grade], values: Values) -> Bool {
   every grade in grades { not grade.holds(values) }
 }
 
+pub fn Grade.has_readings(self, readings: Readings) -> Bool {
+  @limits.all(limit => limit.has_readings(readings))
+}
+
+// Fails with the first quantity that has no reading.
 pub fn Grade.check_measured(self, readings: Readings) fails Unmeasured {
   claim succeeds == @is_measured_by(readings)
 

@@ -42,6 +42,11 @@ pub fn Limit.new(take sum: Sum, relation: Relation, take bound: Number, name: St
   Limit { sum, relation, bound, name }
 }
 
+// Whether each quantity that the limit names has been measured.
+pub fn Limit.has_readings(self, readings: Readings) -> Bool {
+  @sum.weights.all((quantity, _) => readings.intervals.has(quantity))
+}
+
 pub fn Limit.is_met(self, values: Values) -> Bool fails Unmeasured {
   claim if succeeds { result == @holds(values) }
 

@@ -23,8 +23,8 @@ pub spec fn Outcomes.are_true_of(self, grades: [Grade], readings: Readings) -> B
     }
 }
 
-// Each quantity that the grades name has to have a reading.
 pub fn possible_outcomes(grades: [Grade], readings: Readings) -> Outcomes {
+  require grades.all(grade => grade.has_readings(readings))
   claim result.are_true_of(grades, readings)
 
   var names = List<Text>()

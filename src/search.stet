@@ -1,7 +1,5 @@
 // Finds values within the readings that meet some limits and miss some grades, or shows that there
 // are none. The simplex method proposes each answer, and its evidence is checked here.
-//
-// Each quantity that a limit names has to have a reading.
 import ./consequence { consequence_of }
 import ./grade { Grade, none_holds }
 import ./limit { Limit, Standing, all_hold }
@@ -54,6 +52,8 @@ pub spec fn is_example(
 
 // Returns values that meet all of the limits and none of the avoided grades, if there are any.
 pub fn find_example(limits: [Limit], avoided: [Grade], readings: Readings) -> Values? {
+  require limits.all(limit => limit.has_readings(readings))
+  require avoided.all(grade => grade.has_readings(readings))
   claim match result {
     some(values) => is_example(values, limits, avoided, readings)
     none => every values: Values { not is_example(values, limits, avoided, readings) }

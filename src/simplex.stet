@@ -34,8 +34,9 @@ type Tableau { factor: Number, rows: List<Row> = [], axes: Map<Text, Axis> = Map
 // An amount of `constant + epsilons * epsilon`.
 type Room { constant: Integer, epsilons: Integer }
 
-// Each quantity that the limits name has to have a reading.
 pub fn propose(limits: [Limit], readings: Readings) -> Proposal {
+  require limits.all(limit => limit.has_readings(readings))
+
   var tableau = Tableau(limits, readings, Number.from_int(1))
   stuck = tableau.repair() else return :example(tableau.values())
   :conflict(tableau.multipliers(stuck))
@@ -44,6 +45,8 @@ pub fn propose(limits: [Limit], readings: Readings) -> Proposal {
 // Returns the least factor on the uncertainties at which the limits can hold together. They have to
 // be able to at some factor, and none may be strict.
 pub fn least_factor(limits: [Limit], readings: Readings) -> Number {
+  require limits.all(limit => limit.has_readings(readings))
+
   var tableau = Tableau(limits, readings, Number.from_int(0))
 
   // Each row that gets stuck shows how far the factor has to rise, and can't get stuck again.
