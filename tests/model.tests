@@ -1,11 +1,10 @@
 // A slow model of the rules, which shares no code with the package. It works in Ints, decides
 // whether limits can hold together by Fourier-Motzkin elimination, and tries every way to miss a
 // grade.
-import arrays
 import ../src/shorthand { SmallLimit, SmallReadings }
 
 // Says that weights · (x, y, z) <= bound, or < if it's strict.
-data Inequality { weights: [Int; 3], bound: Int, is_strict: Bool }
+data Inequality { weights: List<Int>, bound: Int, is_strict: Bool }
 
 // Whether some values within the readings meet the limits, and none of the missed grades.
 pub fn can_happen(
@@ -15,7 +14,7 @@ pub fn can_happen(
 ) -> Bool {
   var known = limits.map(inequality_of)
   for axis, (a, b) in readings.ends {
-    var weights = [0; 3]
+    var weights = List.filled(3, 0)
     weights[axis] = 1
     known.push(Inequality { weights, bound: max(a, b), is_strict: false })
     known.push(negation(Inequality { weights, bound: min(a, b), is_strict: true }))
@@ -31,7 +30,7 @@ fn can_miss(known: List<Inequality>, missed: [List<SmallLimit>]) -> Bool {
 }
 
 fn inequality_of(limit: SmallLimit) -> Inequality {
-  (weights, bound) = (arrays.map(limit.weights, weight => Int(weight)), limit.bound)
+  (weights, bound) = (limit.weights.map(weight => Int(weight)), limit.bound)
   match limit.relation {
     :under => Inequality { weights, bound, is_strict: true }
     :at_most => Inequality { weights, bound, is_strict: false }
@@ -42,7 +41,7 @@ fn inequality_of(limit: SmallLimit) -> Inequality {
 
 fn negation(of: Inequality) -> Inequality {
   Inequality {
-    weights: arrays.map(of.weights, weight => -weight),
+    weights: of.weights.map(weight => -weight),
     bound: -of.bound,
     is_strict: not of.is_strict,
   }
@@ -56,7 +55,7 @@ fn has_solution(inequalities: [Inequality]) -> Bool {
       for lower in left.filter(each => each.weights[axis] < 0) {
         (p, q) = (-lower.weights[axis], upper.weights[axis])
         next.push(Inequality {
-          weights: arrays.map([0, 1, 2], at => p * upper.weights[at] + q * lower.weights[at]),
+          weights: List.filled_by(3, at => p * upper.weights[at] + q * lower.weights[at]),
           bound: p * upper.bound + q * lower.bound,
           is_strict: upper.is_strict or lower.is_strict,
         })
