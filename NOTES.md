@@ -19,3 +19,17 @@
 6. The cautious verdict never awards a grade that the part might miss, and the lenient one never
    denies a grade that it might earn.
 7. Measuring as precisely as the package asks settles the matter, and nothing less would.
+
+## Other rules
+- Readings that only touch are consistent, and leave the one value that they share.
+- An inconsistent reading isn't remembered. A caller who catches the failure and carries on is
+  trusting the earlier readings.
+- Quantities vary independently within their intervals. One that's named twice has one value.
+- Every quantity that a limit names needs a reading, even if its weight is 0 or the verdict doesn't
+  depend on it. Readings of other quantities are allowed.
+- A grade with no limits always holds, and a scale with no grades awards none.
+- A margin is negative if the center of the readings misses the limit. At a margin of 0, only an
+  exact value settles it.
+- A possible grade's limits are listed as borderline even if a better grade is certain.
+- A number's text may have 5,000 significant digits and an exponent of that size, unless the caller
+  passes a larger `max_digits`. Arithmetic has no limit.

@@ -1,3 +1,97 @@
 # grading
 
-Grades things from measurements that have error ranges.
+A Stet package that applies threshold rules to measurements with error ranges. A part measured at
+9.98, give or take 0.05, may or may not be under a limit of 10. This says which grades are certain,
+possible or excluded, gives a cautious or a lenient verdict, and works out how much more precision
+would settle the matter. All of its arithmetic is exact.
+
+Add it to your project with `stet add PATH/TO/THIS/FOLDER lab/grading`.
+
+```stet
+import lab/grading { Grade, Interval, Limit, Number, Readings, Scale, Sum }
+
+fn main() {
+  scale = Scale([
+    Grade { name: "fine", limits: [Limit(Sum.of("length"), :under, Number("10"))] },
+    Grade { name: "rough", limits: [Limit(Sum.of("length"), :at_most, Number("10.5"))] },
+  ])
+
+  var readings = Readings()
+  readings.add("length", Interval.around(Number("9.98"), Number("0.05")))
+
+  assessment = scale.assess(readings)
+  Console.print(assessment.verdict(:cautious) else "no grade")
+  Console.print(assessment.verdict(:lenient) else "no grade")
+  for borderline in assessment.borderline() {
+    Console.print("{borderline}, and needs an uncertainty {borderline.needed}")
+  }
+}
+```
+
+That prints:
+
+    rough
+    fine
+    fine: length < 10 has a margin of 0.02, give or take 0.05, and needs an uncertainty under 0.02
+
+demo/main.stet goes on to weighted sums and repeated readings. `stet build demo/main.stet -o tmp/demo`
+builds it.
+
+## What you supply
+
+| Call | What it makes |
+|-|-|
+| `Number("9.98")`, `Number("5e-3")`, `Number("1/3")`, `Number.from_int(2)` | An exact number. Other text fails with `BadNumber`. |
+| `Sum.of("length").plus("width", weight)` | A weighted sum of quantities. A weight is 1 if you leave it out. |
+| `Limit(sum, relation, bound, name: "girth")` | A limit, whose relation is `:under`, `:at_most`, `:at_least` or `:over`. The name is optional. |
+| `Grade { name, limits }` | A grade, which holds where all of its limits do. |
+| `Scale(grades)` | Grades in order, with the best first. A repeated name fails with `DuplicateGrade`. |
+| `Interval(low, high)`, `Interval.around(center, uncertainty)`, `Interval.exactly(value)` | A reading, which includes both ends. A backward one fails with `EmptyInterval`. |
+| `readings.add(quantity, interval)` | Narrows a quantity to what all its readings share. If that's nothing, it fails with `Inconsistent`. |
+
+## What you get
+
+| Call | What it returns |
+|-|-|
+| `scale.assess(readings)` | An assessment. It fails with `Unmeasured` if a limit's quantity has no reading. |
+| `assessment.grades(:certain)`, or `:possible` or `:excluded` | The names of those grades. |
+| `assessment.findings` | Each grade's standing, with values that pass it and values that fail it, where there are any. |
+| `assessment.verdict(:cautious)` | The best grade that's certain, or none. |
+| `assessment.verdict(:lenient)` | The best grade that isn't excluded, or none. |
+| `assessment.is_settled()` | Whether the two verdicts agree. |
+| `assessment.borderline()` | Each open limit of a possible grade. It has the sum's `range`, the `margin` from its center to the bound, the uncertainty `needed` to settle it, and in `needed_alone`, the quantities that could settle it by themselves. |
+| `assessment.factor_to_settle()` | What every uncertainty has to be multiplied by to settle the verdict, such as "under 0.4". It's none if that's settled. |
+| `scale.outcomes(readings)` | The grades that could turn out to be the best that holds, and whether all could be missed. |
+
+A grade's limits are judged together, so it's excluded if each can be met but never all at once.
+Advice on precision supposes that the readings keep their centers. A new reading may fall nearer the
+limit, so assess again once you have it.
+
+## How large a scale can be
+
+An assessment takes under 0.1 s for 1,000 open tolerances or a sum of 10,000 terms, and about 45 s
+for 20,000 open tolerances. Limits that all share their quantities cost the most: 60 tight ones on
+30 quantities take 0.3 s, 100 on 50 take 7 s, and `factor_to_settle` takes about four times as long
+on those. At worst, the time for `outcomes` is exponential in the number of overlapping grades.
+
+## What's proved, checked and tested
+
+These are proved for every scale and all rational values, in any call that returns:
+- A grade is called certain exactly when it holds for every value within the intervals, and excluded
+  exactly when it holds for none.
+- Narrowing an interval, or adding a reading, never brings an excluded grade back, makes a certain
+  one doubtful or changes a settled verdict (proved.stet).
+- A reading is refused exactly when it shares no value with the earlier ones, and then nothing
+  changes. Otherwise just the shared values are kept.
+- The cautious verdict is the best grade that always holds, and the lenient one is the best that can.
+- The outcomes are exactly the grades that are the best to hold for some values.
+
+Those proofs rest on a check at run time. An unproved solver proposes either values that meet some
+limits or a reason why none can. Proved code checks that evidence on every call, and panics if it's
+wrong. That the solver's evidence always passes, and that the search ends, is only tested.
+
+These are only tested too:
+- Which limits are borderline. The tests compare that list, and the standings, verdicts and
+  outcomes, with an independent model.
+- The margins, and that the precision asked for is enough and no more than enough.
+- Reading and printing numbers, and `==` on them.

@@ -1,4 +1,8 @@
-// Grades things from measurements that have error ranges.
+// Grades things from measurements that have error ranges, in exact arithmetic.
+//
+// Build a `Scale` from grades and their limits, add each measurement to some `Readings`, and call
+// `scale.assess(readings)`. The `Assessment` says which grades are certain, possible or excluded,
+// and gives the verdict, the borderline limits and the precision that would settle them.
 
 pub module
 
