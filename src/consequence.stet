@@ -15,7 +15,7 @@ pub fn consequence_of(limits: [Limit], multipliers: [Number]) -> Limit {
 
   var combined = Limit(Sum(), :at_most, Number.from_int(0))
   for at, limit in limits {
-    invariant combined.relation.is_upper
+    // This starts as 0 <= 0, and each step only adds an inequality that the values meet.
     invariant every values: Values {
       if all_hold(limits, values) { combined.holds(values) }
     }

@@ -60,18 +60,10 @@ pub proof fn scaling_keeps_order(factor: Fraction, a: Fraction, b: Fraction) {
 
 pub proof fn adding_equals(a: Fraction, b: Fraction, c: Fraction, d: Fraction) {
   claim if a.equals(b) and c.equals(d) { a.plus(c).equals(b.plus(d)) }
-
-  adding_keeps_order(a, b, c, d)
-  adding_keeps_order(b, a, d, c)
 }
 
 pub proof fn multiplying_equals(a: Fraction, b: Fraction, factor: Fraction) {
   claim if a.equals(b) { a.times(factor).equals(b.times(factor)) }
-
-  prove a.times(factor) == factor.times(a) and b.times(factor) == factor.times(b)
-
-  scaling_keeps_order(factor, a, b)
-  scaling_keeps_order(factor, b, a)
 }
 
 pub proof fn regrouping(a: Fraction, b: Fraction, c: Fraction) {

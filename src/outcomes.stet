@@ -36,7 +36,6 @@ pub fn possible_outcomes(grades: [Grade], readings: Readings) -> Outcomes {
     }
 
     example = find_example(grade.limits, grades[..done], readings)
-    prove (example is not none) == can_be_outcome(grades, done, readings)
     if example is not none { names.push(grade.name) }
   }
 

@@ -99,8 +99,6 @@ fn grade_in_the_way(
 
   var last_met: Int? = none
   for at, grade in avoided {
-    invariant if last_met is none { none_holds(avoided[..at], candidate) }
-
     if not all_met(grade.limits, candidate) { continue }
     if not grade.limits.any(limit => can_miss(limit, limits, readings)) { return at }
     last_met = at

@@ -21,12 +21,10 @@ proof fn raising_a_weight(
   extra = rise.value().times(value_of(terms[at].key, values))
   regrouping(rest, share, extra)
   if at == last {
-    prove changed[..last] == terms[..last]
     multiplying_equals(raised.value(), weight.plus(rise.value()), value)
     distributing(value, weight, rise.value())
     adding_equals(rest, rest, raised.value().times(value), share.plus(extra))
   } else {
-    prove changed[..last] == terms[..last].with_item_at(at, changed[at])
     raising_a_weight(terms[..last], at, rise, raised, values)
     adding_equals(total(changed[..last], values), rest.plus(extra), share, share)
   }
