@@ -36,6 +36,11 @@ test "only the open limits of open grades are borderline" {
   ]
 }
 
+test "a possible grade's limits are borderline even if a better grade is certain" {
+  assessment = assess(grades_of(["x < 1", "x < 5", "x > 1", "", "x < 1"]), measured("x 0 2"))
+  expect assessment.borderline().map(each => each.grade) == ["A", "C", "E"]
+}
+
 fn factor_for(grades: [Str], readings: Str) -> Text? {
   "{try assess(grades_of(grades), measured(readings)).factor_to_settle()}"
 }

@@ -1,7 +1,8 @@
 // Tries the package's rules on generated scales, through the names that a user sees.
-import grading { Assessment, Grade, Number, Readings, Relation, Scale, Standing }
+import grading { Grade, Relation, Scale, Standing }
 import random
 import ../src/shorthand { SmallLimit, SmallReadings }
+import ./advice { expect_true_advice }
 import ./model { can_happen }
 
 // The model's time is exponential in these sizes.
@@ -35,25 +36,6 @@ fn expect_same_as_model(grades: [List<SmallLimit>], readings: SmallReadings) {
   expect found.grades == outcomes and found.may_miss_all == can_happen([], grades, readings)
 }
 
-fn expect_factor_is_just_enough(scale: Scale, readings: Readings) {
-  hair = Number("1e-12")
-  (enough, too_much) = match scale.assess(readings).factor_to_settle() {
-    some(:at_most(factor)) => (factor, factor.add(hair))
-    some(:under(factor)) => (factor.sub(hair), factor)
-    none => {
-      expect policies_agree(scale.assess(readings))
-      return
-    }
-  }
-
-  expect policies_agree(scale.assess(readings.with_uncertainty_times(enough)))
-  expect not policies_agree(scale.assess(readings.with_uncertainty_times(too_much)))
-}
-
-fn policies_agree(assessment: Assessment) -> Bool {
-  assessment.verdict(:cautious) == assessment.verdict(:lenient)
-}
-
 fn expect_borderline_as_in_model(limits: List<SmallLimit>, readings: SmallReadings) {
   open = if can_happen(limits, [], readings) {
     limits.filter(limit => can_happen([], [[limit]], readings))
@@ -67,7 +49,7 @@ fn expect_borderline_as_in_model(limits: List<SmallLimit>, readings: SmallReadin
 
 fn expect_rules(grades: [List<SmallLimit>], readings: SmallReadings) {
   expect_same_as_model(grades, readings)
-  expect_factor_is_just_enough(scale_of(grades), readings.build())
+  expect_true_advice(scale_of(grades), readings.build())
   for limits in grades { expect_borderline_as_in_model(limits, readings) }
 }
 
