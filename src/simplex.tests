@@ -1,4 +1,6 @@
+import random
 import ./consequence { consequence_of }
+import ./drawn { draw_limit, draw_number, draw_readings, draw_values }
 import ./shorthand { SmallLimit, SmallReadings, limits_of, measured }
 
 // Checks the evidence for the answer too.
@@ -35,4 +37,45 @@ test "every answer comes with sound evidence" (limits: List<SmallLimit>, reading
     kept.push(limit.build())
     if not can_all_hold(kept, readings.build()) { _ = kept.pop() }
   }
+}
+
+test "the evidence is sound for decimals and fractions, on up to ten quantities" (seed: u32) {
+  var rng = random.new(seed), kept = List<Limit>()
+  readings = draw_readings(edit rng, rng.below(10) + 1)
+  tied = draw_values(edit rng, readings)
+  for _ in 0..readings.intervals.size + 6 {
+    kept.push(draw_limit(edit rng, readings, tied))
+    if not can_all_hold(kept, readings) { _ = kept.pop() }
+  }
+}
+
+// Draws limits that some values within the readings meet.
+fn draw_possible_limits(edit rng: random.Rng, readings: Readings) -> List<Limit> {
+  hidden = draw_values(edit rng, readings)
+  List.filled_by(rng.below(readings.intervals.size + 6) + 1, _ => {
+    limit = draw_limit(edit rng, readings, hidden)
+    if limit.is_met(hidden) { limit } else { limit.negated() }
+  })
+}
+
+test "a planted example is found, and so is a planted conflict" (seed: u32) {
+  var rng = random.new(seed)
+  readings = draw_readings(edit rng, rng.below(10) + 1)
+  limits = draw_possible_limits(edit rng, readings)
+  expect can_all_hold(limits, readings)
+
+  implied = consequence_of(limits, limits.map(_ => draw_number(edit rng).abs()))
+  expect can_all_hold(limits + [implied], readings)
+  expect not can_all_hold(limits + [implied.negated()], readings)
+}
+
+test "limits can hold at their least factor, and not below it" (seed: u32) {
+  var rng = random.new(seed)
+  readings = draw_readings(edit rng, rng.below(10) + 1)
+  limits = draw_possible_limits(edit rng, readings).filter(limit => not limit.relation.is_strict)
+  least = least_factor(limits, readings)
+  expect can_all_hold(limits, readings.with_uncertainty_times(least))
+
+  just_below = readings.with_uncertainty_times(least.mul(Number("0.999999999999")))
+  expect can_all_hold(limits, just_below) == (least.sign() == 0)
 }

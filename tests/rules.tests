@@ -1,6 +1,7 @@
 // Tries the package's rules on generated scales, through the names that a user sees.
 import grading { Grade, Relation, Scale, Standing }
 import random
+import ../src/drawn { draw_limit, draw_readings, draw_values }
 import ../src/shorthand { SmallLimit, SmallReadings }
 import ./advice { expect_true_advice }
 import ./model { can_happen }
@@ -72,4 +73,27 @@ fn random_limit(edit rng: random.Rng) -> SmallLimit {
     relation: Relation.all[rng.below(4)],
     bound: rng.below(7) - 3,
   }
+}
+
+test "the rules hold for decimals and fractions, on up to six quantities" (seed: u32) {
+  var rng = random.new(seed)
+  readings = draw_readings(edit rng, rng.below(6) + 1)
+  truth = draw_values(edit rng, readings)
+  scale = Scale(List.filled_by(rng.below(4) + 1, at => Grade {
+    name: "{at}",
+    limits: List.filled_by(rng.below(4) + 1, _ => draw_limit(edit rng, readings, truth)),
+  }))
+
+  for finding in scale.assess(readings).findings {
+    is_met = finding.grade.limits.all(limit => limit.is_met(truth))
+    expect finding.standing != if is_met { :excluded } else { :certain }
+  }
+
+  outcomes = scale.outcomes(readings)
+  match scale.grades.first_where(grade => grade.limits.all(limit => limit.is_met(truth))) {
+    some(earned) => expect outcomes.grades.has(earned.name)
+    none => expect outcomes.may_miss_all
+  }
+
+  expect_true_advice(scale, readings)
 }
