@@ -1,6 +1,6 @@
 // Adds limits together. Several limits may each be possible and yet never hold at once, and then
 // some sum of their multiples is a single limit that's plainly excluded (Farkas' lemma).
-import ./fraction { adding_keeps_order, scaling_keeps_order, whole }
+import ./fraction { adding_keeps_order, over_one_bottom, scaling_keeps_order, whole }
 import ./limit { Limit, all_hold }
 import ./number { Number }
 import ./readings { Values }
@@ -40,7 +40,10 @@ fn add_multiple(edit combined: Limit, limit: Limit, multiplier: Number) {
   combined.bound = combined.bound.add(extra)
   if limit.relation.is_strict { combined.relation = :under }
 
-  prove limit.relation.is_upper or factor.value().below(whole(0))
+  prove limit.relation.is_upper or factor.value().below(whole(0)) by {
+    over_one_bottom([multiplier.value()])
+  }
+
   prove every values: Values {
     if (old combined).holds(values) and limit.holds(values) { combined.holds(values) }
   } by {

@@ -33,8 +33,8 @@ pub fn Interval.new(take low: Number, take high: Number) -> Interval fails Empty
 // Returns the center, give or take the uncertainty. It fails if the uncertainty is negative.
 pub fn Interval.around(center: Number, uncertainty: Number) -> Interval fails EmptyInterval {
   claim if succeeds {
-    result.low.value().equals(center.value().plus(whole(-1).times(uncertainty.value())))
-      and result.high.value().equals(center.value().plus(uncertainty.value()))
+    result.low.value() == center.value().minus(uncertainty.value())
+      and result.high.value() == center.value().plus(uncertainty.value())
   }
 
   Interval(center.sub(uncertainty), center.add(uncertainty))

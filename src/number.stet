@@ -5,7 +5,9 @@ part number_text
 
 import big { Integer }
 import decimal
-import ./fraction { Fraction, whole }
+import ./fraction {
+  Fraction, adding_ratios, canceling, comparing_ratios, multiplying_ratios, quotient, whole,
+}
 
 // Always in lowest terms, so that `==` compares values.
 pub type Number { pub readonly numerator: Integer, pub readonly denominator: Integer }
@@ -13,9 +15,7 @@ pub type Number { pub readonly numerator: Integer, pub readonly denominator: Int
 
 Number is Equal
 
-pub spec fn Number.value(self) -> Fraction {
-  Fraction { top: @numerator.value(), bottom: @denominator.value() }
-}
+pub spec fn Number.value(self) -> Fraction { quotient(@numerator.value(), @denominator.value()) }
 
 pub fn Number.from_int(n: Int) -> Number {
   claim result.value() == whole(n)
@@ -33,8 +33,9 @@ pub fn Number.from_ratio(numerator: Integer, denominator: Integer) -> Number? {
 }
 
 pub fn Number.add(self, other: Number) -> Number {
-  claim result.value().equals(@value().plus(other.value()))
+  claim result.value() == @value().plus(other.value())
 
+  proof on_ratios(self, other)
   numerator = @numerator.mul(other.denominator).add(other.numerator.mul(@denominator))
   reduced(numerator, @denominator.mul(other.denominator))
 }
@@ -42,8 +43,9 @@ pub fn Number.add(self, other: Number) -> Number {
 pub fn Number.sub(self, other: Number) -> Number { @add(other.neg()) }
 
 pub fn Number.mul(self, other: Number) -> Number {
-  claim result.value().equals(@value().times(other.value()))
+  claim result.value() == @value().times(other.value())
 
+  proof on_ratios(self, other)
   reduced(@numerator.mul(other.numerator), @denominator.mul(other.denominator))
 }
 
@@ -53,8 +55,9 @@ pub fn Number.div(self, divisor: Number) -> Number? {
 }
 
 pub fn Number.neg(self) -> Number {
-  claim result.value() == whole(-1).times(@value())
+  claim result.value() == @value().negated()
 
+  proof multiplying_ratios(-1, 1, @numerator.value(), @denominator.value())
   Number { numerator: @numerator.neg(), denominator: copy @denominator }
 }
 
@@ -67,6 +70,7 @@ pub fn Number.compare(self, other: Number) -> Int {
   claim (result <= 0) == @value().at_most(other.value())
   claim (result >= 0) == other.value().at_most(@value())
 
+  proof on_ratios(self, other)
   @numerator.mul(other.denominator).compare(other.numerator.mul(@denominator))
 }
 
@@ -75,6 +79,7 @@ pub fn Number.sign(self) -> Int {
   claim (result <= 0) == @value().at_most(whole(0))
   claim (result >= 0) == whole(0).at_most(@value())
 
+  proof comparing_ratios(0, 1, @numerator.value(), @denominator.value())
   @numerator.compare(Integer.from_int(0))
 }
 
@@ -88,13 +93,12 @@ pub fn Number.max(self, other: Number) -> Number {
 
 fn reduced(numerator: Integer, denominator: Integer) -> Number {
   proved require denominator.value() > 0
-  claim result.value().equals(Fraction { top: numerator.value(), bottom: denominator.value() })
+  claim result.value() == quotient(numerator.value(), denominator.value())
 
   common = numerator.magnitude.gcd(denominator.magnitude).to_integer()
-  Number {
-    numerator: exact_quotient(numerator, common),
-    denominator: exact_quotient(denominator, common),
-  }
+  (top, bottom) = (exact_quotient(numerator, common), exact_quotient(denominator, common))
+  proof canceling(top.value(), bottom.value(), common.value())
+  Number { numerator: top, denominator: bottom }
 }
 
 // Divides a number by one of its factors.
@@ -104,4 +108,17 @@ pub fn exact_quotient(multiple: Integer, factor: Integer) -> Integer {
   division = multiple.div_rem_truncated(factor) else panic("a factor isn't 0")
   if not division.remainder.is_zero() { panic("a factor leaves no remainder") }
   division.quotient
+}
+
+proof fn on_ratios(x: Number, y: Number) {
+  spec (a, b) = (x.numerator.value(), x.denominator.value())
+  spec (c, d) = (y.numerator.value(), y.denominator.value())
+  claim x.value().plus(y.value()) == quotient(a * d + c * b, b * d)
+  claim x.value().times(y.value()) == quotient(a * c, b * d)
+  claim x.value().at_most(y.value()) == (a * d <= c * b)
+  claim y.value().at_most(x.value()) == (c * b <= a * d)
+
+  adding_ratios(a, b, c, d)
+  multiplying_ratios(a, b, c, d)
+  comparing_ratios(a, b, c, d)
 }

@@ -2,7 +2,7 @@
 
 part sum_lemmas
 
-import ./fraction { Fraction, adding_equals, distributing, multiplying_equals, regrouping, whole }
+import ./fraction { Fraction, distributing, over_one_bottom, zero_and_one, regrouping, whole }
 import ./interval { Interval }
 import ./number { Number }
 import ./readings { Readings, Values }
@@ -53,20 +53,25 @@ pub spec fn value_of(quantity: Str, values: Values) -> Fraction {
 }
 
 // Returns the sum of nothing, which is 0.
-pub fn Sum.new() -> Sum { Sum { weights: Map() } }
+pub fn Sum.new() -> Sum {
+  claim every values: Values { result.at(values) == whole(0) }
+
+  Sum { weights: Map() }
+}
 
 pub fn Sum.of(quantity: Str, weight: Number = Number.from_int(1)) -> Sum {
   claim every values: Values {
-    result.at(values).equals(weight.value().times(value_of(quantity, values)))
+    result.at(values) == weight.value().times(value_of(quantity, values))
   }
 
+  prove every a: Fraction { whole(0).plus(a) == a } by { over_one_bottom([a]) }
   Sum().plus(quantity, weight)
 }
 
 pub fn Sum.plus(take self, quantity: Str, weight: Number = Number.from_int(1)) -> Sum {
   claim every values: Values {
     result.at(values)
-      .equals((old self).at(values).plus(weight.value().times(value_of(quantity, values))))
+      == (old self).at(values).plus(weight.value().times(value_of(quantity, values)))
   }
 
   @add(quantity, weight)
@@ -75,7 +80,7 @@ pub fn Sum.plus(take self, quantity: Str, weight: Number = Number.from_int(1)) -
 
 pub fn Sum.add(edit self, quantity: Str, weight: Number) {
   claim every values: Values {
-    @at(values).equals((old self).at(values).plus(weight.value().times(value_of(quantity, values))))
+    @at(values) == (old self).at(values).plus(weight.value().times(value_of(quantity, values)))
   }
 
   spec terms = @weights.entry_list()
@@ -87,7 +92,7 @@ pub fn Sum.add(edit self, quantity: Str, weight: Number) {
   combined = @weights.value_at(at).add(weight)
   prove every values: Values {
     total(terms.with_item_at(at, MapEntry { key: terms[at].key, value: combined }), values)
-      .equals(total(terms, values).plus(weight.value().times(value_of(quantity, values))))
+      == total(terms, values).plus(weight.value().times(value_of(quantity, values)))
   } by {
     raising_a_weight(terms, at, weight, combined, values)
   }
@@ -98,52 +103,36 @@ pub fn Sum.add(edit self, quantity: Str, weight: Number) {
 // Adds each of the other sum's terms, times the factor.
 pub fn Sum.add_multiple(edit self, other: Sum, factor: Number) {
   claim every values: Values {
-    @at(values).equals((old self).at(values).plus(factor.value().times(other.at(values))))
+    @at(values) == (old self).at(values).plus(factor.value().times(other.at(values)))
   }
 
+  proof zero_and_one(factor.value())
   terms = other.weights.entry_list()
   for done, term in terms {
     invariant every values: Values {
-      @at(values)
-        .equals((old self).at(values).plus(factor.value().times(total(terms[..done], values))))
+      @at(values) == (old self).at(values).plus(factor.value().times(total(terms[..done], values)))
     }
 
-    spec before = self
-    weight = factor.mul(term.value)
-    @add(term.key, weight)
+    @add(term.key, factor.mul(term.value))
     prove every values: Values {
       @at(values)
-        .equals((old self).at(values).plus(factor.value().times(total(terms[..done + 1], values))))
+        == (old self).at(values).plus(factor.value().times(total(terms[..done + 1], values)))
     } by {
-      scaling_the_last_term(
-        (old self).at(values),
-        before.at(values),
-        factor.value(),
-        terms[..done + 1],
-        weight.value(),
-        values,
-      )
+      scaling_the_last_term((old self).at(values), factor.value(), terms[..done + 1], values)
     }
   }
 }
 
 pub fn Sum.evaluate(self, values: Values) -> Number fails Unmeasured {
-  claim if succeeds { result.value().equals(@at(values)) }
+  claim if succeeds { result.value() == @at(values) }
 
   terms = @weights.entry_list()
   var so_far = Number.from_int(0)
   for done, term in terms {
-    invariant so_far.value().equals(total(terms[..done], values))
+    invariant so_far.value() == total(terms[..done], values)
 
     number = values.get(term.key) else fail Unmeasured { quantity: term.key }
-    product = term.value.mul(number)
-    proof adding_equals(
-      so_far.value(),
-      total(terms[..done], values),
-      product.value(),
-      term.value.value().times(number.value()),
-    )
-    so_far = so_far.add(product)
+    so_far = so_far.add(term.value.mul(number))
   }
 
   so_far
