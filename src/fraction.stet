@@ -40,6 +40,21 @@ pub spec fn Fraction.negated(self) -> Fraction { whole(-1).times(self) }
 
 pub spec fn Fraction.minus(self, other: Fraction) -> Fraction { @plus(other.negated()) }
 
+pub spec fn Fraction.abs(self) -> Fraction {
+  if whole(0).at_most(self) { self } else { @negated() }
+}
+
+pub spec fn Fraction.half(self) -> Fraction {
+  opaque
+
+  claim result.plus(result) == self
+
+  is_its_own_ratio(self)
+  adding_ratios(@top, 2 * @bottom, @top, 2 * @bottom)
+  canceling(@top, @bottom, 4 * @bottom)
+  quotient(@top, 2 * @bottom)
+}
+
 spec fn gcd(a: Int, b: Int) -> Int {
   opaque
 

@@ -1,5 +1,8 @@
 // The values that a measured quantity may really have.
-import ./fraction { Fraction, adding_keeps_order, scaling_keeps_order, whole }
+import ./fraction {
+  Fraction, adding_keeps_order, adding_ratios, commuting, distributing, over_one_bottom,
+  zero_and_one, scaling_keeps_order, whole,
+}
 import ./number { Number }
 
 // Both ends are included.
@@ -22,6 +25,22 @@ pub spec fn Interval.contains(self, value: Fraction) -> Bool {
   @low.value().at_most(value) and value.at_most(@high.value())
 }
 
+// Claims call an interval's center its midpoint, and its uncertainty its radius.
+pub spec fn Interval.midpoint(self) -> Fraction {
+  opaque
+  @low.value().plus(@high.value()).half()
+}
+
+pub spec fn Interval.radius(self) -> Fraction {
+  opaque
+  @high.value().minus(@low.value()).half()
+}
+
+// Whether this is the center, give or take the uncertainty.
+pub spec fn Interval.is_around(self, center: Fraction, uncertainty: Fraction) -> Bool {
+  @low.value() == center.minus(uncertainty) and @high.value() == center.plus(uncertainty)
+}
+
 pub fn Interval.new(take low: Number, take high: Number) -> Interval fails EmptyInterval {
   claim succeeds == (old low).value().at_most((old high).value())
   claim if succeeds { result.low == old low and result.high == old high }
@@ -32,20 +51,40 @@ pub fn Interval.new(take low: Number, take high: Number) -> Interval fails Empty
 
 // Returns the center, give or take the uncertainty. It fails if the uncertainty is negative.
 pub fn Interval.around(center: Number, uncertainty: Number) -> Interval fails EmptyInterval {
+  claim succeeds == whole(0).at_most(uncertainty.value())
+  claim if succeeds { result.is_around(center.value(), uncertainty.value()) }
   claim if succeeds {
-    result.low.value() == center.value().minus(uncertainty.value())
-      and result.high.value() == center.value().plus(uncertainty.value())
+    result.midpoint() == center.value() and result.radius() == uncertainty.value()
+  } by {
+    has_one_center(result, center.value(), uncertainty.value())
   }
 
+  proof over_one_bottom([center.value(), uncertainty.value()])
   Interval(center.sub(uncertainty), center.add(uncertainty))
 }
 
-pub fn Interval.exactly(value: Number) -> Interval { Interval { low: value, high: value } }
+pub fn Interval.exactly(value: Number) -> Interval {
+  claim result.low == value and result.high == value
+  claim result.midpoint() == value.value() and result.radius() == whole(0) by {
+    over_one_bottom([value.value()])
+    has_one_center(result, value.value(), whole(0))
+  }
 
-pub fn Interval.center(self) -> Number { half(@low.add(@high)) }
+  Interval { low: value, high: value }
+}
+
+pub fn Interval.center(self) -> Number {
+  claim result.value() == @midpoint()
+
+  half(@low.add(@high))
+}
 
 // The distance from the center to either end.
-pub fn Interval.uncertainty(self) -> Number { half(@high.sub(@low)) }
+pub fn Interval.uncertainty(self) -> Number {
+  claim result.value() == @radius()
+
+  half(@high.sub(@low))
+}
 
 pub fn Interval.has(self, number: Number) -> Bool {
   claim result == @contains(number.value())
@@ -91,4 +130,35 @@ pub fn Interval.mul(self, factor: Number) -> Interval {
   Interval { low: at_low.min(at_high), high: at_low.max(at_high) }
 }
 
-fn half(number: Number) -> Number { number.div(Number.from_int(2)) else panic("2 isn't 0") }
+fn half(number: Number) -> Number {
+  claim result.value() == number.value().half() by {
+    adding_ratios(1, 1, 1, 1)
+    distributing(result.value(), whole(1), whole(1))
+    zero_and_one(result.value())
+    over_one_bottom([result.value(), number.value().half()])
+  }
+
+  number.div(Number.from_int(2)) else panic("2 isn't 0")
+}
+
+pub proof fn lies_around_its_midpoint(interval: Interval) {
+  claim interval.is_around(interval.midpoint(), interval.radius())
+  claim whole(0).at_most(interval.radius())
+
+  unfold interval.midpoint()
+  unfold interval.radius()
+  over_one_bottom([
+    interval.low.value(),
+    interval.high.value(),
+    interval.midpoint(),
+    interval.radius(),
+  ])
+}
+
+proof fn has_one_center(interval: Interval, center: Fraction, uncertainty: Fraction) {
+  require interval.is_around(center, uncertainty)
+  claim interval.midpoint() == center and interval.radius() == uncertainty
+
+  lies_around_its_midpoint(interval)
+  over_one_bottom([center, uncertainty, interval.midpoint(), interval.radius()])
+}

@@ -25,6 +25,11 @@ pub fn Number.from_int(n: Int) -> Number {
 
 // Returns none if the denominator is 0.
 pub fn Number.from_ratio(numerator: Integer, denominator: Integer) -> Number? {
+  claim (result is none) == (denominator.value() == 0)
+  claim if result is some(number) {
+    number.numerator.value() * denominator.value() == numerator.value() * number.denominator.value()
+  }
+
   match denominator.compare(Integer.from_int(0)) {
     0 => none
     1 => reduced(numerator, denominator)
@@ -40,7 +45,11 @@ pub fn Number.add(self, other: Number) -> Number {
   reduced(numerator, @denominator.mul(other.denominator))
 }
 
-pub fn Number.sub(self, other: Number) -> Number { @add(other.neg()) }
+pub fn Number.sub(self, other: Number) -> Number {
+  claim result.value() == @value().minus(other.value())
+
+  @add(other.neg())
+}
 
 pub fn Number.mul(self, other: Number) -> Number {
   claim result.value() == @value().times(other.value())
@@ -51,7 +60,14 @@ pub fn Number.mul(self, other: Number) -> Number {
 
 // Returns none if the divisor is 0.
 pub fn Number.div(self, divisor: Number) -> Number? {
-  Number.from_ratio(@numerator.mul(divisor.denominator), @denominator.mul(divisor.numerator))
+  claim (result is none) == (divisor.value() == whole(0))
+  claim if result is some(number) { number.value().times(divisor.value()) == @value() }
+
+  proof comparing_ratios(0, 1, divisor.numerator.value(), divisor.denominator.value())
+  number =
+    try Number.from_ratio(@numerator.mul(divisor.denominator), @denominator.mul(divisor.numerator))
+  proof multiplying_back(number, divisor, self)
+  number
 }
 
 pub fn Number.neg(self) -> Number {
@@ -62,6 +78,10 @@ pub fn Number.neg(self) -> Number {
 }
 
 pub fn Number.abs(self) -> Number {
+  claim result.value() == @value().abs()
+
+  proof comparing_ratios(0, 1, @numerator.value(), @denominator.value())
+  proof multiplying_ratios(-1, 1, @numerator.value(), @denominator.value())
   Number { numerator: @numerator.abs(), denominator: @denominator }
 }
 
@@ -94,6 +114,8 @@ pub fn Number.max(self, other: Number) -> Number {
 fn reduced(numerator: Integer, denominator: Integer) -> Number {
   proved require denominator.value() > 0
   claim result.value() == quotient(numerator.value(), denominator.value())
+  claim result.numerator.value() * denominator.value()
+    == numerator.value() * result.denominator.value()
 
   common = numerator.magnitude.gcd(denominator.magnitude).to_integer()
   (top, bottom) = (exact_quotient(numerator, common), exact_quotient(denominator, common))
@@ -121,4 +143,16 @@ proof fn on_ratios(x: Number, y: Number) {
   adding_ratios(a, b, c, d)
   multiplying_ratios(a, b, c, d)
   comparing_ratios(a, b, c, d)
+}
+
+proof fn multiplying_back(share: Number, divisor: Number, dividend: Number) {
+  spec top = share.numerator.value() * divisor.numerator.value()
+  spec bottom = share.denominator.value() * divisor.denominator.value()
+
+  require top * dividend.denominator.value() == dividend.numerator.value() * bottom
+
+  claim share.value().times(divisor.value()) == dividend.value()
+
+  on_ratios(share, divisor)
+  comparing_ratios(top, bottom, dividend.numerator.value(), dividend.denominator.value())
 }

@@ -1,5 +1,5 @@
 // What's known of the quantities of one thing, after any number of readings.
-import ./interval { Interval }
+import ./interval { Interval, lies_around_its_midpoint }
 import ./number { Number }
 import ./fraction { Fraction }
 
@@ -33,6 +33,18 @@ pub spec fn lies_in(values: Values, quantity: Str, interval: Interval) -> Bool {
   values.get(quantity) is some(number) and interval.contains(number.value())
 }
 
+// Whether these readings have the centers of the others, and each uncertainty times the factor.
+pub spec fn Readings.is_scaling_of(self, other: Readings, factor: Fraction) -> Bool {
+  every quantity: Text {
+    match other.intervals.get(quantity) {
+      some(before) => @intervals.get(quantity) is some(after)
+        and after.midpoint() == before.midpoint()
+        and after.radius() == before.radius().times(factor)
+      none => not @intervals.has(quantity)
+    }
+  }
+}
+
 // Narrows a quantity by a reading. One that's inconsistent is refused, and changes nothing.
 pub fn Readings.add(edit self, quantity: Str, reading: Interval) fails Inconsistent {
   claim fails
@@ -63,6 +75,10 @@ pub fn Readings.has(self, values: Values) -> Bool {
 }
 
 pub fn Readings.centers(self) -> Values {
+  claim every quantity, interval in @intervals {
+    result.get(quantity) is some(number) and number.value() == interval.midpoint()
+  }
+
   var values = Values()
   for quantity, interval in @intervals { values[quantity] = interval.center() }
   values
@@ -71,6 +87,7 @@ pub fn Readings.centers(self) -> Values {
 // Returns readings with the same centers, and each uncertainty multiplied by the factor.
 pub fn Readings.with_uncertainty_times(self, factor: Number) -> Readings {
   require factor.sign() >= 0
+  claim result.is_scaling_of(self, factor.value())
 
   var intervals = Map<Text, Interval>()
   for quantity, interval in @intervals {
