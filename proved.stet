@@ -1,5 +1,11 @@
 // Laws about several calls. This file is only here for its proofs, and users can't import it.
-import ./grading { Assessment, Interval, Readings, Scale, Values }
+
+part proofs/witnesses
+
+import ./grading { Assessment, Fraction, Interval, Limit, Number, Readings, Scale, Sum, Values }
+import ./src/fraction { over_one_bottom, whole, zero_and_one }
+import ./src/interval { lies_around_its_midpoint, multiplying_the_ends }
+import ./src/sum { total, total_midpoint, total_radius, value_of }
 
 // Each interval of the wide readings contains the one that the narrow readings have.
 pub spec fn is_narrowing(wide: Readings, narrow: Readings) -> Bool {
@@ -61,4 +67,28 @@ pub proof fn the_verdicts_enclose_the_truth(assessment: Assessment, truth: Value
   claim every at, finding in assessment.findings {
     if finding.grade.holds(truth) { assessment.rank(:lenient) <= at }
   }
+}
+
+// `Sum.range` claims that the sum stays within it, and this that no narrower range would do.
+pub fn a_sum_can_reach_both_ends_of_its_range(sum: Sum, readings: Readings) -> ProofOnly<Bool> {
+  claim if succeeds { result }
+
+  range = sum.range(readings)
+  (lowest, highest) = (corner(sum, readings, :low), corner(sum, readings, :high))
+  proof lies_around_its_midpoint(range)
+  proof_only(
+    readings.allow(lowest)
+      and sum.at(lowest) == range.low.value()
+      and readings.allow(highest)
+      and sum.at(highest) == range.high.value()
+  )
+}
+
+pub fn an_open_limit_could_go_either_way(limit: Limit, readings: Readings) {
+  spec may_hold = any values: Values { readings.allow(values) and limit.holds(values) }
+  spec may_fail = any values: Values { readings.allow(values) and not limit.holds(values) }
+  claim if succeeds { limit.is_open(readings) == (may_hold and may_fail) }
+
+  _ = limit.standing(readings)
+  _ = (corner(limit.sum, readings, :low), corner(limit.sum, readings, :high))
 }

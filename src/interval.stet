@@ -1,6 +1,9 @@
 // The values that a measured quantity may really have.
+
+part interval_lemmas
+
 import ./fraction {
-  Fraction, adding_keeps_order, adding_ratios, commuting, distributing, over_one_bottom,
+  Fraction, adding_keeps_order, adding_ratios, negating_a_product, distributing, over_one_bottom,
   zero_and_one, scaling_keeps_order, whole,
 }
 import ./number { Number }
@@ -113,6 +116,14 @@ pub fn Interval.add(self, other: Interval) -> Interval {
     adding_keeps_order(a, @high.value(), b, other.high.value())
   }
 
+  claim result.midpoint() == @midpoint().plus(other.midpoint())
+      and result.radius() == @radius().plus(other.radius()) by {
+    lies_around_its_midpoint(self)
+    lies_around_its_midpoint(other)
+    over_one_bottom([@midpoint(), @radius(), other.midpoint(), other.radius()])
+    has_one_center(result, @midpoint().plus(other.midpoint()), @radius().plus(other.radius()))
+  }
+
   proof adding_keeps_order(@low.value(), @high.value(), other.low.value(), other.high.value())
   Interval { low: @low.add(other.low), high: @high.add(other.high) }
 }
@@ -124,6 +135,12 @@ pub fn Interval.mul(self, factor: Number) -> Interval {
   } by {
     scaling_keeps_order(factor.value(), @low.value(), a)
     scaling_keeps_order(factor.value(), a, @high.value())
+  }
+
+  claim result.midpoint() == factor.value().times(@midpoint())
+      and result.radius() == factor.value().abs().times(@radius()) by {
+    multiplying_the_ends(self, factor.value())
+    has_one_center(result, factor.value().times(@midpoint()), factor.value().abs().times(@radius()))
   }
 
   (at_low, at_high) = (factor.mul(@low), factor.mul(@high))
@@ -139,26 +156,4 @@ fn half(number: Number) -> Number {
   }
 
   number.div(Number.from_int(2)) else panic("2 isn't 0")
-}
-
-pub proof fn lies_around_its_midpoint(interval: Interval) {
-  claim interval.is_around(interval.midpoint(), interval.radius())
-  claim whole(0).at_most(interval.radius())
-
-  unfold interval.midpoint()
-  unfold interval.radius()
-  over_one_bottom([
-    interval.low.value(),
-    interval.high.value(),
-    interval.midpoint(),
-    interval.radius(),
-  ])
-}
-
-proof fn has_one_center(interval: Interval, center: Fraction, uncertainty: Fraction) {
-  require interval.is_around(center, uncertainty)
-  claim interval.midpoint() == center and interval.radius() == uncertainty
-
-  lies_around_its_midpoint(interval)
-  over_one_bottom([center, uncertainty, interval.midpoint(), interval.radius()])
 }

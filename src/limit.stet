@@ -1,5 +1,6 @@
 // A limit on a weighted sum, and whether the readings meet it.
 import ./fraction { Fraction }
+import ./interval { lies_around_its_midpoint }
 import ./number { Number }
 import ./readings { Readings, Values }
 import ./sum { Sum, Unmeasured }
@@ -24,14 +25,27 @@ pub Limit is Shown {
 // Whether something holds for all, only some or none of the values that the readings allow.
 pub type Standing = certain | possible | excluded
 
-pub spec fn Limit.holds(self, values: Values) -> Bool {
-  (amount, bound) = (@sum.at(values), @bound.value())
+pub spec fn Limit.holds(self, values: Values) -> Bool { @holds_at(@sum.at(values)) }
+
+// Whether the limit holds if its sum comes to this amount.
+pub spec fn Limit.holds_at(self, amount: Fraction) -> Bool {
+  bound = @bound.value()
   match @relation {
     :under => not bound.at_most(amount)
     :at_most => amount.at_most(bound)
     :at_least => bound.at_most(amount)
     :over => not amount.at_most(bound)
   }
+}
+
+// Whether the limit holds at just one end of the center, give or take the uncertainty.
+pub spec fn Limit.splits(self, center: Fraction, uncertainty: Fraction) -> Bool {
+  @holds_at(center.minus(uncertainty)) != @holds_at(center.plus(uncertainty))
+}
+
+// proved.stet shows that this is true exactly when the limit could go either way.
+pub spec fn Limit.is_open(self, readings: Readings) -> Bool {
+  @splits(@sum.midpoint(readings), @sum.radius(readings))
 }
 
 pub spec fn all_hold(limits: [Limit], values: Values) -> Bool {
@@ -61,7 +75,10 @@ pub fn Limit.standing(self, readings: Readings) -> Standing fails Unmeasured {
     }
   }
 
+  claim if succeeds { (result == :possible) == @is_open(readings) }
+
   range = @sum.range(readings)
+  proof lies_around_its_midpoint(range)
   match (@accepts(range.low), @accepts(range.high)) {
     (true, true) => :certain
     (false, false) => :excluded

@@ -1,7 +1,7 @@
 // What's known of the quantities of one thing, after any number of readings.
 import ./interval { Interval, lies_around_its_midpoint }
 import ./number { Number }
-import ./fraction { Fraction }
+import ./fraction { Fraction, whole }
 
 // An exact value for each quantity, by its name.
 pub type Values = Map<Text, Number>
@@ -31,6 +31,20 @@ pub spec fn Readings.allow(self, values: Values) -> Bool {
 
 pub spec fn lies_in(values: Values, quantity: Str, interval: Interval) -> Bool {
   values.get(quantity) is some(number) and interval.contains(number.value())
+}
+
+// The 0s only make these total, since nothing is assessed until all of its quantities have
+// readings.
+pub spec fn Readings.midpoint(self, quantity: Str) -> Fraction {
+  if @intervals.get(quantity) is some(interval) { interval.midpoint() } else { whole(0) }
+}
+
+pub spec fn Readings.radius(self, quantity: Str) -> Fraction {
+  claim whole(0).at_most(result)
+
+  interval = @intervals.get(quantity) else return whole(0)
+  lies_around_its_midpoint(interval)
+  interval.radius()
 }
 
 // Whether these readings have the centers of the others, and each uncertainty times the factor.

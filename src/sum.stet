@@ -52,6 +52,28 @@ pub spec fn value_of(quantity: Str, values: Values) -> Fraction {
   if values.get(quantity) is some(number) { number.value() } else { whole(0) }
 }
 
+// What the sum comes to at the centers of the readings.
+pub spec fn Sum.midpoint(self, readings: Readings) -> Fraction {
+  total_midpoint(@weights.entry_list(), readings)
+}
+
+pub spec fn total_midpoint(terms: [MapEntry<Text, Number>], readings: Readings) -> Fraction {
+  last = terms.last() else return whole(0)
+  total_midpoint(terms[..terms.size - 1], readings)
+    .plus(last.value.value().times(readings.midpoint(last.key)))
+}
+
+// The sum's uncertainty. Errors add up, whatever the signs of the weights.
+pub spec fn Sum.radius(self, readings: Readings) -> Fraction {
+  total_radius(@weights.entry_list(), readings)
+}
+
+pub spec fn total_radius(terms: [MapEntry<Text, Number>], readings: Readings) -> Fraction {
+  last = terms.last() else return whole(0)
+  total_radius(terms[..terms.size - 1], readings)
+    .plus(last.value.value().abs().times(readings.radius(last.key)))
+}
+
 // Returns the sum of nothing, which is 0.
 pub fn Sum.new() -> Sum {
   claim every values: Values { result.at(values) == whole(0) }
@@ -147,12 +169,19 @@ pub fn Sum.range(self, readings: Readings) -> Interval fails Unmeasured {
     }
   }
 
+  claim if succeeds {
+    result.midpoint() == @midpoint(readings) and result.radius() == @radius(readings)
+  }
+
   terms = @weights.entry_list()
   var range = Interval.exactly(Number.from_int(0))
   for done, term in terms {
     invariant every values: Values {
       if readings.allow(values) { range.contains(total(terms[..done], values)) }
     }
+
+    invariant range.midpoint() == total_midpoint(terms[..done], readings)
+    invariant range.radius() == total_radius(terms[..done], readings)
 
     interval = readings.intervals.get(term.key) else fail Unmeasured { quantity: term.key }
     range = range.add(interval.mul(term.value))
