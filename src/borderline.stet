@@ -1,8 +1,16 @@
 // The limits that the readings leave open, and how near the readings are to settling each.
-import ./interval { Interval }
-import ./limit { Limit }
+
+part borderline_lemmas
+
+import ./fraction {
+  Fraction, commuting, distributing, negating_a_product, over_one_bottom, scaling_keeps_order,
+  whole, zero_and_one,
+}
+import ./interval { Interval, lies_around_its_midpoint }
+import ./limit { Limit, splitting_past_the_margin }
 import ./number { Number }
 import ./readings { Readings }
+import ./sum { keeping_the_centers, radius_is_not_negative, remeasuring, value_of }
 
 // How small an uncertainty has to be. `at_most(0)` means that only an exact value will do.
 pub type Precision = under(Number) | at_most(Number)
@@ -13,6 +21,19 @@ pub Precision is Shown {
       :under(threshold) => "under {threshold}"
       :at_most(threshold) => "at most {threshold}"
     }
+  }
+}
+
+pub spec fn Precision.admits(self, uncertainty: Fraction) -> Bool {
+  match self {
+    :under(threshold) => uncertainty.below(threshold.value())
+    :at_most(threshold) => uncertainty.at_most(threshold.value())
+  }
+}
+
+pub spec fn Precision.threshold(self) -> Fraction {
+  match self {
+    :under(threshold) | :at_most(threshold) => threshold.value()
   }
 }
 
@@ -36,32 +57,107 @@ pub Borderline is Shown {
   }
 }
 
-// Describes a limit whose standing is `possible`.
+pub spec fn Borderline.is_true_of(self, readings: Readings) -> Bool {
+  opaque
+  center = @limit.sum.midpoint(readings)
+  @range.is_around(center, @limit.sum.radius(readings))
+    and @margin.value() == @limit.margin_at(center)
+    and is_needed(@needed, @limit, readings)
+    and every quantity: Text {
+      is_needed_alone(@needed_alone.get(quantity), quantity, @limit, readings)
+    }
+}
+
+// The precision can be met, and readings with the same centers settle the limit exactly when its
+// sum's uncertainty meets it.
+pub spec fn is_needed(needed: Precision, limit: Limit, readings: Readings) -> Bool {
+  needed.admits(whole(0)) and every finer: Readings {
+    if finer.has_centers_of(readings) {
+      needed.admits(limit.sum.radius(finer)) != limit.is_open(finer)
+    }
+  }
+}
+
+// The same for one quantity's uncertainty, where none means that no uncertainty would do.
+pub spec fn is_needed_alone(
+  needed: Precision?,
+  quantity: Str,
+  limit: Limit,
+  readings: Readings,
+) -> Bool {
+  opaque
+  (if needed is some(asked) { asked.admits(whole(0)) }) and every finer: Readings {
+    if finer.remeasures(readings, quantity) {
+      (needed is some(asked) and asked.admits(finer.radius(quantity))) != limit.is_open(finer)
+    }
+  }
+}
+
 pub fn describe(grade: Str, limit: Limit, readings: Readings) -> Borderline {
   require limit.has_readings(readings)
+  proved require limit.is_open(readings)
+  claim result.grade == grade and identical(result.limit, limit)
+  claim result.is_true_of(readings)
 
   range = limit.sum.range(readings) catch _ { panic("each quantity has a reading") }
+  proof lies_around_its_midpoint(range)
   margin = limit.margin(range.center())
 
   // The range may end on the bound only if the bound gets the same answer as the center.
   may_touch = limit.accepts(limit.bound) == limit.accepts(range.center())
+  needed = precision(margin.abs(), may_touch)
+  proof settling_the_sum(needed, limit, readings)
+
   excess = range.uncertainty().sub(margin.abs())
+  proof an_open_limit_has_an_excess(needed, limit, readings)
   var needed_alone = Map<Text, Precision>()
   for quantity, weight in limit.sum.weights {
-    cut = excess.div(weight.abs()) else continue
-    left = readings.intervals[quantity].uncertainty().sub(cut)
-    if left.sign() > 0 or (left.sign() == 0 and may_touch) {
-      needed_alone[quantity] = precision(left, may_touch)
+    invariant every each: Text {
+      if limit.sum.weights.has(each) and not _rest.has(each) {
+        is_needed_alone(needed_alone.get(each), each, limit, readings)
+      } else {
+        not needed_alone.has(each)
+      }
     }
+
+    alone =
+      precision_to_shed(excess, weight.abs(), readings.intervals[quantity].uncertainty(), may_touch)
+    proof settling_by_one_quantity(alone, quantity, needed, limit, readings)
+    if alone is some(asked) { needed_alone[quantity] = asked }
   }
 
-  Borderline {
-    grade,
-    limit,
-    range,
-    margin,
-    needed: precision(margin.abs(), may_touch),
-    needed_alone,
+  prove every each: Text {
+    if not limit.sum.weights.has(each) { is_needed_alone(none, each, limit, readings) }
+  } by {
+    another_quantity_settles_nothing(each, limit, readings)
+  }
+
+  Borderline { grade, limit, range, margin, needed, needed_alone }
+}
+
+// Returns the uncertainty that a quantity needs if its term is to take the whole excess off a sum's
+// uncertainty, or none if even an exact value wouldn't.
+fn precision_to_shed(
+  excess: Number,
+  weight: Number,
+  uncertainty: Number,
+  may_touch: Bool,
+) -> Precision? {
+  proved require whole(0).at_most(weight.value())
+  proved require not covers(whole(0), excess.value(), may_touch)
+  claim sheds(result, excess.value(), weight.value(), uncertainty.value(), may_touch)
+
+  cut = excess.div(weight) else {
+    proof no_weight_sheds_nothing(excess.value(), uncertainty.value(), may_touch)
+    return none
+  }
+
+  left = uncertainty.sub(cut)
+  proof cutting_an_uncertainty(cut.value(), weight.value(), uncertainty.value(), may_touch)
+  if left.sign() > 0 or (left.sign() == 0 and may_touch) {
+    precision(left, may_touch)
+  } else {
+    none
   }
 }
 

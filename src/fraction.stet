@@ -41,6 +41,8 @@ pub spec fn Fraction.negated(self) -> Fraction { whole(-1).times(self) }
 pub spec fn Fraction.minus(self, other: Fraction) -> Fraction { @plus(other.negated()) }
 
 pub spec fn Fraction.abs(self) -> Fraction {
+  claim whole(0).at_most(result) by { over_one_bottom([self]) }
+
   if whole(0).at_most(self) { self } else { @negated() }
 }
 

@@ -1,5 +1,5 @@
 // A limit on a weighted sum, and whether the readings meet it.
-import ./fraction { Fraction }
+import ./fraction { Fraction, over_one_bottom, whole }
 import ./interval { lies_around_its_midpoint }
 import ./number { Number }
 import ./readings { Readings, Values }
@@ -102,11 +102,44 @@ table opposite(relation: Relation) -> Relation {
 
 // How far a value of the sum is from the bound. It's negative if the value is on the wrong side.
 pub fn Limit.margin(self, amount: Number) -> Number {
+  claim result.value() == @margin_at(amount.value())
+
   if @relation.is_upper { @bound.sub(amount) } else { amount.sub(@bound) }
+}
+
+pub spec fn Limit.margin_at(self, amount: Fraction) -> Fraction {
+  match @relation {
+    :under | :at_most => @bound.value().minus(amount)
+    :at_least | :over => amount.minus(@bound.value())
+  }
 }
 
 // Whether the limit is met if its sum has this value.
 pub fn Limit.accepts(self, amount: Number) -> Bool {
+  claim result == @holds_at(amount.value())
+
   order = amount.compare(@bound)
   if order == 0 { not @relation.is_strict } else { (order < 0) == @relation.is_upper }
+}
+
+pub proof fn a_margin_has_the_right_sign(limit: Limit, amount: Fraction) {
+  claim if whole(0).below(limit.margin_at(amount)) { limit.holds_at(amount) }
+  claim if limit.margin_at(amount).below(whole(0)) { not limit.holds_at(amount) }
+
+  over_one_bottom([amount, limit.bound.value()])
+}
+
+pub proof fn splitting_past_the_margin(limit: Limit, center: Fraction, uncertainty: Fraction) {
+  spec distance = limit.margin_at(center).abs()
+
+  require whole(0).at_most(uncertainty)
+
+  claim limit.splits(center, uncertainty)
+    == if uncertainty == distance {
+      limit.holds_at(limit.bound.value()) != limit.holds_at(center)
+    } else {
+      distance.below(uncertainty)
+    }
+
+  over_one_bottom([center, uncertainty, limit.bound.value()])
 }

@@ -47,6 +47,16 @@ pub spec fn Readings.radius(self, quantity: Str) -> Fraction {
   interval.radius()
 }
 
+pub spec fn Readings.has_centers_of(self, other: Readings) -> Bool {
+  every quantity: Text { @midpoint(quantity) == other.midpoint(quantity) }
+}
+
+// Whether these readings differ from the others only in the uncertainty of one quantity.
+pub spec fn Readings.remeasures(self, other: Readings, quantity: Str) -> Bool {
+  @has_centers_of(other)
+    and every each: Text { each == quantity or @radius(each) == other.radius(each) }
+}
+
 // Whether these readings have the centers of the others, and each uncertainty times the factor.
 pub spec fn Readings.is_scaling_of(self, other: Readings, factor: Fraction) -> Bool {
   every quantity: Text {

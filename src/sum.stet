@@ -2,7 +2,10 @@
 
 part sum_lemmas
 
-import ./fraction { Fraction, distributing, over_one_bottom, zero_and_one, regrouping, whole }
+import ./fraction {
+  Fraction, distributing, over_one_bottom, zero_and_one, regrouping, scaling_keeps_order,
+  adding_keeps_order, negating_a_product, whole,
+}
 import ./interval { Interval }
 import ./number { Number }
 import ./readings { Readings, Values }

@@ -42,3 +42,76 @@ proof fn scaling_the_last_term(
   distributing(factor, rest, last.value.value().times(value_of(last.key, values)))
   over_one_bottom([start, factor.times(rest), share])
 }
+
+pub proof fn radius_is_not_negative(terms: [MapEntry<Text, Number>], readings: Readings) {
+  claim whole(0).at_most(total_radius(terms, readings))
+
+  if terms.last() is some(last) {
+    (rest, weight) = (terms[..terms.size - 1], last.value.value())
+    radius_is_not_negative(rest, readings)
+    zero_and_one(weight.abs())
+    scaling_keeps_order(weight.abs(), whole(0), readings.radius(last.key))
+    over_one_bottom([
+      weight,
+      total_radius(rest, readings),
+      weight.abs().times(readings.radius(last.key)),
+    ])
+  }
+}
+
+pub proof fn keeping_the_centers(
+  terms: [MapEntry<Text, Number>],
+  before: Readings,
+  after: Readings,
+) {
+  require after.has_centers_of(before)
+  claim total_midpoint(terms, after) == total_midpoint(terms, before)
+}
+
+pub proof fn remeasuring(sum: Sum, before: Readings, after: Readings, quantity: Text) {
+  require after.remeasures(before, quantity)
+
+  spec weight = value_of(quantity, sum.weights).abs()
+  claim sum.radius(after).plus(weight.times(before.radius(quantity)))
+    == sum.radius(before).plus(weight.times(after.radius(quantity)))
+
+  changing_one_radius(
+    sum.weights.entry_list(),
+    sum.weights.position(quantity) else sum.weights.size,
+    before,
+    after,
+  )
+  zero_and_one(before.radius(quantity))
+  zero_and_one(after.radius(quantity))
+}
+
+proof fn changing_one_radius(
+  terms: [MapEntry<Text, Number>],
+  at: Int,
+  before: Readings,
+  after: Readings,
+) {
+  require at >= 0
+  require every other, term in terms {
+    other == at or after.radius(term.key) == before.radius(term.key)
+  }
+
+  claim if terms.get(at) is some(term) {
+    total_radius(terms, after).plus(term.value.value().abs().times(before.radius(term.key)))
+      == total_radius(terms, before).plus(term.value.value().abs().times(after.radius(term.key)))
+  } else {
+    total_radius(terms, after) == total_radius(terms, before)
+  }
+
+  if terms.last() is some(last) {
+    (rest, changed) = (terms[..terms.size - 1], terms.get(at) else last)
+    changing_one_radius(rest, at, before, after)
+    over_one_bottom([
+      total_radius(rest, before),
+      total_radius(rest, after),
+      last.value.value().abs().times(before.radius(last.key)),
+      changed.value.value().abs().times(before.radius(changed.key)),
+      changed.value.value().abs().times(after.radius(changed.key)),
+    ])
+  }
+}
