@@ -92,3 +92,15 @@ pub fn an_open_limit_could_go_either_way(limit: Limit, readings: Readings) {
   _ = limit.standing(readings)
   _ = (corner(limit.sum, readings, :low), corner(limit.sum, readings, :high))
 }
+
+// A user who's told that a grade is in doubt is always told of a limit to look at.
+pub fn a_possible_grade_has_a_borderline_limit(assessment: Assessment, at: Size) {
+  require at < assessment.findings.size
+  claim if succeeds and assessment.findings[at].standing == :possible {
+    assessment.findings[at].open_limits(assessment.readings).size > 0
+  }
+
+  for limit in assessment.findings[at].grade.limits {
+    an_open_limit_could_go_either_way(limit, assessment.readings)
+  }
+}

@@ -1,7 +1,7 @@
 // What a set of readings says about each grade, and the verdict that follows.
 import ./borderline { Borderline, Precision }
 import ./grade { Grade }
-import ./limit { Standing }
+import ./limit { Limit, Standing }
 import ./number { Number }
 import ./readings { Readings, Values }
 import ./search { find_example, standing_of }
@@ -133,13 +133,42 @@ table awards(policy: Policy, standing: Standing) -> Bool {
 
 // Returns the limits that could go either way, in the grades that could go either way.
 pub fn Assessment.borderline(self) -> List<Borderline> {
+  claim identical(
+    result.map(each => (each.grade, each.limit)),
+    @findings.flat_map(finding => finding.open_limits(@readings)),
+  )
+  claim every each in result { each.is_true_of(@readings) }
+
   var open = List<Borderline>()
-  for finding in @findings {
-    if finding.standing != :possible { continue }
-    for limit in finding.grade.limits {
-      if standing_of(limit, @readings) == :possible {
-        open.push(borderline.describe(finding.grade.name, limit, @readings))
-      }
+  for done, finding in @findings {
+    invariant identical(
+      open.map(each => (each.grade, each.limit)),
+      @findings[..done].flat_map(earlier => earlier.open_limits(@readings)),
+    )
+
+    if finding.standing == :possible { open.append(describe_open_limits(finding.grade, @readings)) }
+  }
+
+  open
+}
+
+// The limits that leave this grade in doubt, each with the grade's name.
+pub spec fn Finding.open_limits(self, readings: Readings) -> [(Text, Limit)] {
+  if @standing != :possible { return [] }
+  @grade.limits.filter(limit => limit.is_open(readings)).map(limit => (@grade.name, limit))
+}
+
+fn describe_open_limits(grade: Grade, readings: Readings) -> List<Borderline> {
+  claim identical(
+    result.map(each => (each.grade, each.limit)),
+    grade.limits.filter(limit => limit.is_open(readings)).map(limit => (grade.name, limit)),
+  )
+  claim every each in result { each.is_true_of(readings) }
+
+  var open = List<Borderline>()
+  for limit in grade.limits {
+    if standing_of(limit, readings) == :possible {
+      open.push(borderline.describe(grade.name, limit, readings))
     }
   }
 
