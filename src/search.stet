@@ -27,18 +27,23 @@ fn find_meeting(limits: [Limit], readings: Readings) -> Values? {
   }
 
   match simplex.propose(undecided, readings) {
-    :example(proposed) => {
-      var values = readings.centers()
-      for quantity, number in proposed { values[quantity] = number }
-      if not (readings.has(values) and all_met(limits, values)) { panic("the example is wrong") }
-      values
-    }
+    :example(proposed) => checked_example(proposed, limits, readings)
     :conflict(multipliers) => {
       consequence = consequence_of(undecided, multipliers)
       if standing_of(consequence, readings) != :excluded { panic("the conflict isn't one") }
       none
     }
   }
+}
+
+// Fills in the quantities that the simplex method left out, and panics if it was wrong.
+pub fn checked_example(proposed: Values, limits: [Limit], readings: Readings) -> Values {
+  claim readings.allow(result) and all_hold(limits, result)
+
+  var values = readings.centers()
+  for quantity, number in proposed { values[quantity] = number }
+  if not (readings.has(values) and all_met(limits, values)) { panic("the example is wrong") }
+  values
 }
 
 pub spec fn is_example(
@@ -121,7 +126,7 @@ fn with_limit(take limits: List<Limit>, limit: Limit) -> List<Limit> {
   limits
 }
 
-fn all_met(limits: [Limit], values: Values) -> Bool {
+pub fn all_met(limits: [Limit], values: Values) -> Bool {
   claim result == all_hold(limits, values)
 
   for limit in limits {

@@ -15,6 +15,10 @@ import ./readings { Readings, Values }
 // each limit, such that their consequence is excluded.
 pub type Proposal = example(Values) | conflict(List<Number>)
 
+// The least factor on the uncertainties at which some limits can hold together. The example meets
+// them at that factor. Unless it's 0, the multipliers are a conflict at every smaller one.
+pub data LeastFactor { factor: Number, example: Values, multipliers: List<Number> }
+
 // In an equation, these unknowns stand for constants. The slacks are numbered from 0, and the
 // positions follow them.
 const one = -1
@@ -42,20 +46,21 @@ pub fn propose(limits: [Limit], readings: Readings) -> Proposal {
   :conflict(tableau.multipliers(stuck))
 }
 
-// Returns the least factor on the uncertainties at which the limits can hold together. They have to
-// be able to at some factor, and none may be strict.
-pub fn least_factor(limits: [Limit], readings: Readings) -> Number {
+// The limits have to be able to hold together at some factor, and none may be strict.
+pub fn least_factor(limits: [Limit], readings: Readings) -> LeastFactor {
   require limits.all(limit => limit.has_readings(readings))
 
-  var tableau = Tableau(limits, readings, Number.from_int(0))
+  var tableau = Tableau(limits, readings, Number.from_int(0)), multipliers = List<Number>()
 
   // Each row that gets stuck shows how far the factor has to rise, and can't get stuck again.
   while tableau.repair() is some(stuck) {
     equation = tableau.rows[stuck].equation
     tableau.factor = ratio(equation.get(one).neg(), equation.get(factor))
+    multipliers = tableau.multipliers(stuck)
   }
 
-  tableau.factor
+  example = tableau.values()
+  LeastFactor { factor: tableau.factor, example, multipliers }
 }
 
 fn Tableau.new(limits: [Limit], readings: Readings, take first_factor: Number) -> Tableau {

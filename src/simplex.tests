@@ -7,8 +7,7 @@ import ./shorthand { SmallLimit, SmallReadings, limits_of, measured }
 fn can_all_hold(limits: [Limit], readings: Readings) -> Bool {
   match propose(limits, readings) {
     :example(values) => {
-      for quantity, number in values { expect readings.intervals[quantity].has(number) }
-      for limit in limits { expect limit.is_met(values) }
+      expect_example(values, limits, readings)
       true
     }
     :conflict(multipliers) => {
@@ -16,6 +15,11 @@ fn can_all_hold(limits: [Limit], readings: Readings) -> Bool {
       false
     }
   }
+}
+
+fn expect_example(values: Values, limits: [Limit], readings: Readings) {
+  for quantity, number in values { expect readings.intervals[quantity].has(number) }
+  for limit in limits { expect limit.is_met(values) }
 }
 
 fn can_hold_in_square(limits: Str) -> Bool {
@@ -74,8 +78,13 @@ test "limits can hold at their least factor, and not below it" (seed: u32) {
   readings = draw_readings(edit rng, rng.below(10) + 1)
   limits = draw_possible_limits(edit rng, readings).filter(limit => not limit.relation.is_strict)
   least = least_factor(limits, readings)
-  expect can_all_hold(limits, readings.with_uncertainty_times(least))
+  just_enough = readings.with_uncertainty_times(least.factor)
+  expect can_all_hold(limits, just_enough)
+  expect_example(least.example, limits, just_enough)
 
-  just_below = readings.with_uncertainty_times(least.mul(Number("0.999999999999")))
-  expect can_all_hold(limits, just_below) == (least.sign() == 0)
+  just_below = readings.with_uncertainty_times(least.factor.mul(Number("0.999999999999")))
+  expect can_all_hold(limits, just_below) == (least.factor.sign() == 0)
+  if least.factor.sign() > 0 {
+    expect consequence_of(limits, least.multipliers).standing(just_below) == :excluded
+  }
 }
