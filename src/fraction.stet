@@ -40,6 +40,10 @@ pub spec fn Fraction.negated(self) -> Fraction { whole(-1).times(self) }
 
 pub spec fn Fraction.minus(self, other: Fraction) -> Fraction { @plus(other.negated()) }
 
+pub spec fn Fraction.is_within(self, distance: Fraction, of: Fraction) -> Bool {
+  of.minus(distance).at_most(self) and @at_most(of.plus(distance))
+}
+
 pub spec fn Fraction.abs(self) -> Fraction {
   claim whole(0).at_most(result) by { over_one_bottom([self]) }
 

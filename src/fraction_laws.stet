@@ -162,3 +162,20 @@ proof fn scaling_a_top(factor: Fraction, a: Fraction, bottom: Int) {
   multiplying_ratios(factor.top, factor.bottom, a.top_over(bottom), bottom)
   ratio_fits(factor.top * a.top_over(bottom), factor.bottom * bottom)
 }
+
+pub proof fn scaling_a_distance(
+  factor: Fraction,
+  value: Fraction,
+  distance: Fraction,
+  center: Fraction,
+) {
+  require value.is_within(distance, of: center)
+  claim factor.times(value).is_within(factor.abs().times(distance), of: factor.times(center))
+
+  scaling_keeps_order(factor, center.minus(distance), value)
+  scaling_keeps_order(factor, value, center.plus(distance))
+  distributing(factor, center, distance)
+  distributing(factor, center, distance.negated())
+  negating_a_product(factor, distance)
+  over_one_bottom([factor.times(distance)])
+}

@@ -1,7 +1,10 @@
 // What's known of the quantities of one thing, after any number of readings.
+
+part readings_lemmas
+
 import ./interval { Interval, lies_around_its_midpoint }
 import ./number { Number }
-import ./fraction { Fraction, whole }
+import ./fraction { Fraction, over_one_bottom, scaling_keeps_order, whole, zero_and_one }
 
 // An exact value for each quantity, by its name.
 pub type Values = Map<Text, Number>
@@ -27,6 +30,14 @@ pub fn Readings.new() -> Readings {
 // Whether these could be the true values.
 pub spec fn Readings.allow(self, values: Values) -> Bool {
   every quantity, interval in @intervals { lies_in(values, quantity, interval) }
+}
+
+// The same, if each reading kept its center and had its uncertainty multiplied by the factor.
+pub spec fn Readings.allow_at(self, factor: Fraction, values: Values) -> Bool {
+  every quantity, interval in @intervals {
+    values.get(quantity) is some(number)
+      and number.value().is_within(interval.radius().times(factor), of: interval.midpoint())
+  }
 }
 
 pub spec fn lies_in(values: Values, quantity: Str, interval: Interval) -> Bool {
@@ -102,6 +113,8 @@ pub fn Readings.centers(self) -> Values {
   claim every quantity, interval in @intervals {
     result.get(quantity) is some(number) and number.value() == interval.midpoint()
   }
+
+  claim @allow_at(whole(0), result) by { centers_have_no_error(self, result) }
 
   var values = Values()
   for quantity, interval in @intervals { values[quantity] = interval.center() }

@@ -115,3 +115,36 @@ proof fn changing_one_radius(
     ])
   }
 }
+
+pub proof fn staying_within_a_scaled_range(
+  terms: [MapEntry<Text, Number>],
+  readings: Readings,
+  factor: Fraction,
+  values: Values,
+) {
+  require every term in terms { readings.intervals.has(term.key) }
+  require readings.allow_at(factor, values)
+  claim total(terms, values)
+    .is_within(total_radius(terms, readings).times(factor), of: total_midpoint(terms, readings))
+
+  if terms.last() is some(last) {
+    (rest, weight) = (terms[..terms.size - 1], last.value.value())
+    (value, center, radius) =
+      (value_of(last.key, values), readings.midpoint(last.key), readings.radius(last.key))
+    staying_within_a_scaled_range(rest, readings, factor, values)
+    scaling_a_distance(weight, value, radius.times(factor), center)
+    regrouping(weight.abs(), radius, factor)
+    distributing(factor, total_radius(rest, readings), weight.abs().times(radius))
+    over_one_bottom([
+      total(rest, values),
+      total_midpoint(rest, readings),
+      total_radius(rest, readings).times(factor),
+      weight.times(value),
+      weight.times(center),
+      weight.abs().times(radius.times(factor)),
+    ])
+  } else {
+    zero_and_one(factor)
+    over_one_bottom([])
+  }
+}

@@ -1,0 +1,46 @@
+// Why a limit's standing changes just where its range reaches its bound.
+
+part of settling
+
+proof fn reaching_the_bound(threshold: Fraction, limit: Limit, readings: Readings) {
+  spec (center, radius) = (limit.sum.midpoint(readings), limit.sum.radius(readings))
+
+  require every quantity, _ in limit.sum.weights { readings.intervals.has(quantity) }
+  require whole(0).below(radius) and threshold.times(radius) == limit.margin_at(center).abs()
+
+  claim whole(0).at_most(threshold)
+  claim is_decided_below(threshold, limit, readings) and opens_above(threshold, limit, readings)
+
+  commuting(threshold, radius)
+  zero_and_one(radius)
+  scaling_keeps_order(radius, threshold, whole(0))
+  prove every factor: Fraction {
+    if threshold.below(factor) { limit.splits(center, radius.times(factor)) }
+  } by {
+    scaling_keeps_order(radius, threshold, factor)
+    splitting_past_the_margin(limit, center, radius.times(factor))
+  }
+
+  prove every values: Values {
+    every factor: Fraction {
+      if factor.below(threshold) and readings.allow_at(factor, values) {
+        limit.holds(values) == limit.holds_at(center)
+      }
+    }
+  } by {
+    scaling_keeps_order(radius, factor, threshold)
+    staying_within_a_scaled_range(limit.sum.weights.entry_list(), readings, factor, values)
+    over_one_bottom([center, radius.times(factor), limit.sum.at(values), limit.bound.value()])
+  }
+}
+
+proof fn shrinking_allows_nothing_new(readings: Readings) {
+  claim every values: Values {
+    every factor: Fraction {
+      if factor.at_most(whole(1)) and readings.allow_at(factor, values) { readings.allow(values) }
+    }
+  } by {
+    a_larger_factor_allows_more(readings, factor, whole(1))
+    a_factor_of_one_changes_nothing(readings)
+  }
+}
