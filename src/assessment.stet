@@ -1,11 +1,21 @@
 // What a set of readings says about each grade, and the verdict that follows.
+
+part assessment_lemmas
+
 import ./borderline { Borderline, Precision }
+import ./fraction { Fraction, whole, zero_and_one }
 import ./grade { Grade }
 import ./limit { Limit, Standing }
 import ./number { Number }
-import ./readings { Readings, Values }
-import ./search { find_example, standing_of }
-import ./settling { certain_below, excluded_below }
+import ./readings {
+  Readings, Values, a_factor_of_one_changes_nothing, a_larger_factor_allows_more,
+  what_a_scaling_allows,
+}
+import ./search { all_met, find_example, standing_of }
+import ./settling {
+  certain_below, excluded_below, is_allowed_below, is_touched_at, opens_above,
+  exact_readings_decide, shrinking_allows_nothing_new, the_centers_are_always_allowed,
+}
 import ./sum { Unmeasured }
 
 // A cautious verdict is the best grade that's certain, and a lenient one is the best that isn't
@@ -19,6 +29,7 @@ pub data Finding { grade: Grade, standing: Standing, passing: Values?, failing: 
 // The findings are in the order of the grades, with the best first.
 pub type Assessment { pub readonly readings: Readings, pub readonly findings: List<Finding> }
   claim every finding in @findings { finding.is_true_of(@readings) }
+  claim every finding in @findings { finding.grade.is_measured_by(@readings) }
 
 pub spec fn Finding.is_true_of(self, readings: Readings) -> Bool {
   (@standing == :certain) == @grade.always_holds(readings)
@@ -122,7 +133,26 @@ pub spec fn Assessment.is_best(self, at: Int, policy: Policy) -> Bool {
 }
 
 // Whether both policies agree, so that no further reading could change the verdict.
-pub fn Assessment.is_settled(self) -> Bool { @rank(:cautious) == @rank(:lenient) }
+pub fn Assessment.is_settled(self) -> Bool {
+  claim result == @has_one_outcome()
+
+  @rank(:cautious) == @rank(:lenient)
+}
+
+pub spec fn Assessment.has_one_outcome(self) -> Bool {
+  any rank in 0..=@findings.size {
+    every values: Values {
+      if @readings.allow(values) { @is_outcome(rank, values) }
+    }
+  }
+}
+
+// Whether this is the rank of the best grade that the values meet. The last rank is for no grade.
+pub spec fn Assessment.is_outcome(self, rank: Int, values: Values) -> Bool {
+  0 <= rank <= @findings.size
+    and (rank == @findings.size or @findings[rank].grade.holds(values))
+    and every better in 0..rank { not @findings[better].grade.holds(values) }
+}
 
 table awards(policy: Policy, standing: Standing) -> Bool {
   _         | :certain  => true
@@ -178,26 +208,103 @@ fn describe_open_limits(grade: Grade, readings: Readings) -> List<Borderline> {
 // Returns the factor by which every uncertainty has to be multiplied to settle the verdict, if the
 // readings keep their centers. It's none if the verdict is settled already.
 pub fn Assessment.factor_to_settle(self) -> Precision? {
+  claim (result is none) == @has_one_outcome()
+  claim if result is some(needed) { @is_just_enough(needed) }
+
   if @is_settled() { return none }
 
+  factor = @settling_factor()
+  needed = borderline.precision(factor, is_included: @is_settled_at(factor))
+  proof asking_for_just_enough(self, needed)
+  needed
+}
+
+// The precision can be met, and it admits just the factors that leave one outcome.
+pub spec fn Assessment.is_just_enough(self, needed: Precision) -> Bool {
+  needed.admits(whole(0)) and every factor: Fraction {
+    if needed.admits(factor) {
+      factor.below(whole(0)) or @has_one_outcome_at(factor)
+    } else if @has_witnesses(needed.threshold(), factor) {
+      not @has_one_outcome_at(factor)
+    }
+  }
+}
+
+pub spec fn Assessment.has_one_outcome_at(self, factor: Fraction) -> Bool {
+  any rank in 0..=@findings.size {
+    every values: Values {
+      if @readings.allow_at(factor, values) { @is_outcome(rank, values) }
+    }
+  }
+}
+
+// Past the threshold, some values miss each limit that opens there, and meet each possible grade
+// that's touched there. That's always so, but it takes code to build them, which is in proved.stet.
+pub spec fn Assessment.has_witnesses(self, threshold: Fraction, factor: Fraction) -> Bool {
+  factor.at_most(threshold)
+    or every finding in @findings { finding.has_witnesses(threshold, factor, @readings) }
+}
+
+pub spec fn Finding.has_witnesses(
+  self,
+  threshold: Fraction,
+  factor: Fraction,
+  readings: Readings,
+) -> Bool {
+  may_fail = any values: Values {
+    readings.allow_at(factor, values) and not @grade.holds(values)
+  }
+
+  may_hold = any values: Values { readings.allow_at(factor, values) and @grade.holds(values) }
+  (may_fail or not any limit in @grade.limits { opens_above(threshold, limit, readings) })
+    and (may_hold or @standing != :possible or not is_touched_at(threshold, @grade, readings))
+}
+
+// Returns the factor, up to 1, below which the verdict is settled.
+fn Assessment.settling_factor(self) -> Number {
+  claim any earned in 0..=@findings.size { @settles_on(earned, result.value()) }
+
   // The grade that the centers earn has to become certain, and each better one excluded.
-  earned = @with_uncertainty_times(Number.from_int(0)).rank()
+  centers = @readings.centers()
+  earned = @rank_earned_by(centers)
+  proof the_centers_are_always_allowed(@readings, centers)
+  proof zero_and_one(whole(1))
   var factor = Number.from_int(1)
   if @findings.get(earned) is some(finding) { factor = certain_below(finding.grade, @readings) }
-  for finding in @findings[..earned] {
+  for done, finding in @findings[..earned] {
+    invariant whole(0).at_most(factor.value()) and factor.value().at_most(whole(1))
+    invariant @may_change_above(earned, factor.value())
+    invariant every values: Values {
+      if is_allowed_below(factor.value(), @readings, values) {
+        (earned == @findings.size or @findings[earned].grade.holds(values))
+          and every better in 0..done { not @findings[better].grade.holds(values) }
+      }
+    }
+
+    proof shrinking_allows_nothing_new(@readings)
     if finding.standing == :possible {
       factor = factor.min(excluded_below(finding.grade, @readings))
     }
   }
 
-  borderline.precision(factor, is_included: @with_uncertainty_times(factor).is_settled())
+  prove @settles_on(earned, factor.value())
+  factor
 }
 
-fn Assessment.with_uncertainty_times(self, factor: Number) -> Assessment {
-  assess(
-    @findings.map(finding => finding.grade),
-    @readings.with_uncertainty_times(factor),
-  ) catch _ {
+fn Assessment.rank_earned_by(self, values: Values) -> Size {
+  claim @is_outcome(result, values)
+
+  @findings.find_where(finding => all_met(finding.grade.limits, values)) else @findings.size
+}
+
+fn Assessment.is_settled_at(self, factor: Number) -> Bool {
+  claim result == @has_one_outcome_at(factor.value())
+
+  scaled = @readings.with_uncertainty_times(factor)
+  again = assess(@findings.map(finding => finding.grade), scaled) catch _ {
     panic("the same quantities have readings")
   }
+
+  proof assessing_a_scaling(again, self, factor.value())
+  again.is_settled()
 }

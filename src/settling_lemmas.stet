@@ -34,7 +34,7 @@ proof fn reaching_the_bound(threshold: Fraction, limit: Limit, readings: Reading
   }
 }
 
-proof fn shrinking_allows_nothing_new(readings: Readings) {
+pub proof fn shrinking_allows_nothing_new(readings: Readings) {
   claim every values: Values {
     every factor: Fraction {
       if factor.at_most(whole(1)) and readings.allow_at(factor, values) { readings.allow(values) }
@@ -42,5 +42,25 @@ proof fn shrinking_allows_nothing_new(readings: Readings) {
   } by {
     a_larger_factor_allows_more(readings, factor, whole(1))
     a_factor_of_one_changes_nothing(readings)
+  }
+}
+
+pub proof fn the_centers_are_always_allowed(readings: Readings, centers: Values) {
+  require readings.allow_at(whole(0), centers)
+  claim every threshold: Fraction {
+    if whole(0).below(threshold) { is_allowed_below(threshold, readings, centers) }
+  }
+}
+
+pub proof fn exact_readings_decide(grade: Grade, readings: Readings, one: Values, other: Values) {
+  require grade.is_measured_by(readings)
+  require readings.allow_at(whole(0), one) and readings.allow_at(whole(0), other)
+  claim grade.holds(one) == grade.holds(other)
+
+  prove every limit in grade.limits { limit.sum.at(one) == limit.sum.at(other) } by {
+    staying_within_a_scaled_range(limit.sum.weights.entry_list(), readings, whole(0), one)
+    staying_within_a_scaled_range(limit.sum.weights.entry_list(), readings, whole(0), other)
+    zero_and_one(limit.sum.radius(readings))
+    over_one_bottom([limit.sum.midpoint(readings)])
   }
 }
