@@ -1,11 +1,22 @@
 // Laws about several calls. This file is only here for its proofs, and users can't import it.
 
-part proofs/witnesses
+part proofs/witnesses, proofs/blends
 
-import ./grading { Assessment, Fraction, Interval, Limit, Number, Readings, Scale, Sum, Values }
-import ./src/fraction { over_one_bottom, whole, zero_and_one }
+import ./grading {
+  Assessment, Finding, Fraction, Grade, Interval, Limit, Number, Readings, Scale, Sum, Values,
+}
+import ./src/assessment { assessing_a_scaling }
+import ./src/fraction {
+  adding_distances, commuting, distributing, over_one_bottom, regrouping, scaling_keeps_order,
+  scaling_a_distance, whole, zero_and_one,
+}
 import ./src/interval { lies_around_its_midpoint, multiplying_the_ends }
-import ./src/sum { total, total_midpoint, total_radius, value_of }
+import ./src/readings {
+  a_factor_of_one_changes_nothing, a_larger_factor_allows_more, what_a_scaling_allows,
+}
+import ./src/search { find_example }
+import ./src/settling { including_bounds, is_touched_at, opens_above, touch, touch_all }
+import ./src/sum { scaling_the_readings, total, total_midpoint, total_radius, value_of }
 
 // Each interval of the wide readings contains the one that the narrow readings have.
 pub spec fn is_narrowing(wide: Readings, narrow: Readings) -> Bool {
@@ -87,6 +98,7 @@ pub fn a_sum_can_reach_both_ends_of_its_range(sum: Sum, readings: Readings) -> P
 pub fn an_open_limit_could_go_either_way(limit: Limit, readings: Readings) {
   spec may_hold = any values: Values { readings.allow(values) and limit.holds(values) }
   spec may_fail = any values: Values { readings.allow(values) and not limit.holds(values) }
+  claim succeeds == every quantity, _ in limit.sum.weights { readings.intervals.has(quantity) }
   claim if succeeds { limit.is_open(readings) == (may_hold and may_fail) }
 
   _ = limit.standing(readings)
@@ -103,4 +115,24 @@ pub fn a_possible_grade_has_a_borderline_limit(assessment: Assessment, at: Size)
   for limit in assessment.findings[at].grade.limits {
     an_open_limit_could_go_either_way(limit, assessment.readings)
   }
+}
+
+// Multiplying every uncertainty by a factor settles the verdict exactly when the advice says so.
+pub fn the_settling_factor_is_just_enough(
+  scale: Scale,
+  readings: Readings,
+  factor: Number,
+) -> ProofOnly<Bool> {
+  require factor.sign() >= 0
+  claim if succeeds { result }
+  claim succeeds == every grade in scale.grades { grade.is_measured_by(readings) }
+
+  (before, after) = (scale.assess(readings), scale.assess(readings.with_uncertainty_times(factor)))
+  needed = before.factor_to_settle() else return proof_only(before.is_settled())
+  match needed {
+    :under(threshold) | :at_most(threshold) => build_witnesses(before, threshold, factor)
+  }
+
+  proof assessing_a_scaling(after, before, factor.value())
+  proof_only(after.is_settled() == needed.admits(factor.value()))
 }

@@ -74,3 +74,75 @@ proof fn total_at_a_corner(
     over_one_bottom([])
   }
 }
+
+fn build_witnesses(assessment: Assessment, threshold: Number, factor: Number) {
+  claim succeeds and assessment.has_witnesses(threshold.value(), factor.value())
+
+  if factor.compare(threshold) <= 0 { return }
+  for finding in assessment.findings {
+    miss_each_limit_that_opens(finding.grade, assessment.readings, threshold, factor)
+    if finding.passing is some(passing) {
+      meet_a_touched_grade(finding.grade, assessment.readings, passing, threshold, factor)
+    }
+
+    prove finding.has_witnesses(threshold.value(), factor.value(), assessment.readings)
+  }
+}
+
+fn miss_each_limit_that_opens(grade: Grade, readings: Readings, threshold: Number, factor: Number) {
+  proved require grade.is_measured_by(readings) and threshold.value().below(factor.value())
+  claim succeeds
+  claim if any limit in grade.limits { opens_above(threshold.value(), limit, readings) } {
+    any values: Values {
+      readings.allow_at(factor.value(), values) and not grade.holds(values)
+    }
+  }
+
+  scaled = readings.with_uncertainty_times(factor)
+  proof what_a_scaling_allows(scaled, readings, factor.value())
+  for done, limit in grade.limits {
+    invariant if grade.always_holds(scaled) {
+      every earlier in grade.limits[..done] {
+        not opens_above(threshold.value(), earlier, readings)
+      }
+    }
+
+    proof scaling_the_readings(limit.sum.weights.entry_list(), scaled, readings, factor.value())
+    an_open_limit_could_go_either_way(limit, scaled)
+  }
+}
+
+// Any step from values that only touch the grade toward some that meet it will meet it too.
+fn meet_a_touched_grade(
+  grade: Grade,
+  readings: Readings,
+  passing: Values,
+  threshold: Number,
+  factor: Number,
+) {
+  proved require readings.allow(passing) and grade.holds(passing)
+  proved require threshold.value().below(factor.value())
+  claim if is_touched_at(threshold.value(), grade, readings) {
+    any values: Values {
+      readings.allow_at(factor.value(), values) and grade.holds(values)
+    }
+  }
+
+  proof a_factor_of_one_changes_nothing(readings)
+  proof a_larger_factor_allows_more(readings, whole(1), factor.value())
+  if factor.compare(Number.from_int(1)) >= 0 { return }
+
+  scaled = readings.with_uncertainty_times(threshold)
+  proof what_a_scaling_allows(scaled, readings, threshold.value())
+  touching = find_example(including_bounds(grade.limits), [], scaled) else return
+  step = factor.sub(threshold)
+  prove whole(0).below(step.value())
+      and step.value().at_most(whole(1))
+      and threshold.value().plus(step.value()) == factor.value() by {
+    over_one_bottom([threshold.value(), factor.value(), whole(1)])
+  }
+
+  blended = blend(touching, passing, step, readings)
+  proof a_blend_meets_the_grade(blended, touching, passing, step.value(), grade, readings)
+  proof a_blend_is_allowed(blended, touching, passing, step.value(), threshold.value(), readings)
+}

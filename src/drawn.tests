@@ -1,10 +1,12 @@
 // Draws cases like real ones, with decimals and fractions, and limits that name only some of the
 // quantities, in any order. Such numbers never tie by chance, so ties are planted.
 import random { Rng }
+import ./grade { Grade }
 import ./interval { Interval }
 import ./limit { Limit, Relation }
 import ./number { Number }
 import ./readings { Readings, Values }
+import ./scale { Scale }
 import ./sum { Sum }
 
 pub fn draw_number(edit rng: Rng) -> Number {
@@ -48,4 +50,11 @@ pub fn draw_limit(edit rng: Rng, readings: Readings, tied: Values) -> Limit {
 
   on_bound = if rng.below(2) == 0 { tied } else { draw_values(edit rng, readings) }
   Limit(sum, Relation.all[rng.below(4)], sum.evaluate(on_bound))
+}
+
+pub fn draw_scale(edit rng: Rng, readings: Readings, tied: Values) -> Scale {
+  Scale(List.filled_by(rng.below(4) + 1, at => Grade {
+    name: "{at}",
+    limits: List.filled_by(rng.below(4) + 1, _ => draw_limit(edit rng, readings, tied)),
+  }))
 }

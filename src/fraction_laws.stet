@@ -179,3 +179,17 @@ pub proof fn scaling_a_distance(
   negating_a_product(factor, distance)
   over_one_bottom([factor.times(distance)])
 }
+
+pub proof fn adding_distances(
+  a: Fraction,
+  a_distance: Fraction,
+  a_center: Fraction,
+  b: Fraction,
+  b_distance: Fraction,
+  b_center: Fraction,
+) {
+  require a.is_within(a_distance, of: a_center) and b.is_within(b_distance, of: b_center)
+  claim a.plus(b).is_within(a_distance.plus(b_distance), of: a_center.plus(b_center))
+
+  over_one_bottom([a, a_distance, a_center, b, b_distance, b_center])
+}

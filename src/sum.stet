@@ -3,8 +3,8 @@
 part sum_lemmas
 
 import ./fraction {
-  Fraction, distributing, over_one_bottom, zero_and_one, regrouping, scaling_a_distance,
-  scaling_keeps_order, adding_keeps_order, negating_a_product, whole,
+  Fraction, distributing, over_one_bottom, zero_and_one, regrouping, adding_distances,
+  scaling_a_distance, scaling_keeps_order, adding_keeps_order, negating_a_product, whole,
 }
 import ./interval { Interval }
 import ./number { Number }

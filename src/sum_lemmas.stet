@@ -135,16 +135,35 @@ pub proof fn staying_within_a_scaled_range(
     scaling_a_distance(weight, value, radius.times(factor), center)
     regrouping(weight.abs(), radius, factor)
     distributing(factor, total_radius(rest, readings), weight.abs().times(radius))
-    over_one_bottom([
+    adding_distances(
       total(rest, values),
-      total_midpoint(rest, readings),
       total_radius(rest, readings).times(factor),
+      total_midpoint(rest, readings),
       weight.times(value),
-      weight.times(center),
       weight.abs().times(radius.times(factor)),
-    ])
+      weight.times(center),
+    )
   } else {
     zero_and_one(factor)
     over_one_bottom([])
+  }
+}
+
+pub proof fn scaling_the_readings(
+  terms: [MapEntry<Text, Number>],
+  scaled: Readings,
+  readings: Readings,
+  factor: Fraction,
+) {
+  require scaled.is_scaling_of(readings, factor)
+  claim total_midpoint(terms, scaled) == total_midpoint(terms, readings)
+  claim total_radius(terms, scaled) == total_radius(terms, readings).times(factor)
+
+  zero_and_one(factor)
+  if terms.last() is some(last) {
+    (rest, weight) = (terms[..terms.size - 1], last.value.value().abs())
+    scaling_the_readings(rest, scaled, readings, factor)
+    regrouping(weight, readings.radius(last.key), factor)
+    distributing(factor, total_radius(rest, readings), weight.times(readings.radius(last.key)))
   }
 }

@@ -1,7 +1,7 @@
 // Tries the package's rules on generated scales, through the names that a user sees.
 import grading { Grade, Relation, Scale, Standing }
 import random
-import ../src/drawn { draw_limit, draw_readings, draw_values }
+import ../src/drawn { draw_readings, draw_scale, draw_values }
 import ../src/shorthand { SmallLimit, SmallReadings }
 import ./advice { expect_true_advice }
 import ./model { can_happen }
@@ -79,11 +79,7 @@ test "the rules hold for decimals and fractions, on up to six quantities" (seed:
   var rng = random.new(seed)
   readings = draw_readings(edit rng, rng.below(6) + 1)
   truth = draw_values(edit rng, readings)
-  scale = Scale(List.filled_by(rng.below(4) + 1, at => Grade {
-    name: "{at}",
-    limits: List.filled_by(rng.below(4) + 1, _ => draw_limit(edit rng, readings, truth)),
-  }))
-
+  scale = draw_scale(edit rng, readings, truth)
   for finding in scale.assess(readings).findings {
     is_met = finding.grade.limits.all(limit => limit.is_met(truth))
     expect finding.standing != if is_met { :excluded } else { :certain }
