@@ -7,8 +7,8 @@ import ./grading {
 }
 import ./src/assessment { assessing_a_scaling }
 import ./src/fraction {
-  adding_distances, commuting, distributing, over_one_bottom, regrouping, scaling_keeps_order,
-  scaling_a_distance, whole, zero_and_one,
+  adding_distances, commuting, distributing, over_one_bottom, regrouping, scaling_a_distance,
+  scaling_keeps_order, whole, zero_and_one,
 }
 import ./src/interval { lies_around_its_midpoint, multiplying_the_ends }
 import ./src/readings {
@@ -82,6 +82,7 @@ pub proof fn the_verdicts_enclose_the_truth(assessment: Assessment, truth: Value
 
 // `Sum.range` claims that the sum stays within it, and this that no narrower range would do.
 pub fn a_sum_can_reach_both_ends_of_its_range(sum: Sum, readings: Readings) -> ProofOnly<Bool> {
+  claim succeeds == every quantity, _ in sum.weights { readings.intervals.has(quantity) }
   claim if succeeds { result }
 
   range = sum.range(readings)
@@ -108,7 +109,8 @@ pub fn an_open_limit_could_go_either_way(limit: Limit, readings: Readings) {
 // A user who's told that a grade is in doubt is always told of a limit to look at.
 pub fn a_possible_grade_has_a_borderline_limit(assessment: Assessment, at: Size) {
   require at < assessment.findings.size
-  claim if succeeds and assessment.findings[at].standing == :possible {
+  claim succeeds
+  claim if assessment.findings[at].standing == :possible {
     assessment.findings[at].open_limits(assessment.readings).size > 0
   }
 

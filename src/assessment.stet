@@ -13,8 +13,8 @@ import ./readings {
 }
 import ./search { all_met, find_example, standing_of }
 import ./settling {
-  certain_below, excluded_below, is_allowed_below, is_touched_at, opens_above,
-  exact_readings_decide, shrinking_allows_nothing_new, the_centers_are_always_allowed,
+  certain_below, exact_readings_decide, excluded_below, is_allowed_below, is_touched_at,
+  opens_above, shrinking_allows_nothing_new, the_centers_are_always_allowed,
 }
 import ./sum { Unmeasured }
 

@@ -3,8 +3,8 @@
 part interval_lemmas
 
 import ./fraction {
-  Fraction, adding_keeps_order, adding_ratios, negating_a_product, distributing, over_one_bottom,
-  zero_and_one, scaling_keeps_order, whole,
+  Fraction, adding_keeps_order, adding_ratios, distributing, negating_a_product, over_one_bottom,
+  scaling_keeps_order, whole, zero_and_one,
 }
 import ./number { Number }
 

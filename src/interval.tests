@@ -13,3 +13,9 @@ test "an interval has both of its ends, and nothing beyond them" {
   expect not between("1", "2")
     .has(Number(each("0.999999999999999999999", "2.000000000000000000001")))
 }
+
+test "a backward interval is reported with its ends" {
+  var message = ""
+  _ = between("2", "1.5") catch problem { message = "{problem}" }
+  expect message == "an interval can't run from 2 down to 1.5"
+}

@@ -62,6 +62,7 @@ pub fn Limit.has_readings(self, readings: Readings) -> Bool {
 }
 
 pub fn Limit.is_met(self, values: Values) -> Bool fails Unmeasured {
+  claim succeeds == every quantity, _ in @sum.weights { values.has(quantity) }
   claim if succeeds { result == @holds(values) }
 
   @accepts(@sum.evaluate(values))

@@ -43,6 +43,24 @@ test "what isn't a number is refused" {
   expect Number(text) fails :malformed(_)
 }
 
+test "a refusal gives the text, or the limit that it broke" {
+  messages =
+    ["ten", "1e9"].map(text => { "{Number(text, max_digits: 5)}" } catch problem { "{problem}" })
+  expect messages == [
+    `"ten" isn't a number such as 9.98, 5e-3 or 1/3`,
+    "a number's digits or exponent exceed max_digits (5)",
+  ]
+}
+
+test "a number is the same however it's written" (thousandths: i32, divisor: Divisor) {
+  (sign, size) = (if thousandths < 0 { "-" } else { "" }, Int(thousandths).abs())
+  decimal_text = "{sign}{size / 1000}.{(size % 1000).zero_pad(3)}"
+  expect Number(decimal_text) == ratio(thousandths, 1000)
+  expect Number("{thousandths}e-3") == ratio(thousandths, 1000)
+  expect Number("{decimal_text}e5") == ratio(Int(thousandths) * 100, 1)
+  expect Number("{decimal_text}/-{divisor}") == ratio(thousandths, -1000 * divisor)
+}
+
 test "a huge number is refused, unless the caller allows it" {
   expect Number(each("1e99999999999", "1e-99999999999999999999999", "1/1e5001")) fails :too_long(
     5000

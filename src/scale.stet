@@ -16,6 +16,10 @@ DuplicateGrade is Shown {
 }
 
 pub fn Scale.new(take grades: List<Grade>) -> Scale fails DuplicateGrade {
+  claim succeeds == every at, grade in old grades {
+    every earlier in 0..at { (old grades)[earlier].name != grade.name }
+  }
+
   claim if succeeds { identical(result.grades, old grades) }
 
   var names = Set<Text>()

@@ -3,8 +3,8 @@
 part sum_lemmas
 
 import ./fraction {
-  Fraction, distributing, over_one_bottom, zero_and_one, regrouping, adding_distances,
-  scaling_a_distance, scaling_keeps_order, adding_keeps_order, negating_a_product, whole,
+  Fraction, adding_distances, adding_keeps_order, distributing, negating_a_product, over_one_bottom,
+  regrouping, scaling_a_distance, scaling_keeps_order, whole, zero_and_one,
 }
 import ./interval { Interval }
 import ./number { Number }
@@ -149,6 +149,7 @@ pub fn Sum.add_multiple(edit self, other: Sum, factor: Number) {
 }
 
 pub fn Sum.evaluate(self, values: Values) -> Number fails Unmeasured {
+  claim succeeds == every quantity, _ in @weights { values.has(quantity) }
   claim if succeeds { result.value() == @at(values) }
 
   terms = @weights.entry_list()
