@@ -114,7 +114,6 @@ proof fn total_of_a_blend(
 proof fn going_nowhere(at: Fraction, step: Fraction) {
   claim partway(at, at, step) == at
 
-  unfold partway(at, at, step)
   distributing(at, whole(1).minus(step), step)
   zero_and_one(at)
   over_one_bottom([whole(1), step])
@@ -135,7 +134,7 @@ proof fn partway_of_products(weight: Fraction, from: Fraction, to: Fraction, ste
   rest = whole(1).minus(step)
   distributing(weight, rest.times(from), step.times(to))
   swapping_factors(weight, rest, from)
-  swapping_factors(weight, step, to)
+  swapping_factors(weight, step, to)  // The weight moves inside each of the two terms.
 }
 
 proof fn swapping_factors(a: Fraction, b: Fraction, c: Fraction) {
@@ -143,7 +142,6 @@ proof fn swapping_factors(a: Fraction, b: Fraction, c: Fraction) {
 
   regrouping(a, b, c)
   regrouping(b, a, c)
-  commuting(a, b)
 }
 
 proof fn staying_on_one_side(from: Fraction, to: Fraction, step: Fraction, bound: Fraction) {
@@ -160,7 +158,6 @@ proof fn staying_on_one_side(from: Fraction, to: Fraction, step: Fraction, bound
   prove whole(0).at_most(rest) by { over_one_bottom([whole(1), step]) }
   going_nowhere(bound, step)
   unfold partway(bound, bound, step)
-  unfold partway(from, to, step)
   scaling_keeps_order(rest, from, bound)
   scaling_keeps_order(rest, bound, from)
   scaling_keeps_order(step, to, bound)
@@ -184,7 +181,6 @@ proof fn straying_by_a_step(
   the_rest_is_no_larger(step, from, near, center)
   going_nowhere(center, step)
   unfold partway(center, center, step)
-  unfold partway(from, to, step)
   scaling_a_distance(rest, from, near, center)
   scaling_a_distance(step, to, far, center)
   adding_distances(

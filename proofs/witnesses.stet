@@ -84,8 +84,6 @@ fn build_witnesses(assessment: Assessment, threshold: Number, factor: Number) {
     if finding.passing is some(passing) {
       meet_a_touched_grade(finding.grade, assessment.readings, passing, threshold, factor)
     }
-
-    prove finding.has_witnesses(threshold.value(), factor.value(), assessment.readings)
   }
 }
 

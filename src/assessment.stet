@@ -56,11 +56,7 @@ pub fn assess(grades: [Grade], readings: Readings) -> Assessment fails Unmeasure
   claim if succeeds { result.is_about(grades, readings) }
 
   var findings = List<Finding>()
-  for done, grade in grades {
-    invariant findings.size == done
-
-    findings.push(examine(grade, readings))
-  }
+  for grade in grades { findings.push(examine(grade, readings)) }
 
   Assessment { readings, findings }
 }
@@ -170,12 +166,7 @@ pub fn Assessment.borderline(self) -> List<Borderline> {
   claim every each in result { each.is_true_of(@readings) }
 
   var open = List<Borderline>()
-  for done, finding in @findings {
-    invariant identical(
-      open.map(each => (each.grade, each.limit)),
-      @findings[..done].flat_map(earlier => earlier.open_limits(@readings)),
-    )
-
+  for finding in @findings {
     if finding.standing == :possible { open.append(describe_open_limits(finding.grade, @readings)) }
   }
 

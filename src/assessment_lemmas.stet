@@ -83,10 +83,13 @@ proof fn passing_the_threshold(
   a_factor_of_one_changes_nothing(readings)
   a_larger_factor_allows_more(readings, whole(0), factor)
   a_larger_factor_allows_more(readings, whole(1), factor)
+
+  // The centers still earn their rank.
   prove any values: Values {
     readings.allow_at(factor, values) and assessment.is_outcome(earned, values)
   }
 
+  // A witness doesn't, or at a threshold of 1, some values in the present readings don't.
   prove any values: Values {
     readings.allow_at(factor, values) and not assessment.is_outcome(earned, values)
   }
@@ -102,9 +105,4 @@ pub proof fn assessing_a_scaling(after: Assessment, before: Assessment, factor: 
   claim after.has_one_outcome() == before.has_one_outcome_at(factor)
 
   what_a_scaling_allows(after.readings, before.readings, factor)
-  prove every rank in 0..=before.findings.size {
-    every values: Values {
-      after.is_outcome(rank, values) == before.is_outcome(rank, values)
-    }
-  }
 }

@@ -83,8 +83,6 @@ proof fn settling_by_one_quantity(
       ])
     }
   }
-
-  unfold is_needed_alone(alone, quantity, limit, readings)
 }
 
 proof fn an_open_limit_has_an_excess(needed: Precision, limit: Limit, readings: Readings) {
@@ -119,10 +117,8 @@ proof fn no_weight_sheds_nothing(excess: Fraction, before: Fraction, may_touch: 
   claim sheds(none, excess, whole(0), before, may_touch)
 
   prove every after: Fraction { saving(whole(0), before, after) == whole(0) } by {
-    unfold saving(whole(0), before, after)
     zero_and_one(before)
     zero_and_one(after)
-    over_one_bottom([])
   }
 }
 
@@ -137,10 +133,8 @@ proof fn cutting_an_uncertainty(
     covers(saving(weight, before, after), cut.times(weight), may_touch)
       == covers(before.minus(cut), after, may_touch)
   } by {
-    unfold saving(weight, before, after)
     distributing(weight, before, cut.negated())
     negating_a_product(weight, cut)
-    commuting(weight, cut)
     scaling_keeps_order(weight, after, before.minus(cut))
     scaling_keeps_order(weight, before.minus(cut), after)
     over_one_bottom([weight.times(before), weight.times(after), weight.times(cut)])

@@ -11,17 +11,14 @@ pub proof fn over_one_bottom(fractions: [Fraction]) {
   if fractions.last() is some(last) {
     rest = fractions[..fractions.size - 1]
     over_one_bottom(rest)
-    is_its_own_ratio(last)
     canceling(last.top, last.bottom, common_bottom(rest))
     ratio_fits(last.top * common_bottom(rest), common_bottom(fractions))
     prove every each in rest { each.fits(common_bottom(fractions)) } by {
       canceling(each.top_over(common_bottom(rest)), common_bottom(rest), last.bottom)
-      ratio_fits(each.top_over(common_bottom(rest)) * last.bottom, common_bottom(fractions))
     }
   }
 
   canceling(0, 1, common_bottom(fractions))
-  ratio_fits(0, common_bottom(fractions))
 }
 
 spec fn common_bottom(fractions: [Fraction]) -> Int {
@@ -51,7 +48,6 @@ proof fn ratio_fits(top: Int, bottom: Int) {
   claim quotient(top, bottom).top_over(bottom) == top and quotient(top, bottom).fits(bottom)
 
   ratio_keeps_value(top, bottom)
-  prove quotient(top, bottom).top * bottom == top * quotient(top, bottom).bottom
 }
 
 proof fn comparing_tops(a: Fraction, b: Fraction, bottom: Int) {
@@ -106,7 +102,6 @@ pub proof fn zero_and_one(a: Fraction) {
   multiplying_ratios(0, 1, a.top, a.bottom)
   multiplying_ratios(1, 1, a.top, a.bottom)
   canceling(0, 1, a.bottom)
-  comparing_ratios(0, 1, 1, 1)
 }
 
 pub proof fn commuting(a: Fraction, b: Fraction) { claim a.times(b) == b.times(a) }
@@ -114,8 +109,6 @@ pub proof fn commuting(a: Fraction, b: Fraction) { claim a.times(b) == b.times(a
 pub proof fn regrouping(a: Fraction, b: Fraction, c: Fraction) {
   claim a.times(b).times(c) == a.times(b.times(c))
 
-  is_its_own_ratio(a)
-  is_its_own_ratio(c)
   multiplying_ratios(a.top * b.top, a.bottom * b.bottom, c.top, c.bottom)
   multiplying_ratios(a.top, a.bottom, b.top * c.top, b.bottom * c.bottom)
 }
@@ -134,9 +127,7 @@ pub proof fn negating_a_product(a: Fraction, b: Fraction) {
   claim a.negated().times(b) == a.times(b).negated()
     and a.times(b.negated()) == a.times(b).negated()
 
-  regrouping(whole(-1), a, b)
   regrouping(a, whole(-1), b)
-  commuting(a, whole(-1))
 }
 
 pub proof fn scaling_keeps_order(factor: Fraction, a: Fraction, b: Fraction) {
@@ -158,7 +149,6 @@ proof fn scaling_a_top(factor: Fraction, a: Fraction, bottom: Int) {
   claim factor.times(a).top_over(factor.bottom * bottom) == factor.top * a.top_over(bottom)
   claim a.times(factor) == factor.times(a)
 
-  is_its_own_ratio(factor)
   multiplying_ratios(factor.top, factor.bottom, a.top_over(bottom), bottom)
   ratio_fits(factor.top * a.top_over(bottom), factor.bottom * bottom)
 }

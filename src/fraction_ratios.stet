@@ -9,7 +9,6 @@ proof fn gcd_of_multiples(a: Int, b: Int, factor: Int) {
 
   if b > 0 {
     prove a * factor == a.floor_div(b) * (b * factor) + a.floor_mod(b) * factor
-    prove (a * factor).floor_mod(b * factor) == a.floor_mod(b) * factor
     gcd_of_multiples(b, a.floor_mod(b), factor)
   }
 }
@@ -71,8 +70,6 @@ pub proof fn comparing_ratios(a: Int, b: Int, c: Int, d: Int) {
 
   ratio_keeps_value(a, b)
   ratio_keeps_value(c, d)
-  (x, y) = (quotient(a, b), quotient(c, d))
-  prove c * b - a * d == (y.top * x.bottom - x.top * y.bottom) * (gcd(a, b) * gcd(c, d))
 }
 
 pub proof fn canceling(top: Int, bottom: Int, factor: Int) {
@@ -89,8 +86,6 @@ pub proof fn adding_ratios(a: Int, b: Int, c: Int, d: Int) {
   ratio_keeps_value(a, b)
   ratio_keeps_value(c, d)
   (x, y) = (quotient(a, b), quotient(c, d))
-  prove a * d + c * b == (x.top * y.bottom + y.top * x.bottom) * (gcd(a, b) * gcd(c, d))
-  prove b * d == (x.bottom * y.bottom) * (gcd(a, b) * gcd(c, d))
   canceling(x.top * y.bottom + y.top * x.bottom, x.bottom * y.bottom, gcd(a, b) * gcd(c, d))
 }
 
@@ -101,7 +96,5 @@ pub proof fn multiplying_ratios(a: Int, b: Int, c: Int, d: Int) {
   ratio_keeps_value(a, b)
   ratio_keeps_value(c, d)
   (x, y) = (quotient(a, b), quotient(c, d))
-  prove a * c == (x.top * y.top) * (gcd(a, b) * gcd(c, d))
-  prove b * d == (x.bottom * y.bottom) * (gcd(a, b) * gcd(c, d))
   canceling(x.top * y.top, x.bottom * y.bottom, gcd(a, b) * gcd(c, d))
 }

@@ -149,7 +149,6 @@ pub fn Interval.mul(self, factor: Number) -> Interval {
 
 fn half(number: Number) -> Number {
   claim result.value() == number.value().half() by {
-    adding_ratios(1, 1, 1, 1)
     distributing(result.value(), whole(1), whole(1))
     zero_and_one(result.value())
     over_one_bottom([result.value(), number.value().half()])

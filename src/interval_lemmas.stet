@@ -6,8 +6,6 @@ pub proof fn lies_around_its_midpoint(interval: Interval) {
   claim interval.is_around(interval.midpoint(), interval.radius())
   claim whole(0).at_most(interval.radius())
 
-  unfold interval.midpoint()
-  unfold interval.radius()
   over_one_bottom([
     interval.low.value(),
     interval.high.value(),
@@ -20,7 +18,6 @@ proof fn has_one_center(interval: Interval, center: Fraction, uncertainty: Fract
   require interval.is_around(center, uncertainty)
   claim interval.midpoint() == center and interval.radius() == uncertainty
 
-  lies_around_its_midpoint(interval)
   over_one_bottom([center, uncertainty, interval.midpoint(), interval.radius()])
 }
 

@@ -73,7 +73,6 @@ pub fn Number.div(self, divisor: Number) -> Number? {
 pub fn Number.neg(self) -> Number {
   claim result.value() == @value().negated()
 
-  proof multiplying_ratios(-1, 1, @numerator.value(), @denominator.value())
   Number { numerator: @numerator.neg(), denominator: copy @denominator }
 }
 
@@ -81,7 +80,6 @@ pub fn Number.abs(self) -> Number {
   claim result.value() == @value().abs()
 
   proof comparing_ratios(0, 1, @numerator.value(), @denominator.value())
-  proof multiplying_ratios(-1, 1, @numerator.value(), @denominator.value())
   Number { numerator: @numerator.abs(), denominator: @denominator }
 }
 

@@ -16,10 +16,6 @@ pub proof fn a_factor_of_one_changes_nothing(readings: Readings) {
     readings.allow(values) == readings.allow_at(whole(1), values)
   }
 
-  prove every interval: Interval { interval.radius().times(whole(1)) == interval.radius() } by {
-    zero_and_one(interval.radius())
-  }
-
   what_a_scaling_allows(readings, readings, whole(1))
 }
 

@@ -67,16 +67,12 @@ pub fn certain_below(grade: Grade, readings: Readings) -> Number {
   claim result.value() == whole(1)
     or any limit in grade.limits { opens_above(result.value(), limit, readings) }
 
-  proof zero_and_one(whole(1))
   var factor = Number.from_int(1)
   for done, limit in grade.limits {
     invariant whole(0).at_most(factor.value()) and factor.value().at_most(whole(1))
     invariant every earlier in grade.limits[..done] {
       is_decided_below(factor.value(), earlier, readings)
     }
-
-    invariant factor.value() == whole(1)
-      or any each in grade.limits { opens_above(factor.value(), each, readings) }
 
     proof shrinking_allows_nothing_new(readings)
     if standing_of(limit, readings) == :possible {

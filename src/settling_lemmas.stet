@@ -13,7 +13,6 @@ proof fn reaching_the_bound(threshold: Fraction, limit: Limit, readings: Reading
 
   commuting(threshold, radius)
   zero_and_one(radius)
-  scaling_keeps_order(radius, threshold, whole(0))
   prove every factor: Fraction {
     if threshold.below(factor) { limit.splits(center, radius.times(factor)) }
   } by {

@@ -145,7 +145,6 @@ pub proof fn staying_within_a_scaled_range(
     )
   } else {
     zero_and_one(factor)
-    over_one_bottom([])
   }
 }
 
