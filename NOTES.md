@@ -19,6 +19,8 @@
 6. The cautious verdict never awards a grade that the part might miss, and the lenient one never
    denies a grade that it might earn.
 7. Measuring as precisely as the package asks settles the matter, and nothing less would.
+8. The borderline limits are all those of possible grades that could go either way, and no others.
+   Each has its sum's true range, and the margin from the center of that range to its bound.
 
 ## Other rules
 - Readings that only touch are consistent, and leave the one value that they share.

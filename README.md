@@ -85,13 +85,40 @@ These are proved for every scale and all rational values, in any call that retur
   changes. Otherwise just the shared values are kept.
 - The cautious verdict is the best grade that always holds, and the lenient one is the best that can.
 - The outcomes are exactly the grades that are the best to hold for some values.
+- `is_settled` is true exactly when all values within the intervals have the same outcome.
+- The borderline list has exactly the limits that could go either way, of every possible grade, in
+  order. Each possible grade has at least one.
+- A borderline limit's `range` runs from the lowest value that its sum can take to the highest. Its
+  `margin` is from the center of that range to the bound, and is negative on the wrong side.
+- Readings with the same centers settle that limit exactly when its sum's uncertainty is as `needed`
+  says. If just one quantity's uncertainty changes, they settle it exactly when `needed_alone` lists
+  that quantity, and its uncertainty is as listed.
+- Multiplying every uncertainty by one factor, around the same centers, settles an open verdict
+  exactly when the factor is as `factor_to_settle` says. That's none exactly when it's settled now.
+- No advice is impossible to follow, such as "under 0". An exact value always meets it.
+- A scale is refused exactly when two grades share a name, and an assessment exactly when a limit
+  names a quantity that has no reading.
+- Adding, subtracting, multiplying, dividing and comparing numbers are exact, and so are an
+  interval's center and uncertainty.
 
-Those proofs rest on a check at run time. An unproved solver proposes either values that meet some
-limits or a reason why none can. Proved code checks that evidence on every call, and panics if it's
-wrong. That the solver's evidence always passes, and that the search ends, is only tested.
+The proofs stop in three places:
+- **The solver is checked at run time.** It proposes values that meet some limits, a reason why none
+  can, or the least factor at which some can. Proved code checks its evidence on every call, and
+  panics if that's wrong. So a slip in the solver can't give a wrong answer, but no proof says that
+  a call won't panic, or that it ends.
+- **They start from Numbers, and end at the values that are returned.** They say nothing of text.
+  They also assume the claims of Stet's `big` and std.
+- **Some need values that only code can build.** That a range's ends are reached, that a borderline
+  limit could go either way, and that no larger factor would do are proved in proved.stet, for runs
+  in which that code returns. A test runs it on drawn cases, and the package never does.
 
-These are only tested too:
-- Which limits are borderline. The tests compare that list, and the standings, verdicts and
-  outcomes, with an independent model.
-- The margins, and that the precision asked for is enough and no more than enough.
-- Reading and printing numbers, and `==` on them.
+These are only tested:
+- That the solver ends, and that its evidence passes. It's tried on small whole numbers, and on up
+  to ten quantities with decimals, fractions and sizes from 1e-20 to 1e21, where ties, examples and
+  conflicts are planted. test/large.stet runs some far larger scales.
+- Reading numbers, `==` on them, `to_float`, and all that's printed.
+- The order of the names from `grades` and `outcomes`, the details in a failure, a limit's name, and
+  the defaults of arguments.
+
+The tests also compare the standings, verdicts and outcomes with an independent model, and check the
+borderline limits and the advice by brute force, in case a claim says the wrong thing.
