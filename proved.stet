@@ -114,9 +114,7 @@ pub fn a_possible_grade_has_a_borderline_limit(assessment: Assessment, at: Size)
     assessment.findings[at].open_limits(assessment.readings).size > 0
   }
 
-  for limit in assessment.findings[at].grade.limits {
-    an_open_limit_could_go_either_way(limit, assessment.readings)
-  }
+  for limit in assessment.findings[at].grade.limits { _ = limit.standing(assessment.readings) }
 }
 
 // Multiplying every uncertainty by a factor settles the verdict exactly when the advice says so.

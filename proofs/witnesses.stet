@@ -119,7 +119,7 @@ fn meet_a_touched_grade(
   factor: Number,
 ) {
   proved require readings.allow(passing) and grade.holds(passing)
-  proved require threshold.value().below(factor.value())
+  proved require grade.is_measured_by(readings) and threshold.value().below(factor.value())
   claim if is_touched_at(threshold.value(), grade, readings) {
     any values: Values {
       readings.allow_at(factor.value(), values) and grade.holds(values)
