@@ -1,12 +1,16 @@
 // Assesses scales that are far larger than one that's written by hand, and prints each one's time.
 import grading { Grade, Interval, Limit, Number, Readings, Scale, Sum }
 import random
+import tasks
 
 data WrongAnswer { scale: Text }
+data TooSlow { scale: Text }
 
 fn main() {
-  many_tolerances(1000)
   one_long_sum(10_000)
+  mean_within_a_band(50_000)
+  many_tolerances(20_000)
+  moving_totals(1000)
   many_bins(100)
   many_nested_grades(100)
   tangled_limits(30)
@@ -27,6 +31,26 @@ fn one_long_sum(count: Size) {
   for n in 0..count { sum.add("q{n}", Number("{n}e-2")) }
   grade = Grade { name: "pass", limits: [Limit(sum, :under, Number("7"))] }
   run("a sum of {count}", [grade], around_zero(count))
+}
+
+fn mean_within_a_band(count: Size) {
+  var mean = Sum()
+  for n in 0..count { mean.add("q{n}", Number("1/{count}")) }
+  limits = [Limit(mean, :at_least, Number("0.1")), Limit(mean, :at_most, Number("0.2"))]
+  run("a mean of {count}", [Grade { name: "pass", limits }], around_zero(count))
+}
+
+// The total of each ten quantities in a row has to be within a band.
+fn moving_totals(count: Size) {
+  var limits = List<Limit>()
+  for first in 0..=count - 10 {
+    var total = Sum()
+    for n in first..first + 10 { total.add("q{n}", Number("1")) }
+    limits.push(Limit(total, :at_least, Number("0.1")))
+    limits.push(Limit(total, :at_most, Number("0.2")))
+  }
+
+  run("moving totals of {count}", [Grade { name: "pass", limits }], around_zero(count))
 }
 
 fn many_bins(count: Size) {
@@ -76,8 +100,18 @@ fn around_zero(count: Size) -> Readings {
   readings
 }
 
-// Every grade here could go either way, and so could each of its limits.
+// The limit is about ten times what the slowest scale needs.
 fn run(title: Str, grades: List<Grade>, readings: Readings) {
+  tasks.isolated(
+    limits: tasks.Limits { cpu: :total(30s) },
+    () => check(title, grades, readings),
+  ) catch tasks.StopReport(_) {
+    fail TooSlow { scale: title }
+  }
+}
+
+// Every grade here could go either way, and so could each of its limits.
+fn check(title: Str, grades: List<Grade>, readings: Readings) {
   (scale, started) = (Scale(grades), Clock.monotonic())
   assessment = scale.assess(readings)
   assessed = Clock.monotonic()
