@@ -1,0 +1,104 @@
+// Builds a large scale from every pair of the usual kinds of limit, and expects each to be answered
+// in seconds. A part's true values are planted, so that the answers can be checked too.
+import grading { Grade, Interval, Limit, Number, Readings, Scale, Sum, Values }
+import random { Rng }
+import tasks
+
+// What a limit is on: each quantity, its difference from the one before or from the first, the
+// total of each ten in a row, or the total of them all. Each kind has to cope with this many
+// quantities.
+table Kind     | quantities: Size {
+  single       | 10_000
+  step         | 500
+  offset       | 500
+  moving_total | 500
+  total        | 10_000
+}
+
+data WrongAnswer { scale: Text }
+data TooSlow { scale: Text }
+
+fn main() {
+  var rng = random.new(1)
+  for at, first in Kind.all {
+    for second in Kind.all[at..] {
+      truth = draw_truth(edit rng, min(first.quantities, second.quantities))
+      limits = tolerances(edit rng, first, truth) + tolerances(edit rng, second, truth)
+      run("{first} and {second}", Scale([Grade { name: "pass", limits }]), measure(edit rng, truth))
+    }
+  }
+}
+
+fn draw_truth(edit rng: Rng, quantities: Size) -> Values {
+  var truth = Values()
+  for n in 0..quantities { truth["q{n}"] = thousandths(10_000 + rng.below(1000)) }
+  truth
+}
+
+// Each reading is 0.05 either way, from a center that's up to 0.04 off.
+fn measure(edit rng: Rng, truth: Values) -> Readings {
+  var readings = Readings()
+  for quantity, value in truth {
+    center = value.add(thousandths(rng.below(81) - 40))
+    readings.add(quantity, Interval.around(center, thousandths(50)))
+  }
+
+  readings
+}
+
+// Each sum may be from 0.01 to 0.03 off its true value.
+fn tolerances(edit rng: Rng, kind: Kind, truth: Values) -> List<Limit> {
+  var limits = List<Limit>()
+  for sum in sums(kind, truth.size) {
+    value = sum.evaluate(truth)
+    limits.push(Limit(sum, :at_least, value.sub(thousandths(rng.below(21) + 10))))
+    limits.push(Limit(sum, :under, value.add(thousandths(rng.below(21) + 10))))
+  }
+
+  limits
+}
+
+fn sums(kind: Kind, quantities: Size) -> List<Sum> {
+  match kind {
+    :single => List.filled_by(quantities, n => Sum.of("q{n}"))
+    :step => List.filled_by(quantities - 1, n => difference(n + 1, n))
+    :offset => List.filled_by(quantities - 1, n => difference(n + 1, 0))
+    :moving_total => List.filled_by(quantities - 9, n => total(n, 10))
+    :total => [total(0, quantities)]
+  }
+}
+
+fn difference(n: Int, from: Int) -> Sum { Sum.of("q{n}").plus("q{from}", Number("-1")) }
+
+fn total(from: Int, count: Size) -> Sum {
+  var sum = Sum()
+  for n in from..from + count { sum.add("q{n}", Number("1")) }
+  sum
+}
+
+fn thousandths(n: Int) -> Number { Number("{n}e-3") }
+
+// The limit is about ten times what the slowest scale needs.
+fn run(title: Str, scale: Scale, readings: Readings) {
+  started = Clock.monotonic()
+  tasks.isolated(
+    limits: tasks.Limits { cpu: :total(30s) },
+    () => check(title, scale, readings),
+  ) catch tasks.StopReport(_) {
+    fail TooSlow { scale: title }
+  }
+
+  Console.print("{title}: {(Clock.monotonic() - started).ms()} ms")
+}
+
+// The true values meet every grade, and the readings are too coarse to show it.
+fn check(title: Str, scale: Scale, readings: Readings) {
+  assessment = scale.assess(readings)
+  outcomes = scale.outcomes(readings)
+  is_right = assessment.grades(:possible).size == scale.grades.size
+    and not assessment.borderline().is_empty()
+    and assessment.factor_to_settle() is not none
+    and outcomes.grades.has(scale.grades[0].name)
+    and outcomes.may_miss_all
+  if not is_right { fail WrongAnswer { scale: title } }
+}
