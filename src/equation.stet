@@ -40,8 +40,6 @@ pub fn Equation.negate(edit self) {
 // Removes an unknown by adding a multiple of the other equation, in which its coefficient has to be
 // negative. Unknowns that the other equation lacks keep their signs.
 pub fn Equation.eliminate(edit self, unknown: Int, other: Equation) {
-  if not @coefficients.has(unknown) { return }
-
   (own_factor, other_factor) = (other.get(unknown).neg(), @get(unknown))
   for _, edit coefficient in @coefficients { coefficient = coefficient.mul(own_factor) }
   for each, coefficient in other.coefficients {

@@ -1,11 +1,13 @@
-// Looks for values that meet several limits at once, by the simplex method in exact arithmetic.
-// Nothing here is proved, so a proposal comes with the evidence for a caller to check.
+// Looks for values that meet several limits at once, by the dual simplex method in exact
+// arithmetic. Nothing here is proved, so a proposal comes with the evidence for a caller to check.
 //
-// Each limit has a variable for its slack, which mustn't be negative. Each quantity has one for its
-// position in its interval, from 0 to 2 * factor, where the factor multiplies every uncertainty. A
-// strict limit has to be met with some room to spare, called epsilon, which counts as smaller than
-// any positive number until the search ends.
+// There's a variable for each quantity, and for each sum of several. Readings and limits are bounds
+// on those, so a limit on one quantity needs no row. A strict limit has to be met with some room to
+// spare, called epsilon, which counts as smaller than any positive number until the search ends.
 import big { Integer }
+import random
+import ./amount { Amount }
+import ./consequence { consequence_of }
 import ./equation { Equation }
 import ./limit { Limit }
 import ./number { Number }
@@ -19,198 +21,359 @@ pub type Proposal = example(Values) | conflict(List<Number>)
 // them at that factor. Unless it's 0, the multipliers are a conflict at every smaller one.
 pub data LeastFactor { factor: Number, example: Values, multipliers: List<Number> }
 
-// In an equation, these unknowns stand for constants. The slacks are numbered from 0, and the
-// positions follow them.
-const one = -1
-const factor = -2
-const epsilon = -3
+table Side | sign: Int {
+  low      | -1
+  high     | 1
+}
 
-// A quantity's value is center + step * (position - factor). The step is its uncertainty, which is
-// negated if positions start at the high end.
-type Axis { center: Number, step: Number }
+// `limit` is the position of the limit that set this bound, or none if a reading did.
+type Bound { amount: Amount, limit: Int? = none }
+
+// `side` is where the variable rests, or none if it's basic. The search minimizes the sum of each
+// variable times its cost, which only serves to keep it from wandering. No cost is negative on the
+// low side, or positive on the high one.
+type Variable {
+  low: Bound? = none,
+  high: Bound? = none,
+  value: Amount = Amount(),
+  side: Side? = none,
+  cost: Number = Number.from_int(0),
+}
+
+// A limit's sum is this variable times the weight.
+type Term { variable: Int, weight: Number }
 
 // An equation that's solved for its basic variable, which is in no other row and has a negative
-// coefficient. The variables that aren't basic in any row are 0.
-type Row { basic: Int, equation: Equation }
+// coefficient. `shortfall` is roughly how far the others have to move to bring it within its
+// bounds, and is none if it's within them.
+type Row { basic: Int, equation: Equation, shortfall: F64? = none }
 
-type Tableau { factor: Number, rows: List<Row> = [], axes: Map<Text, Axis> = Map() }
-
-// An amount of `constant + epsilons * epsilon`.
-type Room { constant: Integer, epsilons: Integer }
+// The quantities are the first variables, and there's a term for each limit.
+type Tableau {
+  quantities: Map<Text, Int> = Map(),
+  variables: List<Variable> = [],
+  terms: List<Term> = [],
+  rows: List<Row> = [],
+}
 
 pub fn propose(limits: [Limit], readings: Readings) -> Proposal {
   require limits.all(limit => limit.has_readings(readings))
 
-  var tableau = Tableau(limits, readings, Number.from_int(1))
-  stuck = tableau.repair() else return :example(tableau.values())
-  :conflict(tableau.multipliers(stuck))
+  var tableau = Tableau(limits)
+  multipliers = tableau.solve(limits, readings) else return :example(tableau.values())
+  :conflict(multipliers)
 }
 
 // The limits have to be able to hold together at some factor, and none may be strict.
 pub fn least_factor(limits: [Limit], readings: Readings) -> LeastFactor {
   require limits.all(limit => limit.has_readings(readings))
 
-  var tableau = Tableau(limits, readings, Number.from_int(0)), multipliers = List<Number>()
+  var tableau = Tableau(limits), factor = Number.from_int(0), multipliers = List<Number>()
 
-  // Each row that gets stuck shows how far the factor has to rise, and can't get stuck again.
-  while tableau.repair() is some(stuck) {
-    equation = tableau.rows[stuck].equation
-    tableau.factor = ratio(equation.get(one).neg(), equation.get(factor))
-    multipliers = tableau.multipliers(stuck)
+  // Each conflict shows how far the factor has to rise, and can't come up again.
+  while tableau.solve(limits, readings.with_uncertainty_times(factor)) is some(conflict) {
+    consequence = consequence_of(limits, conflict)
+    range = consequence.sum.range(readings) catch _ { panic("each quantity has a reading") }
+    factor = divided(consequence.margin(range.center()).neg(), range.uncertainty())
+    multipliers = conflict
   }
 
   example = tableau.values()
-  LeastFactor { factor: tableau.factor, example, multipliers }
+  LeastFactor { factor, example, multipliers }
 }
 
-fn Tableau.new(limits: [Limit], readings: Readings, take first_factor: Number) -> Tableau {
-  var tableau = Tableau { factor: first_factor }
-  for limit in limits { tableau.add_row(limit, readings, limits.size) }
+fn Tableau.new(limits: [Limit]) -> Tableau {
+  var tableau = Tableau {}, rng = random.new(0)
+  for limit in limits {
+    for quantity, weight in limit.sum.weights {
+      if tableau.quantities.has(quantity) { continue }
+
+      // A quantity starts at the end that suits the first limit to name it. Equal costs would tie,
+      // and ties make for slow steps, so they're scattered.
+      side: Side = if (weight.sign() > 0) == limit.relation.is_upper { :low } else { :high }
+      cost = Number.from_int(-side.sign * (rng.below(1 << 20) + 1))
+      tableau.quantities[quantity] = tableau.variables.size
+      tableau.variables.push(Variable { side, cost })
+    }
+  }
+
+  // The two limits of a tolerance usually come together, and can share a variable.
+  for at, limit in limits {
+    is_repeat = at > 0 and limit.sum == limits[at - 1].sum
+    term = if is_repeat { copy tableau.terms[at - 1] } else { tableau.add_sum(limit.sum.weights) }
+    tableau.terms.push(term)
+  }
+
   tableau
 }
 
-// Brings every variable into its range, or else returns a row for which that can't be done.
-fn Tableau.repair(edit self) -> Int? {
-  // Both choices take the lowest variable that will do, so that no state recurs (Bland's rule).
-  while @first_row_out_of_range() is some(at) {
-    if @is_above_range(@rows[at]) { @reverse_axis(at) }
-    entering = @rows[at].first_variable_that_helps() else return at
-    @pivot(at, entering)
+// Adds a variable and a row for a sum, unless it's a multiple of one quantity.
+fn Tableau.add_sum(edit self, weights: Map<Text, Number>) -> Term {
+  var terms = List<(Int, Number)>()
+  for quantity, weight in weights {
+    if weight.sign() != 0 { terms.push((@quantities[quantity], weight)) }
+  }
+
+  if terms is [(variable, weight)] { return Term { variable, weight } }
+
+  basic = @variables.size
+  terms.push((basic, Number.from_int(-1)))
+  @variables.push(Variable {})
+  @rows.push(Row { basic, equation: Equation(terms) })
+  Term { variable: basic, weight: Number.from_int(1) }
+}
+
+// Brings every variable within its bounds, or else returns the multipliers of a conflict.
+fn Tableau.solve(edit self, limits: [Limit], readings: Readings) -> List<Number>? {
+  @set_bounds(limits, readings)
+  if @most_crossed() is some(variable) {
+    one = Number.from_int(1)
+    return @multipliers([(variable, :low, one), (variable, :high, one)])
+  }
+
+  var moves = Map<Int, Amount>()
+  for at, variable in @variables {
+    if variable.side is some(side) { moves[at] = variable.way_to(side) }
+  }
+
+  @apply(moves)
+  for edit row in @rows { row.measure(@variables) }
+
+  // Each step raises the total cost, unless it stalls. After one that does, both choices take the
+  // lowest variable that will do, so that no state recurs (Bland's rule).
+  var is_stalled = false
+  while @row_to_repair(is_stalled) is some(at) {
+    side = @variables[@rows[at].basic].broken_side() else panic("this row is out of bounds")
+    helpers = @helpers(at, side)
+    if helpers.is_empty() { return @conflict(at, side) }
+    is_stalled = @repair(at, side, helpers[..if is_stalled { 1 } else { helpers.size }])
   }
 
   none
 }
 
-fn Tableau.add_row(edit self, limit: Limit, readings: Readings, first_position: Int) {
-  direction = Number.from_int(if limit.relation.is_upper { -1 } else { 1 })
-  slack = @rows.size
-  var terms: List<(Int, Number)> = [(slack, Number.from_int(-1))]
-  var at_centers = limit.bound.mul(direction).neg(), per_factor = Number.from_int(0)
-  for quantity, weight in limit.sum.weights {
-    gain = weight.mul(direction)
-
-    // A quantity starts at the end that suits the first limit to name it.
+fn Tableau.set_bounds(edit self, limits: [Limit], readings: Readings) {
+  for quantity, at in @quantities {
     interval = readings.intervals[quantity]
-    step = if gain.sign() > 0 { interval.uncertainty().neg() } else { interval.uncertainty() }
-    at = @axes.position_or_insert(quantity, Axis { center: interval.center(), step })
-
-    axis = @axes.value_at(at)
-    at_centers = at_centers.add(gain.mul(axis.center))
-    per_factor = per_factor.sub(gain.mul(axis.step))
-    terms.push((first_position + at, gain.mul(axis.step)))
+    @variables[at].low = Bound { amount: Amount(interval.low) }
+    @variables[at].high = Bound { amount: Amount(interval.high) }
   }
 
-  terms.extend([(one, at_centers), (factor, per_factor)])
-  if limit.relation.is_strict { terms.push((epsilon, Number.from_int(-1))) }
-  @rows.push(Row { basic: slack, equation: Equation(terms) })
+  for at, limit in limits {
+    term = @terms[at]
+    side: Side = if limit.relation.is_upper == (term.weight.sign() > 0) { :high } else { :low }
+    spare = Number.from_int(if limit.relation.is_strict { -side.sign } else { 0 })
+    amount = Amount(divided(limit.bound, term.weight), epsilons: spare)
+    @variables[term.variable].tighten(side, Bound { amount, limit: at })
+  }
 }
 
-fn Tableau.first_row_out_of_range(self) -> Int? {
-  var first: Int? = none
+// Returns the variable whose low bound is furthest above its high one, if any is.
+fn Tableau.most_crossed(self) -> Int? {
+  var worst: Int? = none, widest = Amount()
+  for at, variable in @variables {
+    if variable.low is some(low) and variable.high is some(high) {
+      gap = low.amount.sub(high.amount)
+      if gap.compare(widest) > 0 { (worst, widest) = (at, gap) }
+    }
+  }
+
+  worst
+}
+
+// Returns the row that's furthest out of bounds, or after a stall, the one with the lowest
+// variable.
+fn Tableau.row_to_repair(self, is_stalled: Bool) -> Int? {
+  var best: Int? = none, highest = 0.0
   for at, row in @rows {
-    if first is some(best) and @rows[best].basic < row.basic { continue }
-    if @room_below(row).is_negative() or @is_above_range(row) { first = at }
+    shortfall = row.shortfall else continue
+    urgency = if is_stalled { F64(-row.basic) } else { shortfall }
+    if best is none or urgency > highest { (best, highest) = (at, urgency) }
   }
 
-  first
+  best
 }
 
-fn Tableau.is_position(self, variable: Int) -> Bool { variable >= @rows.size }
+// Returns the variables that could bring a row back from this side, with the cheapest first.
+fn Tableau.helpers(self, at: Int, broken: Side) -> List<Int> {
+  var priced = List<(Number, Int)>()
+  for variable, coefficient in @rows[at].equation.coefficients {
+    side = @variables[variable].side else continue
+    if side.sign * coefficient.sign() == broken.sign {
+      priced.push((divided(@variables[variable].cost, whole(coefficient)).abs(), variable))
+    }
+  }
 
-fn Tableau.is_above_range(self, row: Row) -> Bool {
-  @is_position(row.basic) and @room_above(row).is_negative()
+  priced.sort_with((a, b) => (a.0.compare(b.0), a.1) < (0, b.1))
+  priced.map(each => each.1)
 }
 
-// Measures a row's position from the other end, so that one that was too high is negative.
-fn Tableau.reverse_axis(edit self, at: Int) {
-  edit axis = @axes.value_at(@rows[at].basic - @rows.size)
-  axis.step = axis.step.neg()
+// Brings a row's basic variable to its bound. Helpers cross to their other bounds while that's too
+// little, which is far cheaper than a pivot, and the next one becomes basic. Returns whether the
+// step stalled, which it does if that one has no cost.
+fn Tableau.repair(edit self, at: Int, broken: Side, helpers: [Int]) -> Bool {
+  row = @rows[at]
+  var left = @variables[row.basic].way_to(broken).mul(row.scale())
+  var moves = Map<Int, Amount>()
+  for helper in helpers[..helpers.size - 1] {
+    edit variable = @variables[helper]
+    far = variable.far_side() else break
+    way = variable.way_to(far)
+    rest = left.sub(way.mul(row.coefficient(helper)))
+    if rest.sign() != left.sign() { break }
+    (moves[helper], variable.side, left) = (way, far, rest)
+  }
 
-  edit row = @rows[at]
-  scale = row.scale()
-  row.equation.negate()
-  row.equation.set(row.basic, scale.neg())
-  row.equation.set(factor, row.equation.get(factor).add(scale.mul_int(2)))
+  entering = helpers[moves.size]
+  moves[entering] = left.div(row.coefficient(entering))
+  is_stalled = @variables[entering].cost.sign() == 0
+  @apply(moves)
+  @pivot(at, entering, broken)
+  is_stalled
 }
 
-// Solves a row for another variable, and removes that variable from the other rows.
-fn Tableau.pivot(edit self, at: Int, entering: Int) {
-  @rows[at].basic = entering
-  @rows[at].equation.negate()
-  solved = copy @rows[at].equation
+// Adds an amount to each of some variables that aren't basic, and keeps the rows true.
+fn Tableau.apply(edit self, moves: Map<Int, Amount>) {
+  for variable, amount in moves {
+    @variables[variable].value = @variables[variable].value.add(amount)
+  }
+
   for edit row in @rows {
-    if row.basic != entering { row.equation.eliminate(entering, solved) }
+    change = row.change_from(moves) else continue
+    edit basic = @variables[row.basic]
+    basic.value = basic.value.add(change)
+    row.measure(@variables)
   }
 }
 
-// A row that nothing can raise to 0 is a contradiction, and its slacks show which limits made it.
-fn Tableau.multipliers(self, at: Int) -> List<Number> {
-  List.filled_by(@rows.size, slack => ratio(@rows[at].equation.get(slack), Integer.from_int(-1)))
+// Solves a row for another variable, and removes that variable from the other rows and the costs.
+fn Tableau.pivot(edit self, at: Int, entering: Int, broken: Side) {
+  @variables[@rows[at].basic].side = broken
+  @variables[entering].side = none
+  @rows[at].basic = entering
+  if not @rows[at].equation.get(entering).negative { @rows[at].equation.negate() }
+
+  solved = copy @rows[at]
+  price = divided(@variables[entering].cost, solved.scale())
+  for variable, coefficient in solved.equation.coefficients {
+    @variables[variable].cost = @variables[variable].cost.add(price.mul(whole(coefficient)))
+  }
+
+  for edit row in @rows {
+    if not row.equation.coefficients.has(entering) { continue }
+    if row.basic != entering { row.equation.eliminate(entering, solved.equation) }
+    row.measure(@variables)
+  }
+}
+
+// A row that nothing can help is a contradiction among the bounds of its variables.
+fn Tableau.conflict(self, at: Int, broken: Side) -> List<Number> {
+  @multipliers(@rows[at].equation.coefficients.map((variable, coefficient) => {
+    (variable, @variables[variable].side else broken, whole(coefficient))
+  }))
+}
+
+fn Tableau.multipliers(self, bounds: [(Int, Side, Number)]) -> List<Number> {
+  var multipliers = List.filled(@terms.size, Number.from_int(0))
+  for (variable, side, coefficient) in bounds {
+    limit = @variables[variable].bound(side)?.limit else continue
+    multipliers[limit] = divided(coefficient, @terms[limit].weight).abs()
+  }
+
+  multipliers
 }
 
 fn Tableau.values(self) -> Values {
-  spare = @largest_epsilon()
-  var values = Values()
-  for quantity, axis in @axes { values[quantity] = axis.center.sub(axis.step.mul(@factor)) }
-  for row in @rows {
-    if not @is_position(row.basic) { continue }
-    (room, scale) = (@room_below(row), row.scale().mul(@factor.denominator))
-    position = ratio(room.constant, scale).add(ratio(room.epsilons, scale).mul(spare))
-    at = row.basic - @rows.size
-    edit value = values.value_at(at)
-    value = value.add(@axes.value_at(at).step.mul(position))
+  var epsilon = Number.from_int(1)
+  for variable in @variables {
+    if variable.low is some(low) { epsilon = variable.value.sub(low.amount).cap(epsilon) }
+    if variable.high is some(high) { epsilon = high.amount.sub(variable.value).cap(epsilon) }
   }
 
+  var values = Values()
+  for quantity, at in @quantities { values[quantity] = @variables[at].value.at(epsilon) }
   values
 }
 
-// Returns the largest epsilon, up to 1, that keeps every variable in its range.
-fn Tableau.largest_epsilon(self) -> Number {
-  var largest = Number.from_int(1)
-  for row in @rows {
-    largest = @room_below(row).cap(largest)
-    if @is_position(row.basic) { largest = @room_above(row).cap(largest) }
-  }
-
-  largest
-}
-
-// How far a row's basic variable is above 0, times the row's scale and the factor's denominator.
-fn Tableau.room_below(self, row: Row) -> Room {
-  fixed = row.equation.get(one).mul(@factor.denominator)
-  Room {
-    constant: fixed.add(row.equation.get(factor).mul(@factor.numerator)),
-    epsilons: row.equation.get(epsilon).mul(@factor.denominator),
+fn Variable.bound(self, side: Side) -> read Bound? {
+  match side {
+    :low => @low
+    :high => @high
   }
 }
 
-// How far it is below 2 * factor, in the same units.
-fn Tableau.room_above(self, row: Row) -> Room {
-  (below, width) = (@room_below(row), row.scale().mul(@factor.numerator).mul_int(2))
-  Room { constant: width.sub(below.constant), epsilons: below.epsilons.neg() }
+fn Variable.tighten(edit self, side: Side, take bound: Bound) {
+  edit current = if side == :low { @low } else { @high }
+  if current is some(known) and bound.amount.compare(known.amount) != -side.sign { return }
+  current = bound
 }
 
-fn Row.first_variable_that_helps(self) -> Int? {
-  @equation.coefficients
-    .filter_map((unknown, coefficient) => if unknown >= 0 and not coefficient.negative {
-      unknown
-    } else {
-      none
-    })
-    .min()
+fn Variable.way_to(self, side: Side) -> Amount {
+  bound = @bound(side) else panic("there's a bound on this side")
+  bound.amount.sub(@value)
 }
 
-fn Row.scale(self) -> Integer { @equation.get(@basic).neg() }
-
-fn Room.is_negative(self) -> Bool {
-  if @constant.is_zero() { @epsilons.negative } else { @constant.negative }
+// The side that it isn't resting on, if there's a bound there.
+fn Variable.far_side(self) -> Side? {
+  far: Side = if @side == :low { :high } else { :low }
+  if @bound(far) is none { none } else { far }
 }
 
-// Lowers a value for epsilon, if it would make this room negative.
-fn Room.cap(self, wanted: Number) -> Number {
-  if @epsilons.negative { wanted.min(ratio(@constant, @epsilons.neg())) } else { wanted }
+fn Variable.broken_side(self) -> Side? {
+  for side in Side.all {
+    if @bound(side) is some(bound) and @value.compare(bound.amount) == side.sign { return side }
+  }
+
+  none
 }
 
-fn ratio(numerator: Integer, denominator: Integer) -> Number {
-  Number.from_ratio(numerator, denominator) else panic("the denominator isn't 0")
+// Returns what these moves add to the basic variable, or none if the row has none of their
+// variables.
+fn Row.change_from(self, moves: Map<Int, Amount>) -> Amount? {
+  // Either may be very long, so the shorter is looked up in the other.
+  coefficients = @equation.coefficients
+  moved = if moves.size < coefficients.size {
+    shared_keys(moves, coefficients)
+  } else {
+    shared_keys(coefficients, moves)
+  }
+
+  if moved.is_empty() { return none }
+
+  var change = Amount()
+  for variable in moved {
+    change = change.add(moves[variable].mul(@coefficient(variable)))
+  }
+
+  change.div(@scale())
+}
+
+fn shared_keys<A, B>(few: Map<Int, A>, many: Map<Int, B>) -> List<Int> {
+  few.filter_map((key, _) => if many.has(key) { key } else { none })
+}
+
+// Sets the shortfall. It only chooses among rows that would all do, so floats are good enough.
+fn Row.measure(edit self, variables: [Variable]) {
+  basic = variables[@basic]
+  side = basic.broken_side() else {
+    @shortfall = none
+    return
+  }
+
+  var total = Integer.from_int(0)
+  for _, coefficient in @equation.coefficients { total = total.add(coefficient.abs()) }
+  distance = basic.way_to(side).constant.abs().to_float() else F64.max_value()
+  @shortfall = distance * (@equation.get(@basic).neg().divide_to_float(total) else 1.0)
+}
+
+fn Row.coefficient(self, variable: Int) -> Number { whole(@equation.get(variable)) }
+
+fn Row.scale(self) -> Number { @coefficient(@basic).neg() }
+
+fn whole(integer: Integer) -> Number {
+  Number.from_ratio(integer, Integer.from_int(1)) else panic("1 isn't 0")
+}
+
+fn divided(dividend: Number, divisor: Number) -> Number {
+  dividend.div(divisor) else panic("the divisor isn't 0")
 }

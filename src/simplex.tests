@@ -3,9 +3,13 @@ import ./consequence { consequence_of }
 import ./drawn { draw_limit, draw_number, draw_readings, draw_values }
 import ./shorthand { SmallLimit, SmallReadings, limits_of, measured }
 
-// Checks the evidence for the answer too.
 fn can_all_hold(limits: [Limit], readings: Readings) -> Bool {
-  match propose(limits, readings) {
+  is_example(propose(limits, readings), limits, readings)
+}
+
+// Checks the evidence for the answer too.
+fn is_example(proposal: Proposal, limits: [Limit], readings: Readings) -> Bool {
+  match proposal {
     :example(values) => {
       expect_example(values, limits, readings)
       true
@@ -71,6 +75,32 @@ test "a planted example is found, and so is a planted conflict" (seed: u32) {
   implied = consequence_of(limits, limits.map(_ => draw_number(edit rng).abs()))
   expect can_all_hold(limits + [implied], readings)
   expect not can_all_hold(limits + [implied.negated()], readings)
+}
+
+// Scattered costs almost never stall, and with none, every step does.
+fn propose_without_costs(limits: [Limit], readings: Readings) -> Proposal {
+  var tableau = Tableau(limits)
+  for edit variable in tableau.variables { variable.cost = Number("0") }
+  multipliers = tableau.solve(limits, readings) else return :example(tableau.values())
+  :conflict(multipliers)
+}
+
+test "a search that keeps stalling still ends with the right answer" (seed: u32) {
+  var rng = random.new(seed)
+  readings = draw_readings(edit rng, rng.below(10) + 1)
+  limits = draw_possible_limits(edit rng, readings)
+  expect is_example(propose_without_costs(limits, readings), limits, readings)
+
+  implied = consequence_of(limits, limits.map(_ => draw_number(edit rng).abs()))
+  conflicting = limits + [implied.negated()]
+  expect not is_example(propose_without_costs(conflicting, readings), conflicting, readings)
+}
+
+test "the tightest limit on a sum is the one that counts" {
+  sum = each("x", "2 x", "x + 0 y", "x + y")
+  expect can_hold_in_square("{sum} <= 0.9, {sum} <= 0.5, {sum} >= 0.5, {sum} > 0.1")
+  expect not can_hold_in_square("{sum} <= 0.5, {sum} < 0.5, {sum} <= 0.5, {sum} >= 0.5")
+  expect not can_hold_in_square("{sum} >= 0.1, {sum} >= 0.6, y <= 1, {sum} <= 0.5")
 }
 
 test "limits can hold at their least factor, and not below it" (seed: u32) {
