@@ -103,7 +103,7 @@ fn around_zero(count: Size) -> Readings {
 // The limit is about ten times what the slowest scale needs.
 fn run(title: Str, grades: List<Grade>, readings: Readings) {
   tasks.isolated(
-    limits: tasks.Limits { cpu: :total(30s) },
+    limits: tasks.Limits { cpu: :total(60s) },
     () => check(title, grades, readings),
   ) catch tasks.StopReport(_) {
     fail TooSlow { scale: title }

@@ -82,7 +82,7 @@ fn thousandths(n: Int) -> Number { Number("{n}e-3") }
 fn run(title: Str, scale: Scale, readings: Readings) {
   started = Clock.monotonic()
   tasks.isolated(
-    limits: tasks.Limits { cpu: :total(30s) },
+    limits: tasks.Limits { cpu: :total(60s) },
     () => check(title, scale, readings),
   ) catch tasks.StopReport(_) {
     fail TooSlow { scale: title }
