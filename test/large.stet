@@ -11,19 +11,34 @@ fn main() {
   mean_within_a_band(50_000)
   many_tolerances(20_000)
   moving_totals(1000)
+  shared_tolerances(2000)
   many_bins(100)
   many_nested_grades(100)
   tangled_limits(30)
 }
 
-fn many_tolerances(count: Size) {
+fn tolerances(count: Size) -> List<Limit> {
   var limits = List<Limit>()
   for n in 0..count {
     limits.push(Limit(Sum.of("q{n}"), :over, Number("-0.5")))
     limits.push(Limit(Sum.of("q{n}"), :under, Number("0.25")))
   }
 
-  run("{count} tolerances", [Grade { name: "pass", limits }], around_zero(count))
+  limits
+}
+
+fn many_tolerances(count: Size) {
+  run("{count} tolerances", [Grade { name: "pass", limits: tolerances(count) }], around_zero(count))
+}
+
+// The two grades differ only in their last limit.
+fn shared_tolerances(count: Size) {
+  grades = List.filled_by(2, n => Grade {
+    name: "{n}",
+    limits: tolerances(count) + [Limit(Sum.of("q{count}"), :under, Number("{n}/2"))],
+  })
+
+  run("2 grades that share {count} tolerances", grades, around_zero(count + 1))
 }
 
 fn one_long_sum(count: Size) {
