@@ -1,5 +1,5 @@
-// Builds a large scale from every pair of the usual kinds of limit, and expects each to be answered
-// in seconds. A part's true values are planted, so that the answers can be checked too.
+// Builds large scales from the usual kinds of limit, and expects each to be answered in seconds. A
+// part's true values are planted, so that the answers can be checked too.
 import grading { Grade, Interval, Limit, Number, Readings, Scale, Sum, Values }
 import random { Rng }
 import tasks
@@ -20,6 +20,11 @@ data TooSlow { scale: Text }
 
 fn main() {
   var rng = random.new(1)
+  run_each_pair(edit rng)
+  run_overlapping_grades(edit rng)
+}
+
+fn run_each_pair(edit rng: Rng) {
   for at, first in Kind.all {
     for second in Kind.all[at..] {
       truth = draw_truth(edit rng, min(first.quantities, second.quantities))
@@ -27,6 +32,33 @@ fn main() {
       run("{first} and {second}", Scale([Grade { name: "pass", limits }]), measure(edit rng, truth))
     }
   }
+}
+
+// The better grade has one more limit, and the rest are the other's, or looser ones in any order.
+fn run_overlapping_grades(edit rng: Rng) {
+  for kind in Kind.all {
+    truth = draw_truth(edit rng, min(kind.quantities, 2000))
+    common = tolerances(edit rng, kind, truth)
+    var loosened = common.map(limit => loosen(limit, thousandths(rng.below(2))))
+    rng.shuffle(edit loosened)
+
+    // The center of the finish meets its limit, so it takes a search to miss the better grade.
+    var readings = measure(edit rng, truth)
+    readings.add("finish", Interval(Number("0"), Number("2")))
+    finish = Limit(Sum.of("finish"), :under, Number("1.5"))
+    for (title, limits) in [("the same", common), ("looser", loosened)] {
+      grades = [
+        Grade { name: "fine", limits: limits + [copy finish] },
+        Grade { name: "pass", limits: copy common },
+      ]
+      run("{kind}, and {title} in a better grade", Scale(grades), readings)
+    }
+  }
+}
+
+fn loosen(limit: Limit, amount: Number) -> Limit {
+  bound = if limit.relation.is_upper { limit.bound.add(amount) } else { limit.bound.sub(amount) }
+  Limit { ..limit, bound }
 }
 
 fn draw_truth(edit rng: Rng, quantities: Size) -> Values {
@@ -91,14 +123,14 @@ fn run(title: Str, scale: Scale, readings: Readings) {
   Console.print("{title}: {(Clock.monotonic() - started).ms()} ms")
 }
 
-// The true values meet every grade, and the readings are too coarse to show it.
+// Each grade could be the outcome, and so could none.
 fn check(title: Str, scale: Scale, readings: Readings) {
   assessment = scale.assess(readings)
   outcomes = scale.outcomes(readings)
   is_right = assessment.grades(:possible).size == scale.grades.size
     and not assessment.borderline().is_empty()
     and assessment.factor_to_settle() is not none
-    and outcomes.grades.has(scale.grades[0].name)
+    and outcomes.grades.size == scale.grades.size
     and outcomes.may_miss_all
   if not is_right { fail WrongAnswer { scale: title } }
 }
