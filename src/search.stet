@@ -3,6 +3,7 @@
 import ./consequence { consequence_of }
 import ./grade { Grade, none_holds }
 import ./limit { Limit, Standing, all_hold }
+import ./number { Number }
 import ./readings { Readings, Values }
 import ./simplex
 
@@ -81,7 +82,7 @@ pub fn find_example(limits: [Limit], avoided: [Grade], readings: Readings) -> Va
       }
     }
 
-    if standing_of(limit, readings) == :certain { continue }
+    if plainly_follows(limit, limits, readings) { continue }
     missing_it = with_limit(copy narrowed, limit.negated())
 
     // allow(may-not-terminate): each level rules out one more of the avoided grades.
@@ -113,8 +114,27 @@ fn grade_in_the_way(
 }
 
 fn can_miss(missed: Limit, kept: [Limit], readings: Readings) -> Bool {
-  standing_of(missed, readings) != :certain
+  not plainly_follows(missed, kept, readings)
     and find_meeting(with_limit(kept, missed.negated()), readings) is not none
+}
+
+// Whether the limit is certain, or follows from a kept one on the same sum. Grades often have most
+// of their limits in common, and this saves solving all of them again for each.
+fn plainly_follows(limit: Limit, kept: [Limit], readings: Readings) -> Bool {
+  claim if result {
+    every values: Values {
+      if readings.allow(values) and all_hold(kept, values) { limit.holds(values) }
+    }
+  }
+
+  if standing_of(limit, readings) == :certain { return true }
+  for each in kept {
+    if each.relation.is_upper != limit.relation.is_upper or each.sum != limit.sum { continue }
+    both = consequence_of([each, limit.negated()], List.filled(2, Number.from_int(1)))
+    if standing_of(both, readings) == :excluded { return true }
+  }
+
+  false
 }
 
 fn with_limit(take limits: List<Limit>, limit: Limit) -> List<Limit> {

@@ -29,3 +29,12 @@ test "a grade with no way around it is seen without trying every way around the 
 
   expect find_example(limits_of("x < 0.5"), avoided, readings) is none
 }
+
+fn follows(limit: Str, kept: Str) -> Bool {
+  plainly_follows(limits_of(limit)[0], limits_of(kept), measured("x 0 1, y 0 1"))
+}
+
+test "a limit plainly follows from one that's as tight, on the same sum" {
+  expect follows(each("x + y <= 1", "y + x <= 1", "x + y < 1.1"), "x > 0.5, x + y <= 1")
+  expect not follows(each("x + y < 1", "x + y >= 1", "x + y <= 0.9"), "x > 0.5, x + y <= 1")
+}
