@@ -33,5 +33,5 @@
 - A margin is negative if the center of the readings misses the limit. At a margin of 0, only an
   exact value settles it.
 - A possible grade's limits are listed as borderline even if a better grade is certain.
-- A number's text may have 5,000 significant digits and an exponent of that size, unless the caller
-  passes a larger `max_digits`. Arithmetic has no limit.
+- A number's text may have 5,000 significant digits, and the last of them may be up to 5,000 places
+  from the units, unless the caller passes a larger `max_digits`. Arithmetic has no limit.

@@ -69,6 +69,11 @@ test "a huge number is refused, unless the caller allows it" {
   expect Number("1e6000", max_digits: 6000) == Number("1e3000").mul(Number("1e3000"))
 }
 
+test "the limit on an exponent counts from the last significant digit" {
+  expect Number(each("1e5000", "1.5e5001", "1e-5000", "10e-5001")) succeeds
+  expect Number(each("10e5000", "1.5e-5000")) fails :too_long(5000)
+}
+
 test "numbers print as people write them" {
   text = each("0", "1", "10", "-1200", "9.98", "-0.05", "0.0009765625", "1/3", "-7/30")
   expect "{Number(text)}" == text
