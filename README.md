@@ -69,10 +69,23 @@ limit, so assess again once you have it.
 
 ## How large a scale can be
 
-An assessment takes under 0.1 s for 1,000 open tolerances or a sum of 10,000 terms, and about 45 s
-for 20,000 open tolerances. Limits that all share their quantities cost the most: 60 tight ones on
-30 quantities take 0.3 s, 100 on 50 take 7 s, and `factor_to_settle` takes about four times as long
-on those. At worst, the time for `outcomes` is exponential in the number of overlapping grades.
+These are rough times for an optimized build. Limits that the readings decide cost very little.
+
+| Open limits | `assess` | `factor_to_settle` |
+|-|-|-|
+| 20,000 tolerances, each on its own quantity | 0.2 s | 0.4 s |
+| A tolerance on a sum of 10,000 terms | 0.2 s | 0.3 s |
+| Tolerances on the steps between 10,000 neighbors | 2 s | 4 s |
+| Moving totals of ten, over 1,000 quantities | 0.2 s | 0.3 s |
+| 100 tight limits that each name the same 50 quantities | 0.6 s | 4 s |
+| 200 of those on 100 quantities | 10 s | 90 s |
+| 1,000 quantities that have to rise, though their readings are all alike | 13 s | 0.01 s |
+
+`outcomes` takes about as long as `assess` for a few grades. It takes 1 s if two share 5,000 open
+tolerances, 20 s if 1,000 tolerances of one follow from different ones of another, and up to 5 s for
+1,000 open bins. At worst, its time is exponential in the number of overlapping grades. It takes
+90 s if two grades cover every value between them, and 16 worse ones each have two quantities of
+their own.
 
 ## What's proved, checked and tested
 
@@ -81,8 +94,8 @@ These are proved for every scale and all rational values, in any call that retur
   exactly when it holds for none.
 - Narrowing an interval, or adding a reading, never brings an excluded grade back, makes a certain
   one doubtful or changes a settled verdict (proved.stet).
-- A reading is refused exactly when it shares no value with the earlier ones, and then nothing
-  changes. Otherwise just the shared values are kept.
+- A reading is refused exactly when it shares no value with the ones that were accepted, and then
+  nothing changes. Otherwise just the shared values are kept.
 - The cautious verdict is the best grade that always holds, and the lenient one is the best that can.
 - The outcomes are exactly the grades that are the best to hold for some values.
 - `is_settled` is true exactly when all values within the intervals have the same outcome.
@@ -115,10 +128,11 @@ The proofs stop in three places:
 These are only tested:
 - That the solver ends, and that its evidence passes. It's tried on small whole numbers, and on up
   to ten quantities with decimals, fractions and sizes from 1e-20 to 1e21, where ties, examples and
-  conflicts are planted. test/large.stet runs some far larger scales.
+  conflicts are planted. The scripts in test/ run far larger scales, and limit their time.
 - Reading numbers, `==` on them, `to_float`, and all that's printed.
 - The order of the names from `grades` and `outcomes`, the details in a failure, a limit's name, and
   the defaults of arguments.
+- That a quantity whose weight is 0 still needs a reading.
 
 The tests also compare the standings, verdicts and outcomes with an independent model, and check the
 borderline limits and the advice by brute force, in case a claim says the wrong thing.
