@@ -121,6 +121,7 @@ fn can_miss(missed: Limit, kept: [Limit], readings: Readings) -> Bool {
 // Whether the limit is certain, or follows from a kept one on the same sum. Grades often have most
 // of their limits in common, and this saves solving all of them again for each.
 fn plainly_follows(limit: Limit, kept: [Limit], readings: Readings) -> Bool {
+  require limit.has_readings(readings)
   claim if result {
     every values: Values {
       if readings.allow(values) and all_hold(kept, values) { limit.holds(values) }
