@@ -1,38 +1,38 @@
 # Notes
 
 ## Open questions
-- **Does a grade hold for a part that also meets a better grade?** Here it does: a grade holds
-  wherever all of its limits do. The best grade that holds is the part's *outcome*, and the package
-  reports both.
-- **What's the cautious verdict if every value earns some grade, but no one grade is certain?** With
-  "up to 10" and "over 10", a reading of 9 to 11 gets no grade, since either could be wrong. If the
-  scale ends with "scrap", it gets that, though `outcomes` shows that scrap can't be its outcome.
-  The other choice is the worst possible outcome, which may be a grade that the part doesn't meet.
-- **Should an inconsistent reading stop later assessments?** Here it's refused and forgotten. After
-  1 to 2 and a refused 3 to 4, "under 2.5" is called certain, so a caller who catches the failure
-  and carries on is trusting whichever came first. The other choice is to refuse to assess that
-  quantity.
-- **Where will a more precise reading fall?** Nobody knows, so the precision that would settle a
-  matter is worked out for readings that keep their present centers. A reading of 10, give or take
-  0.01, is as precise as 9.98 asks for a limit of 10, and settles nothing.
-- **How large does a scale have to be?** The spec gives no size. README.md lists a few kinds that
-  take from ten seconds to minutes, and no call has a limit on its time.
+None.
 
 ## Rules that must always hold
 1. A grade called certain holds for every value within the intervals.
 2. A grade called excluded holds for no value within the intervals.
 3. A grade called possible really could go either way.
 4. Narrowing an interval never brings an excluded grade back.
-5. Readings of one quantity that don't overlap are reported as inconsistent. Those that do are
-   narrowed to exactly the values that they share.
-6. The cautious verdict never awards a grade that the part might miss, and the lenient one never
-   denies a grade that it might earn.
+5. A quantity is inconsistent exactly when its readings, since any discard, share no value, whatever
+   their order, and that's reported. Otherwise it's narrowed to exactly the values that they share.
+6. Whatever its true values, a part earns its cautious verdict or a better grade, and no better
+   verdict could promise that. The lenient verdict never denies a grade that the part might earn.
 7. Measuring as precisely as the package asks, around the same centers, settles the matter, and
    nothing less would.
 8. The borderline limits are all those of possible grades that could go either way, and no others.
    Each has its sum's true range, and the margin from the center of that range to its bound.
+9. Narrowing an interval never makes the cautious verdict worse.
+10. No grade is ever judged from an inconsistent quantity, and no other call answers from its
+    readings. Only a discard clears an inconsistency.
 
 ## Other rules
+- A grade holds wherever its limits do, even if a better one holds too. The best grade that holds is
+  the part's *outcome*.
+- The cautious verdict is the worst possible outcome, and its rank follows it. It's none if some
+  values within the readings meet no grade.
+- Each later reading of an inconsistent quantity fails with the details of its first clash. So does
+  a call on a scale, a limit or a sum that names it, even at weight 0. It stops nothing else.
+- Of several quantities that are unmeasured or inconsistent, the first that's named is reported.
+- Inconsistent quantities are listed in the order that they clashed.
+- A discard leaves its quantity unmeasured, and the others untouched. It does nothing to a quantity
+  that has no readings.
+- Advice on precision supposes that the readings keep their centers.
+- No call has a time limit, and the sizes in README.md are enough.
 - Readings that only touch are consistent, and leave the one value that they share.
 - Quantities vary independently within their intervals. One that's named twice has one value.
 - Every quantity that a limit names needs a reading, even if its weight is 0 or the verdict doesn't
