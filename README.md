@@ -56,12 +56,17 @@ builds it.
 | `scale.assess(readings)` | An assessment. It fails with `Unmeasured` if a limit's quantity has no reading. |
 | `assessment.grades(:certain)`, or `:possible` or `:excluded` | The names of those grades. |
 | `assessment.findings` | Each grade's standing, with values that pass it and values that fail it, where there are any. |
-| `assessment.verdict(:cautious)` | The best grade that's certain, or none. |
+| `assessment.verdict(:cautious)` | The worst possible outcome, which means "this grade or better". It's none if some values within the readings meet no grade. |
 | `assessment.verdict(:lenient)` | The best grade that isn't excluded, or none. |
+| `assessment.rank(:cautious)`, or `:lenient` | How many grades are better than that verdict. |
 | `assessment.is_settled()` | Whether the two verdicts agree. |
 | `assessment.borderline()` | Each open limit of a possible grade. It has the sum's `range`, the `margin` from its center to the bound, the uncertainty `needed` to settle it, and in `needed_alone`, the quantities that could settle it by themselves. |
 | `assessment.factor_to_settle()` | What every uncertainty has to be multiplied by to settle the verdict, such as "under 0.4". It's none if that's settled. |
 | `scale.outcomes(readings)` | The grades that could turn out to be the best that holds, and whether all could be missed. |
+
+The cautious verdict's own grade may be only possible. If A is "at least 50" and B is "at least 40
+and under 50", a bar read at 49 to 52 is cautiously B, though it may turn out to meet A and miss B.
+If you need a grade that surely holds, use `assessment.grades(:certain)`.
 
 A grade's limits are judged together, so it's excluded if each can be met but never all at once.
 Advice on precision supposes that the readings keep their centers. A new reading may fall nearer the
@@ -87,18 +92,27 @@ tolerances, 20 s if 1,000 tolerances of one follow from different ones of anothe
 90 s if two grades cover every value between them, and 16 worse ones each have two quantities of
 their own.
 
+The cautious verdict takes a few milliseconds at most, unless two or more possible grades are better
+than every certain one. Then it makes some of the searches that `outcomes` does, so it can take as
+long, and it's exponential at worst too. It takes 0.01 s for the two grades that share 5,000
+tolerances, 1.5 s for 1,000 open bins, and 60 to 90 s for those 18 grades. Each call of `verdict` or
+`rank` searches afresh, so keep the answer. No other call pays for it.
+
 ## What's proved, checked and tested
 
 These are proved for every scale and all rational values, in any call that returns:
 - A grade is called certain exactly when it holds for every value within the intervals, and excluded
   exactly when it holds for none.
 - Narrowing an interval, or adding a reading, never brings an excluded grade back, makes a certain
-  one doubtful or changes a settled verdict (proved.stet).
+  one doubtful, makes the cautious verdict worse or changes a settled verdict (proved.stet).
 - A reading is refused exactly when it shares no value with the ones that were accepted, and then
   nothing changes. Otherwise just the shared values are kept.
-- The cautious verdict is the best grade that always holds, and the lenient one is the best that can.
+- All values within the intervals earn the cautious verdict or a better grade, and that's true of no
+  better verdict. It's the worst possible outcome, and is none exactly when some values meet no
+  grade. The lenient verdict is the best grade that can hold.
 - The outcomes are exactly the grades that are the best to hold for some values.
-- `is_settled` is true exactly when all values within the intervals have the same outcome.
+- `is_settled` is true exactly when all values within the intervals have the same outcome, which is
+  exactly when the two verdicts agree.
 - The borderline list has exactly the limits that could go either way, of every possible grade, in
   order. Each possible grade has at least one.
 - A borderline limit's `range` runs from the lowest value that its sum can take to the highest. Its

@@ -1,6 +1,6 @@
 // Laws about several calls. This file is only here for its proofs, and users can't import it.
 
-part proofs/witnesses, proofs/blends
+part proofs/witnesses, proofs/blends, proofs/verdicts
 
 import ./grading {
   Assessment, Finding, Fraction, Grade, Interval, Limit, Number, Readings, Scale, Sum, Values,
@@ -10,7 +10,9 @@ import ./src/fraction {
   adding_distances, commuting, distributing, over_one_bottom, regrouping, scaling_a_distance,
   scaling_keeps_order, whole, zero_and_one,
 }
+import ./src/grade { none_holds }
 import ./src/interval { lies_around_its_midpoint, multiplying_the_ends }
+import ./src/outcomes { can_be_outcome }
 import ./src/readings {
   a_factor_of_one_changes_nothing, a_larger_factor_allows_more, what_a_scaling_allows,
 }
@@ -63,21 +65,89 @@ pub fn another_reading_never_reopens_a_grade(
   proof_only(keeps_decisions(before, after))
 }
 
+pub fn narrowing_never_worsens_the_cautious_verdict(
+  scale: Scale,
+  wide: Readings,
+  narrow: Readings,
+) -> Bool {
+  claim if succeeds and is_narrowing(wide, narrow) { result }
+
+  prove every values: Values {
+    if is_narrowing(wide, narrow) and narrow.allow(values) { wide.allow(values) }
+  }
+
+  (before, after) = (scale.assess(wide), scale.assess(narrow))
+  proof allowing_less_keeps_a_promise(before, after, before.rank(:cautious))
+  after.rank(:cautious) <= before.rank(:cautious)
+}
+
+pub fn another_reading_never_worsens_the_cautious_verdict(
+  scale: Scale,
+  edit readings: Readings,
+  quantity: Str,
+  reading: Interval,
+) -> Bool {
+  claim if succeeds { result }
+
+  before = scale.assess(readings)
+  readings.add(quantity, reading)
+  after = scale.assess(readings)
+  proof allowing_less_keeps_a_promise(before, after, before.rank(:cautious))
+  after.rank(:cautious) <= before.rank(:cautious)
+}
+
 pub proof fn a_settled_verdict_stands(before: Assessment, after: Assessment) {
   require keeps_decisions(before, after)
   claim if before.is_settled() { after.is_settled() and after.rank() == before.rank() }
+
+  a_settled_grade_is_promised(before)
+  a_settled_grade_is_promised(after)
 }
 
-// Whatever the true values are, they meet the cautious verdict, and nothing above the lenient one.
+pub fn the_verdicts_agree_just_when_settled(assessment: Assessment) -> Bool {
+  claim result
+
+  proof a_settled_grade_is_promised(assessment)
+  assessment.is_settled() == (assessment.rank(:cautious) == assessment.rank(:lenient))
+}
+
+// Whatever the true values are, they earn the cautious verdict or a better grade, and nothing above
+// the lenient one.
 pub proof fn the_verdicts_enclose_the_truth(assessment: Assessment, truth: Values) {
   require assessment.readings.allow(truth)
   claim if assessment.verdict(:cautious) is some(name) {
-    any finding in assessment.findings { finding.grade.name == name and finding.grade.holds(truth) }
+    assessment.findings.get(assessment.rank(:cautious))?.grade.name == name
+      and any at, finding in assessment.findings {
+        at <= assessment.rank(:cautious) and finding.grade.holds(truth)
+      }
   }
 
   claim every at, finding in assessment.findings {
     if finding.grade.holds(truth) { assessment.rank(:lenient) <= at }
   }
+}
+
+// The cautious verdict is the last of the possible outcomes, or none if all grades could be missed.
+pub fn the_cautious_verdict_is_the_worst_outcome(
+  scale: Scale,
+  readings: Readings,
+) -> ProofOnly<Bool> {
+  claim if succeeds { result }
+
+  (assessment, outcomes) = (scale.assess(readings), scale.outcomes(readings))
+  rank = assessment.rank(:cautious)
+  proof no_outcome_is_worse(assessment, scale.grades, readings, rank)
+
+  // Even a scale with no grades needs some values to miss them.
+  allowed = corner(Sum(), readings, :low)
+  proof some_values_fall_that_far(assessment, scale.grades, readings, rank, allowed)
+  proof_only(
+    outcomes.may_miss_all == (rank == scale.grades.size)
+      and (outcomes.may_miss_all or can_be_outcome(scale.grades, rank, readings))
+      and every worse in rank + 1..scale.grades.size {
+        not can_be_outcome(scale.grades, worse, readings)
+      }
+  )
 }
 
 // `Sum.range` claims that the sum stays within it, and this that no narrower range would do.

@@ -1,4 +1,4 @@
-import ./shorthand { grades_of, measured }
+import ./shorthand { grades_of, limits_of, measured }
 
 fn verdicts(grades: [Str], readings: Str) -> Text {
   assessment = assess(grades_of(grades), measured(readings))
@@ -23,8 +23,49 @@ test "a grade whose limits can't hold together isn't awarded, even leniently" {
   expect verdicts(["x + y >= 1.5, x + -1 y >= 0.6", ""], "x 0 1, y 0 1") == "B B"
 }
 
-test "a cautious verdict doesn't guess between grades that don't overlap" {
-  expect verdicts(["x <= 10", "x > 10"], "x 9 11") == "- A"
+test "a cautious verdict is the worse of two grades that cover the readings between them" {
+  expect verdicts(["x <= 10", "x > 10"], "x 9 11") == "B A"
+}
+
+test "a bar that straddles two bands gets the lower one, though only reject is certain" {
+  assessment = assess(grades_of(["x >= 50", "x >= 40, x < 50", ""]), measured("x 49 52"))
+  expect assessment.verdict(:cautious) == "B" and assessment.rank(:cautious) == 1
+  expect assessment.verdict(:lenient) == "A" and assessment.rank(:lenient) == 0
+  expect assessment.grades(:possible) == ["A", "B"] and assessment.grades(:certain) == ["C"]
+  expect not assessment.is_settled()
+  expect assessment.factor_to_settle() == :at_most(Number("1/3"))
+  expect verdicts(["x >= 50", "x >= 40, x < 50"], "x 49 52") == "B A"
+}
+
+test "a bar is only rejected if some value misses both bands" {
+  expect verdicts(["x >= 50", "x >= 40, x < 50", ""], "x 41 44") == "B B"
+  expect verdicts(["x >= 50", "x >= 40, x < 50", ""], "x 40 52") == "B A"
+  expect verdicts(["x >= 50", "x >= 40, x < 50", ""], "x 39.9 52") == "C A"
+  expect verdicts(["x >= 50", "x >= 40, x < 50"], "x 39.9 52") == "- A"
+  expect verdicts(["x > 50", "x >= 40, x < 50", ""], "x 49 52") == "C A"
+}
+
+test "grades on different sums can cover the readings between them" {
+  expect verdicts(["x <= 5", "y <= 5", "x + y > 10", "x >= 5", ""], "x 4 6, y 4 6") == "C A"
+  expect verdicts(["x <= 5", "y <= 5", "x + y > 10.1", "x >= 5", ""], "x 4 6, y 4 6") == "D A"
+}
+
+test "only the cautious verdict has to search among the outcomes" {
+  // That search would take years here.
+  var readings = measured("x 0 1"), grades = grades_of(["x < 0.4", "x >= 0.4"])
+  for n in 0..40 {
+    for side in ["a", "b"] { readings.add("{side}{n}", readings.intervals["x"]) }
+    grades.push(Grade { name: "{n}", limits: limits_of("a{n} < 0.9, b{n} < 0.9") })
+  }
+
+  assessment = assess(grades, readings)
+  expect assessment.verdict(:lenient) == "A" and not assessment.is_settled()
+  expect assessment.borderline().size == 82
+  expect assessment.factor_to_settle() == :at_most(Number("0.2"))
+
+  // Nor does it search among the grades below one that's certain.
+  grades.insert(2, Grade { name: "scrap" })
+  expect assess(grades, readings).verdict(:cautious) == "B"
 }
 
 test "only the open limits of open grades are borderline" {

@@ -13,6 +13,7 @@ fn main() {
   moving_totals(1000)
   shared_tolerances(2000)
   many_bins(100)
+  bins_and_scrap(1000)
   many_nested_grades(100)
   tangled_limits(30)
 }
@@ -76,6 +77,31 @@ fn many_bins(count: Size) {
   })
 
   run("{count} bins", grades, around_zero(1))
+}
+
+// The bins cover the reading between them, so the cautious verdict has to rule out scrap. It's
+// required to do that for 1,000 bins within 10 s.
+fn bins_and_scrap(count: Size) {
+  bins = List.filled_by(count, n => {
+    from = Limit(Sum.of("x"), :at_least, Number.from_int(n))
+    to = Limit(Sum.of("x"), :under, Number.from_int(n + 1))
+    Grade { name: "b{n}", limits: [from, to] }
+  })
+
+  (title, scale) = ("{count} bins and scrap", Scale(bins + [Grade { name: "scrap" }]))
+  var readings = Readings()
+  readings.add("x", Interval(Number("0.5"), Number("{count - 1}.5")))
+
+  started = Clock.monotonic()
+  verdict = tasks.isolated(
+    limits: tasks.Limits { cpu: :total(10s) },
+    () => scale.assess(readings).verdict(:cautious),
+  ) catch tasks.StopReport(_) {
+    fail TooSlow { scale: title }
+  }
+
+  Console.print("{title}: cautious {(Clock.monotonic() - started).ms()} ms")
+  if verdict != "b{count - 1}" { fail WrongAnswer { scale: title } }
 }
 
 fn many_nested_grades(count: Size) {
@@ -142,5 +168,6 @@ fn check(title: Str, grades: List<Grade>, readings: Readings) {
     and factor is not none
     and outcomes.grades.size == grades.size
     and outcomes.may_miss_all
+    and assessment.verdict(:cautious) is none
   if not is_right { fail WrongAnswer { scale: title } }
 }

@@ -132,5 +132,6 @@ fn check(title: Str, scale: Scale, readings: Readings) {
     and assessment.factor_to_settle() is not none
     and outcomes.grades.size == scale.grades.size
     and outcomes.may_miss_all
+    and assessment.verdict(:cautious) is none
   if not is_right { fail WrongAnswer { scale: title } }
 }

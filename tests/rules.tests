@@ -27,14 +27,18 @@ fn expect_same_as_model(grades: [List<SmallLimit>], readings: SmallReadings) {
     if can_happen(limits, grades[..at], readings) { outcomes.push("{at}") }
   }
 
+  may_miss_all = can_happen([], grades, readings)
+  worst = if may_miss_all { none } else { outcomes.last() }
+
   assessment = scale_of(grades).assess(readings.build())
   expect assessment.findings.map(finding => finding.standing) == standings
-  expect assessment.verdict(:cautious) == standings.find(:certain).map(at => "{at}")
+  expect assessment.verdict(:cautious) == worst
+  expect "{assessment.rank(:cautious)}" == (worst else "{grades.size}")
   expect assessment.verdict(:lenient)
     == standings.find_where(each => each != :excluded).map(at => "{at}")
 
   found = scale_of(grades).outcomes(readings.build())
-  expect found.grades == outcomes and found.may_miss_all == can_happen([], grades, readings)
+  expect found.grades == outcomes and found.may_miss_all == may_miss_all
 }
 
 fn expect_borderline_as_in_model(limits: List<SmallLimit>, readings: SmallReadings) {
@@ -65,6 +69,13 @@ test "the rules hold on scales that are mostly undecided" {
   var readings = SmallReadings { ends: [(0, 0); 3] }
   for edit ends in readings.ends { ends = (-rng.below(4), rng.below(4)) }
   expect_rules(grades, readings)
+}
+
+// Grades of one limit each are wide enough that a few of them often leave no value out.
+test "the rules hold on scales whose open grades cover the readings between them" {
+  var rng = random.new(each(0..300))
+  grades = List.filled_by(5, _ => List.filled_by(1, _ => random_limit(edit rng)))
+  expect_rules(grades, SmallReadings { ends: [(-1, 1), (-1, 1), (0, rng.below(2))] })
 }
 
 fn random_limit(edit rng: random.Rng) -> SmallLimit {
