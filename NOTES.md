@@ -27,6 +27,9 @@ None.
   values within the readings meet no grade.
 - Each later reading of an inconsistent quantity fails with the details of its first clash. So does
   a call on a scale, a limit or a sum that names it, even at weight 0. It stops nothing else.
+- An inconsistent quantity has no interval, so it's left out of the readings' `centers` and a
+  finding's values, and `has` ignores it. A clash or a discard may reorder the other `intervals`.
+- An assessment keeps the readings that it was made from, so a later clash doesn't change it.
 - Of several quantities that are unmeasured or inconsistent, the first that's named is reported.
 - Inconsistent quantities are listed in the order that they clashed.
 - A discard leaves its quantity unmeasured, and the others untouched. It does nothing to a quantity

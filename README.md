@@ -47,13 +47,13 @@ builds it.
 | `Grade { name, limits }` | A grade, which holds where all of its limits do. |
 | `Scale(grades)` | Grades in order, with the best first. A repeated name fails with `DuplicateGrade`. |
 | `Interval(low, high)`, `Interval.around(center, uncertainty)`, `Interval.exactly(value)` | A reading, which includes both ends. A backward one fails with `EmptyInterval`. |
-| `readings.add(quantity, interval)` | Narrows a quantity to what all its readings share. If that's nothing, it fails with `Inconsistent`. |
+| `readings.add(quantity, interval)` | Narrows a quantity to what all its readings share. If that's nothing, it fails with `Inconsistent`, and the quantity stays inconsistent. |
 
 ## What you get
 
 | Call | What it returns |
 |-|-|
-| `scale.assess(readings)` | An assessment. It fails with `Unmeasured` if a limit's quantity has no reading. |
+| `scale.assess(readings)` | An assessment. It fails with `Unmeasured` if a limit's quantity has no reading, or with `Inconsistent` if its readings disagree. Of several, it reports the first that the scale names. |
 | `assessment.grades(:certain)`, or `:possible` or `:excluded` | The names of those grades. |
 | `assessment.findings` | Each grade's standing, with values that pass it and values that fail it, where there are any. |
 | `assessment.verdict(:cautious)` | The worst possible outcome, which means "this grade or better". It's none if some values within the readings meet no grade. |
@@ -62,7 +62,8 @@ builds it.
 | `assessment.is_settled()` | Whether the two verdicts agree. |
 | `assessment.borderline()` | Each open limit of a possible grade. It has the sum's `range`, the `margin` from its center to the bound, the uncertainty `needed` to settle it, and in `needed_alone`, the quantities that could settle it by themselves. |
 | `assessment.factor_to_settle()` | What every uncertainty has to be multiplied by to settle the verdict, such as "under 0.4". It's none if that's settled. |
-| `scale.outcomes(readings)` | The grades that could turn out to be the best that holds, and whether all could be missed. |
+| `scale.outcomes(readings)` | The grades that could turn out to be the best that holds, and whether all could be missed. It fails as `assess` does. |
+| `readings.inconsistencies` | A map from each inconsistent quantity to its first clash, in the order that they clashed. |
 
 The cautious verdict's own grade may be only possible. If A is "at least 50" and B is "at least 40
 and under 50", a bar read at 49 to 52 is cautiously B, though it may turn out to meet A and miss B.
@@ -71,6 +72,10 @@ If you need a grade that surely holds, use `assessment.grades(:certain)`.
 A grade's limits are judged together, so it's excluded if each can be met but never all at once.
 Advice on precision supposes that the readings keep their centers. A new reading may fall nearer the
 limit, so assess again once you have it.
+
+An inconsistency is remembered, even if you catch the failure and carry on. Each later reading of
+that quantity fails with the details of its first clash. So do `assess`, `outcomes`, a sum's `range`
+and a limit's `standing`, if they name it, even at weight 0. If no limit names it, it stops nothing.
 
 ## How large a scale can be
 
@@ -105,8 +110,8 @@ These are proved for every scale and all rational values, in any call that retur
   exactly when it holds for none.
 - Narrowing an interval, or adding a reading, never brings an excluded grade back, makes a certain
   one doubtful, makes the cautious verdict worse or changes a settled verdict (proved.stet).
-- A reading is refused exactly when it shares no value with the ones that were accepted, and then
-  nothing changes. Otherwise just the shared values are kept.
+- A reading is refused exactly when its quantity is inconsistent already or becomes so. Otherwise
+  just the shared values are kept. No other quantity changes.
 - All values within the intervals earn the cautious verdict or a better grade, and that's true of no
   better verdict. It's the worst possible outcome, and is none exactly when some values meet no
   grade. The lenient verdict is the best grade that can hold.
@@ -124,7 +129,7 @@ These are proved for every scale and all rational values, in any call that retur
   exactly when the factor is as `factor_to_settle` says. That's none exactly when it's settled now.
 - No advice is impossible to follow, such as "under 0". An exact value always meets it.
 - A scale is refused exactly when two grades share a name, and an assessment exactly when a limit
-  names a quantity that has no reading.
+  names a quantity that's unmeasured or inconsistent.
 - Adding, subtracting, multiplying, dividing and comparing numbers are exact, and so are an
   interval's center and uncertainty.
 
@@ -144,9 +149,9 @@ These are only tested:
   to ten quantities with decimals, fractions and sizes from 1e-20 to 1e21, where ties, examples and
   conflicts are planted. The scripts in test/ run far larger scales, and limit their time.
 - Reading numbers, `==` on them, `to_float`, and all that's printed.
-- The order of the names from `grades` and `outcomes`, the details in a failure, a limit's name, and
-  the defaults of arguments.
-- That a quantity whose weight is 0 still needs a reading.
+- The order of the names from `grades` and `outcomes`, the order of `inconsistencies`, which failure
+  is reported and its details, a limit's name, and the defaults of arguments.
+- That a quantity whose weight is 0 still needs readings that are consistent.
 
 The tests also compare the standings, verdicts and outcomes with an independent model, and check the
 borderline limits and the advice by brute force, in case a claim says the wrong thing.

@@ -25,10 +25,10 @@ pub type Interval = interval.Interval
 pub type EmptyInterval = interval.EmptyInterval
 pub type Readings = readings.Readings
 pub type Inconsistent = readings.Inconsistent
+pub type Unmeasured = readings.Unmeasured
 pub type Values = readings.Values
 
 pub type Sum = sum.Sum
-pub type Unmeasured = sum.Unmeasured
 pub type Limit = limit.Limit
 pub type Relation = limit.Relation
 pub type Grade = grade.Grade

@@ -8,15 +8,14 @@ import ./grade { Grade }
 import ./limit { Limit, Standing }
 import ./number { Number }
 import ./readings {
-  Readings, Values, a_factor_of_one_changes_nothing, a_larger_factor_allows_more,
-  what_a_scaling_allows,
+  Inconsistent, Readings, Unmeasured, Values, a_factor_of_one_changes_nothing,
+  a_larger_factor_allows_more, what_a_scaling_allows,
 }
 import ./search { all_met, find_example, standing_of }
 import ./settling {
   certain_below, exact_readings_decide, excluded_below, is_allowed_below, is_touched_at,
   opens_above, shrinking_allows_nothing_new, the_centers_are_always_allowed,
 }
-import ./sum { Unmeasured }
 
 // A cautious verdict is the worst possible outcome, so it means "this grade or better", and its own
 // grade may be only possible. A lenient one is the best grade that isn't excluded.
@@ -44,7 +43,7 @@ pub spec fn Finding.is_true_of(self, readings: Readings) -> Bool {
     }
 }
 
-pub fn assess(grades: [Grade], readings: Readings) -> Assessment fails Unmeasured {
+pub fn assess(grades: [Grade], readings: Readings) -> Assessment fails Unmeasured | Inconsistent {
   claim succeeds == every grade in grades { grade.is_measured_by(readings) }
   claim if succeeds { result.is_about(grades, readings) }
 
@@ -60,7 +59,7 @@ pub spec fn Assessment.is_about(self, grades: [Grade], readings: Readings) -> Bo
     and every at, finding in @findings { identical(finding.grade, grades[at]) }
 }
 
-fn examine(grade: Grade, readings: Readings) -> Finding fails Unmeasured {
+fn examine(grade: Grade, readings: Readings) -> Finding fails Unmeasured | Inconsistent {
   claim succeeds == grade.is_measured_by(readings)
   claim if succeeds {
     identical(result.grade, grade) and result.is_true_of(readings)

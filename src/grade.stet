@@ -1,7 +1,6 @@
 // A grade is a name for a set of limits.
 import ./limit { Limit, all_hold }
-import ./readings { Readings, Values }
-import ./sum { Unmeasured }
+import ./readings { Inconsistent, Readings, Unmeasured, Values }
 
 // A grade with no limits always holds, which suits the last on a scale.
 pub data Grade { name: Text, limits: List<Limit> = [] }
@@ -34,13 +33,11 @@ pub fn Grade.has_readings(self, readings: Readings) -> Bool {
   @limits.all(limit => limit.has_readings(readings))
 }
 
-// Fails with the first quantity that has no reading.
-pub fn Grade.check_measured(self, readings: Readings) fails Unmeasured {
+// Fails with the first quantity that's unmeasured or inconsistent.
+pub fn Grade.check_measured(self, readings: Readings) fails Unmeasured | Inconsistent {
   claim succeeds == @is_measured_by(readings)
 
   for limit in @limits {
-    for quantity, _ in limit.sum.weights {
-      if not readings.intervals.has(quantity) { fail Unmeasured { quantity } }
-    }
+    for quantity, _ in limit.sum.weights { _ = readings.interval_of(quantity) }
   }
 }

@@ -2,8 +2,8 @@
 import ./fraction { Fraction, over_one_bottom, whole }
 import ./interval { lies_around_its_midpoint }
 import ./number { Number }
-import ./readings { Readings, Values }
-import ./sum { Sum, Unmeasured }
+import ./readings { Inconsistent, Readings, Unmeasured, Values }
+import ./sum { Sum }
 
 pub table Relation | symbol: Str | is_upper: Bool | is_strict: Bool {
   under            | "<"         | true           | true
@@ -56,7 +56,7 @@ pub fn Limit.new(take sum: Sum, relation: Relation, take bound: Number, name: St
   Limit { sum, relation, bound, name }
 }
 
-// Whether each quantity that the limit names has been measured.
+// Whether each quantity that the limit names has been measured, and is consistent.
 pub fn Limit.has_readings(self, readings: Readings) -> Bool {
   @sum.weights.all((quantity, _) => readings.intervals.has(quantity))
 }
@@ -68,7 +68,7 @@ pub fn Limit.is_met(self, values: Values) -> Bool fails Unmeasured {
   @accepts(@sum.evaluate(values))
 }
 
-pub fn Limit.standing(self, readings: Readings) -> Standing fails Unmeasured {
+pub fn Limit.standing(self, readings: Readings) -> Standing fails Unmeasured | Inconsistent {
   claim succeeds == every quantity, _ in @sum.weights { readings.intervals.has(quantity) }
   claim if succeeds and result != :possible {
     every values: Values {

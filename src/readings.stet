@@ -9,8 +9,22 @@ import ./fraction { Fraction, over_one_bottom, scaling_keeps_order, whole, zero_
 // An exact value for each quantity, by its name.
 pub type Values = Map<Text, Number>
 
-// Each quantity's interval holds the values that all of its readings share.
-pub type Readings { pub readonly intervals: Map<Text, Interval> }
+// Each quantity's interval holds the values that all of its readings share. If they share none, it
+// has its first clash instead, and no interval for any call to answer from. `inconsistencies` is in
+// the order of those clashes.
+pub type Readings {
+  pub readonly intervals: Map<Text, Interval>,
+  pub readonly inconsistencies: Map<Text, Inconsistent>,
+}
+  claim every quantity, clash in @inconsistencies {
+    clash.quantity == quantity and not @intervals.has(quantity)
+  }
+
+pub data Unmeasured { quantity: Text }
+
+Unmeasured is Shown {
+  fn text(self) -> Text { "there's no reading of {@quantity}" }
+}
 
 // A reading has nothing in common with what the earlier ones had narrowed its quantity to.
 pub data Inconsistent { quantity: Text, earlier: Interval, reading: Interval }
@@ -22,12 +36,12 @@ Inconsistent is Shown {
 }
 
 pub fn Readings.new() -> Readings {
-  claim result.intervals.is_empty()
+  claim result.intervals.is_empty() and result.inconsistencies.is_empty()
 
-  Readings { intervals: Map() }
+  Readings { intervals: Map(), inconsistencies: Map() }
 }
 
-// Whether these could be the true values.
+// Whether these could be the true values. Nothing is known of an inconsistent quantity.
 pub spec fn Readings.allow(self, values: Values) -> Bool {
   every quantity, interval in @intervals { lies_in(values, quantity, interval) }
 }
@@ -80,25 +94,52 @@ pub spec fn Readings.is_scaling_of(self, other: Readings, factor: Fraction) -> B
   }
 }
 
-// Narrows a quantity by a reading. One that's inconsistent is refused, and changes nothing.
+// Narrows a quantity by a reading. One that shares no value with the earlier ones fails, and leaves
+// the quantity inconsistent. Each later reading of it fails with the details of that first clash.
 pub fn Readings.add(edit self, quantity: Str, reading: Interval) fails Inconsistent {
-  claim fails
-    == ((old @intervals).get(quantity) is some(earlier)
-      and not any value: Fraction { earlier.contains(value) and reading.contains(value) })
-  claim if fails { identical(self, old self) }
+  spec was_inconsistent = (old @inconsistencies).has(quantity)
+  spec clashes = (old @intervals).get(quantity) is some(earlier)
+    and not any value: Fraction { earlier.contains(value) and reading.contains(value) }
+
+  claim fails == (was_inconsistent or clashes)
+  claim fails == @inconsistencies.has(quantity)
+  claim if was_inconsistent { identical(self, old self) }
+  claim @differs_only_in(quantity, old self)
   claim if succeeds {
     every values: Values {
       @allow(values) == ((old self).allow(values) and lies_in(values, quantity, reading))
     }
   }
 
+  if @inconsistencies.get(quantity) is some(clash) { fail copy clash }
+
   earlier = @intervals.get(quantity) else reading
-  narrowed = earlier.intersection(reading)
-    else fail Inconsistent { quantity, earlier: copy earlier, reading }
+  narrowed = earlier.intersection(reading) else {
+    clash = Inconsistent { quantity, earlier: copy earlier, reading }
+    @intervals.swap_remove(quantity)
+    @inconsistencies[quantity] = clash
+    fail clash
+  }
+
   @intervals[quantity] = narrowed
 }
 
-// Whether each quantity that was measured has a value within its interval.
+pub spec fn Readings.differs_only_in(self, quantity: Str, before: Readings) -> Bool {
+  every other: Text {
+    other == quantity
+      or (identical(@intervals.get(other), before.intervals.get(other))
+        and identical(@inconsistencies.get(other), before.inconsistencies.get(other)))
+  }
+}
+
+// Returns the values that a quantity's readings share, or fails with the reason why there are none.
+pub fn Readings.interval_of(self, quantity: Str) -> read Interval fails Unmeasured | Inconsistent {
+  if @intervals.get(quantity) is some(interval) { return interval }
+  clash = @inconsistencies.get(quantity) else fail Unmeasured { quantity }
+  fail copy clash
+}
+
+// Whether each quantity that has an interval has a value within it.
 pub fn Readings.has(self, values: Values) -> Bool {
   claim result == @allow(values)
 
@@ -109,6 +150,7 @@ pub fn Readings.has(self, values: Values) -> Bool {
   true
 }
 
+// An inconsistent quantity has no center, and is left out.
 pub fn Readings.centers(self) -> Values {
   claim every quantity, interval in @intervals {
     result.get(quantity) is some(number) and number.value() == interval.midpoint()
@@ -125,6 +167,7 @@ pub fn Readings.centers(self) -> Values {
 pub fn Readings.with_uncertainty_times(self, factor: Number) -> Readings {
   require factor.sign() >= 0
   claim result.is_scaling_of(self, factor.value())
+  claim identical(result.inconsistencies, @inconsistencies)
 
   var intervals = Map<Text, Interval>()
   for quantity, interval in @intervals {
@@ -136,5 +179,5 @@ pub fn Readings.with_uncertainty_times(self, factor: Number) -> Readings {
     }
   }
 
-  Readings { intervals }
+  Readings { intervals, inconsistencies: @inconsistencies }
 }

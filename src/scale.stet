@@ -2,8 +2,7 @@
 import ./assessment { Assessment }
 import ./grade { Grade }
 import ./outcomes { Outcomes, possible_outcomes }
-import ./readings { Readings }
-import ./sum { Unmeasured }
+import ./readings { Inconsistent, Readings, Unmeasured }
 
 // The best grade comes first. A better grade needn't imply a worse one.
 pub type Scale { pub readonly grades: List<Grade> }
@@ -31,8 +30,9 @@ pub fn Scale.new(take grades: List<Grade>) -> Scale fails DuplicateGrade {
 }
 
 // Finds the standing of each grade. It fails if a limit names a quantity that has no reading, since
-// that's as likely to be a misspelling as anything else.
-pub fn Scale.assess(self, readings: Readings) -> Assessment fails Unmeasured {
+// that's as likely to be a misspelling as anything else, or one that's inconsistent. Of several,
+// it reports the first that the scale names.
+pub fn Scale.assess(self, readings: Readings) -> Assessment fails Unmeasured | Inconsistent {
   claim succeeds == every grade in @grades { grade.is_measured_by(readings) }
   claim if succeeds { result.is_about(@grades, readings) }
 
@@ -41,7 +41,7 @@ pub fn Scale.assess(self, readings: Readings) -> Assessment fails Unmeasured {
 
 // Finds which grades could turn out to be the best that holds. It fails as `assess` does, and is a
 // separate call since its time can grow exponentially with the number of grades that overlap.
-pub fn Scale.outcomes(self, readings: Readings) -> Outcomes fails Unmeasured {
+pub fn Scale.outcomes(self, readings: Readings) -> Outcomes fails Unmeasured | Inconsistent {
   claim succeeds == every grade in @grades { grade.is_measured_by(readings) }
   claim if succeeds { result.are_true_of(@grades, readings) }
 

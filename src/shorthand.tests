@@ -3,17 +3,24 @@ import ./grade { Grade }
 import ./interval { Interval }
 import ./limit { Limit, Relation }
 import ./number { Number }
-import ./readings { Readings }
+import ./readings { Inconsistent, Readings }
 import ./sum { Sum }
 
 pub fn between(low: Str, high: Str) -> Interval { Interval(Number(low), Number(high)) }
 
 // Reads a text such as "x 0 1, y 2.5 3", which gives each quantity's ends.
 pub fn measured(text: Str) -> Readings {
+  readings = measured_despite_clashes(text)
+  expect readings.inconsistencies.is_empty()
+  readings
+}
+
+// The same, for a caller who carries on when a reading fails.
+pub fn measured_despite_clashes(text: Str) -> Readings {
   var readings = Readings()
   for reading in text.split(',') {
     [quantity, low, high] = reading.words().list() else panic("a reading has three words")
-    readings.add(quantity, between(low, high))
+    readings.add(quantity, between(low, high)) catch Inconsistent(_) {}
   }
 
   readings

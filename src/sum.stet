@@ -8,7 +8,7 @@ import ./fraction {
 }
 import ./interval { Interval }
 import ./number { Number }
-import ./readings { Readings, Values }
+import ./readings { Inconsistent, Readings, Unmeasured, Values }
 
 // Each quantity has just one weight. If it could appear twice, `range` would let it take two values
 // at once, and would find x - x uncertain.
@@ -34,12 +34,6 @@ table sign_text(is_first: Bool, is_negative: Bool) -> Str {
   true  | true  => "-"
   false | false => " + "
   false | true  => " - "
-}
-
-pub data Unmeasured { quantity: Text }
-
-Unmeasured is Shown {
-  fn text(self) -> Text { "there's no reading of {@quantity}" }
 }
 
 // What the sum comes to at these values.
@@ -165,7 +159,7 @@ pub fn Sum.evaluate(self, values: Values) -> Number fails Unmeasured {
 }
 
 // Returns the lowest and the highest that the sum can be.
-pub fn Sum.range(self, readings: Readings) -> Interval fails Unmeasured {
+pub fn Sum.range(self, readings: Readings) -> Interval fails Unmeasured | Inconsistent {
   claim succeeds == every quantity, _ in @weights { readings.intervals.has(quantity) }
   claim if succeeds {
     every values: Values {
@@ -187,7 +181,7 @@ pub fn Sum.range(self, readings: Readings) -> Interval fails Unmeasured {
     invariant range.midpoint() == total_midpoint(terms[..done], readings)
     invariant range.radius() == total_radius(terms[..done], readings)
 
-    interval = readings.intervals.get(term.key) else fail Unmeasured { quantity: term.key }
+    interval = readings.interval_of(term.key)
     range = range.add(interval.mul(term.value))
   }
 
