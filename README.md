@@ -48,6 +48,7 @@ builds it.
 | `Scale(grades)` | Grades in order, with the best first. A repeated name fails with `DuplicateGrade`. |
 | `Interval(low, high)`, `Interval.around(center, uncertainty)`, `Interval.exactly(value)` | A reading, which includes both ends. A backward one fails with `EmptyInterval`. |
 | `readings.add(quantity, interval)` | Narrows a quantity to what all its readings share. If that's nothing, it fails with `Inconsistent`, and the quantity stays inconsistent. |
+| `readings.discard(quantity)` | Forgets all readings of one quantity, so that you can measure it afresh. Only this clears an inconsistency. |
 
 ## What you get
 
@@ -111,7 +112,8 @@ These are proved for every scale and all rational values, in any call that retur
 - Narrowing an interval, or adding a reading, never brings an excluded grade back, makes a certain
   one doubtful, makes the cautious verdict worse or changes a settled verdict (proved.stet).
 - A reading is refused exactly when its quantity is inconsistent already or becomes so. Otherwise
-  just the shared values are kept. No other quantity changes.
+  just the shared values are kept. A discard leaves its quantity unmeasured. Neither changes another
+  quantity.
 - All values within the intervals earn the cautious verdict or a better grade, and that's true of no
   better verdict. It's the worst possible outcome, and is none exactly when some values meet no
   grade. The lenient verdict is the best grade that can hold.

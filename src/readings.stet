@@ -124,6 +124,23 @@ pub fn Readings.add(edit self, quantity: Str, reading: Interval) fails Inconsist
   @intervals[quantity] = narrowed
 }
 
+// Forgets all readings of a quantity, so that it can be measured afresh. Nothing else clears an
+// inconsistency.
+pub fn Readings.discard(edit self, quantity: Str) {
+  claim @is_unmeasured(quantity)
+  claim @differs_only_in(quantity, old self)
+  claim if (old self).is_unmeasured(quantity) { identical(self, old self) }
+
+  @intervals.swap_remove(quantity)
+
+  // The other clashes have to stay in order, which takes a visit to each.
+  if @inconsistencies.has(quantity) { @inconsistencies.retain((each, _) => each != quantity) }
+}
+
+pub spec fn Readings.is_unmeasured(self, quantity: Str) -> Bool {
+  not @intervals.has(quantity) and not @inconsistencies.has(quantity)
+}
+
 pub spec fn Readings.differs_only_in(self, quantity: Str, before: Readings) -> Bool {
   every other: Text {
     other == quantity

@@ -31,6 +31,25 @@ test "inconsistent quantities are listed in the order that they clashed" {
     == ["z [2, 3]", "x [4, 5]", "y [8, 9]"]
 }
 
+test "a discard leaves the other quantities alone, and their clashes in order" {
+  var readings = measured_despite_clashes("v 0 1, w 0 1, x 0 1, x 2 3, y 0 1, y 2 3, z 0 1, z 2 3")
+  readings.discard("x")
+  readings.discard("v")
+  expect readings == measured_despite_clashes("w 0 1, y 0 1, y 2 3, z 0 1, z 2 3")
+  expect readings.inconsistencies.keys() == ["y", "z"]
+
+  readings.add("x", between("4", "5"))
+  expect readings.add("x", between("6", "7")) fails Inconsistent { quantity: "x", .. }
+  expect readings.inconsistencies.keys() == ["y", "z", "x"]
+  expect readings.inconsistencies["x"].earlier == between("4", "5")
+}
+
+test "discarding a quantity with no readings does nothing" {
+  var readings = measured_despite_clashes("x 0 1, y 0 1, y 2 3")
+  readings.discard("z")
+  expect readings == measured_despite_clashes("x 0 1, y 0 1, y 2 3")
+}
+
 type Mark = Int where 0 <= it <= 6
 
 test "narrowing agrees with crossing marks off a ruler" (ends: List<(Mark, Mark)>) {

@@ -23,6 +23,17 @@ test "readings that disagree neither pass nor fail a part, in either order" {
   expect readings.add("x", between("9.85", "9.86")) fails Inconsistent(problem) and problem == clash
 }
 
+test "after a discard, a part can be measured afresh" {
+  var readings = measured_despite_clashes("x 9.8 9.9, x 10.2 10.3, x 9.85 9.86")
+  readings.discard("x")
+  expect readings.inconsistencies.is_empty()
+  expect pass().assess(readings) fails Unmeasured { quantity: "x" }
+
+  readings.add("x", between("9.8", "9.9"))
+  readings.add("x", between("9.9", "10.3"))
+  expect pass().assess(readings).grades(:certain) == ["A"]
+}
+
 test "an inconsistent quantity that no limit names stops nothing" {
   readings = with_y_inconsistent()
   expect readings.inconsistencies.values() == [clash_of_y()]
