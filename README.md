@@ -111,6 +111,9 @@ These are proved for every scale and all rational values, in any call that retur
   exactly when it holds for none.
 - Narrowing an interval, or adding a reading, never brings an excluded grade back, makes a certain
   one doubtful, makes the cautious verdict worse or changes a settled verdict (proved.stet).
+- After any series of readings and discards, a quantity is inconsistent exactly when its readings
+  since any discard share no value, whatever their order. A scale that names it then gets no
+  assessment and no outcomes (proved.stet).
 - A reading is refused exactly when its quantity is inconsistent already or becomes so. Otherwise
   just the shared values are kept. A discard leaves its quantity unmeasured. Neither changes another
   quantity.

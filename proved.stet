@@ -1,6 +1,6 @@
 // Laws about several calls. This file is only here for its proofs, and users can't import it.
 
-part proofs/witnesses, proofs/blends, proofs/verdicts
+part proofs/witnesses, proofs/blends, proofs/verdicts, proofs/histories
 
 import ./grading {
   Assessment, Finding, Fraction, Grade, Interval, Limit, Number, Readings, Scale, Sum, Values,
@@ -148,6 +148,42 @@ pub fn the_cautious_verdict_is_the_worst_outcome(
         not can_be_outcome(scale.grades, worse, readings)
       }
   )
+}
+
+pub fn inconsistent_just_when_no_value_is_shared(steps: [Step], quantity: Text) -> Bool {
+  claim result == not any value: Fraction { is_shared(steps, quantity, value) }
+
+  readings = replay(steps)
+  spec low = if readings.intervals.get(quantity) is some(interval) {
+    interval.low.value()
+  } else {
+    whole(0)
+  }
+
+  prove readings.inconsistencies.has(quantity) or leaves_open(readings, quantity, low)
+  readings.inconsistencies.has(quantity)
+}
+
+pub fn no_grade_is_judged_from_readings_that_disagree(
+  scale: Scale,
+  steps: [Step],
+  quantity: Text,
+) -> Bool {
+  spec is_named = any grade in scale.grades {
+    any limit in grade.limits { limit.sum.weights.has(quantity) }
+  }
+
+  claim if is_named and not any value: Fraction { is_shared(steps, quantity, value) } { result }
+
+  readings = replay(steps)
+  prove if readings.intervals.get(quantity) is some(interval) {
+    leaves_open(readings, quantity, interval.low.value())
+  }
+
+  var refusals = 0
+  _ = scale.assess(readings) catch _ { refusals += 1 }
+  _ = scale.outcomes(readings) catch _ { refusals += 1 }
+  refusals == 2
 }
 
 // `Sum.range` claims that the sum stays within it, and this that no narrower range would do.
