@@ -43,9 +43,6 @@ proof fn some_values_fall_that_far(
   }
 
   prove not assessment.qualifies(rank - 1, :cautious)
-  prove any values: Values {
-    readings.allow(values) and not assessment.earns_at_least(rank - 1, values)
-  }
 }
 
 proof fn a_settled_grade_is_promised(assessment: Assessment) {

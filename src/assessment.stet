@@ -160,7 +160,11 @@ fn Assessment.worst_outcome(self) -> Size {
     invariant rank > @findings.size or @qualifies(rank - 1, :cautious)
 
     limits: [Limit] = if grades.get(rank) is some(grade) { grade.limits } else { [] }
-    if find_example(limits, grades[..rank], @readings) is not none { return rank }
+    if find_example(limits, grades[..rank], @readings) is some(values) {
+      // These values miss every better grade, so no better verdict could be promised.
+      prove not @earns_at_least(rank - 1, values)
+      return rank
+    }
   }
 
   best
