@@ -104,6 +104,9 @@ long, and it's exponential at worst too. It takes 0.01 s for the two grades that
 tolerances, 1.5 s for 1,000 open bins, and 60 to 90 s for those 18 grades. Each call of `verdict` or
 `rank` searches afresh, so keep the answer. No other call pays for it.
 
+Discarding an inconsistent quantity visits the other inconsistent ones, to keep them in order. It
+takes 6 s to discard 20,000 that have all clashed.
+
 ## What's proved, checked and tested
 
 These are proved for every scale and all rational values, in any call that returns:
