@@ -112,8 +112,9 @@ takes 6 s to discard 20,000 that have all clashed.
 These are proved for every scale and all rational values, in any call that returns:
 - A grade is called certain exactly when it holds for every value within the intervals, and excluded
   exactly when it holds for none.
-- Narrowing an interval, or adding a reading, never brings an excluded grade back, makes a certain
-  one doubtful, makes the cautious verdict worse or changes a settled verdict (proved.stet).
+- Narrowing an interval, or adding a reading that's accepted, never brings an excluded grade back,
+  makes a certain one doubtful, makes the cautious verdict worse or changes a settled verdict
+  (proved.stet).
 - After any series of readings and discards, a quantity is inconsistent exactly when its readings
   since any discard share no value, whatever their order. A scale that names it then gets no
   assessment and no outcomes (proved.stet).
@@ -149,8 +150,9 @@ The proofs stop in three places:
 - **They start from Numbers, and end at the values that are returned.** They say nothing of text.
   They also assume the claims of Stet's `big` and std.
 - **Some need values that only code can build.** That a range's ends are reached, that a borderline
-  limit could go either way, and that no larger factor would do are proved in proved.stet, for runs
-  in which that code returns. A test runs it on drawn cases, and the package never does.
+  limit could go either way, that the cautious verdict is itself a possible outcome, and that no
+  larger factor would do are proved in proved.stet, for runs in which that code returns. A test runs
+  it on drawn cases, and the package never does.
 
 These are only tested:
 - That the solver ends, and that its evidence passes. It's tried on small whole numbers, and on up
