@@ -19,6 +19,9 @@ None.
 9. Narrowing an interval never makes the cautious verdict worse.
 10. No grade is ever judged from an inconsistent quantity, and no other call answers from its
     readings. Only a discard clears an inconsistency.
+11. Following a plan, around the same centers, settles what was asked, just as its answer said.
+12. No cheaper set of the methods would settle it.
+13. The answer is that no plan would do only when no set of the methods would.
 
 ## Other rules
 - A grade holds wherever its limits do, even if a better one holds too. The best grade that holds is
@@ -35,6 +38,18 @@ None.
 - A discard leaves its quantity unmeasured, and the others untouched. It does nothing to a quantity
   that has no readings.
 - Advice on precision supposes that the readings keep their centers.
+- Following a plan leaves each quantity with its center, and the least of its present uncertainty and
+  those that the plan's methods give. Planning itself changes nothing.
+- A plan only has to settle the outcome, so limits may stay open. With a target grade, it only has to
+  decide whether the part earns that grade or a better one.
+- Of equally cheap plans, the one with the fewest methods wins, and then the one with the earliest
+  listed method that only one of them has. So a settled matter gets the empty plan.
+- If no plan would do, the answer has every borderline limit that all of the methods would leave,
+  even one that has no bearing on the target.
+- A method's quantities that the scale doesn't name are ignored, even if they're unmeasured or
+  inconsistent. But a negative uncertainty is refused for those too.
+- A negative cost or uncertainty, a repeated method name and an unknown target are refused even if the
+  matter is settled. The first bad method on the list is reported, and only then a bad target.
 - No call has a time limit, and the sizes in README.md are enough.
 - Readings that only touch are consistent, and leave the one value that they share.
 - Quantities vary independently within their intervals. One that's named twice has one value.
