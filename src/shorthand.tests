@@ -2,6 +2,7 @@
 import ./grade { Grade }
 import ./interval { Interval }
 import ./limit { Limit, Relation }
+import ./method { Method }
 import ./number { Number }
 import ./readings { Inconsistent, Readings }
 import ./sum { Sum }
@@ -70,4 +71,22 @@ pub fn grades_of(limits: [Str]) -> List<Grade> {
     name: "{Char(u8(65 + at))}",
     limits: limits_of(limits[at]),
   })
+}
+
+// Reads a text such as "a 5: x 0.1, y 0.2; b 0", which gives names, costs and uncertainties.
+pub fn methods_of(text: Str) -> List<Method> {
+  if text.is_empty() { [] } else { text.split(';').map(each => method_of(each)) }
+}
+
+fn method_of(text: Str) -> Method {
+  (heading, rest) = text.cut(':')
+  [name, cost] = heading.words().list() else panic("a method has a name and a cost")
+  var method = Method(name, Number(cost))
+  entries = rest else return method
+  for entry in entries.split(',') {
+    [quantity, uncertainty] = entry.words().list() else panic("an uncertainty has two words")
+    method = method.measuring(quantity, Number(uncertainty))
+  }
+
+  method
 }
