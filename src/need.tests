@@ -1,0 +1,24 @@
+import ./shorthand { grades_of, measured, methods_of }
+
+// The goal is to meet these limits.
+fn outlook_of(limits: Str, methods: Str) -> Outlook {
+  Outlook(Goal(grades_of([limits]), 0, 0), measured("x -9 9, y -9 9"), methods_of(methods))
+}
+
+test "a need leaves out the methods that are too coarse, and has the finest first" {
+  outlook = outlook_of("x <= 2", "coarse 1: x 3; fine 2: x 2; other 1: y 0; finest 3: x 1")
+  expect outlook.unmet_need([]) == [3, 1]
+  expect outlook.unmet_need([0, 2]) == [3, 1]
+  expect outlook.unmet_need([1]) is none
+}
+
+test "a sum needs a dear method if the cheap ones aren't enough together" {
+  outlook = outlook_of("x + y <= 4", "a 1: x 3; b 1: y 3; c 5: x 1")
+  expect outlook.unmet_need([]) == [2]
+  expect outlook.unmet_need([2]) == [1]
+  expect outlook.unmet_need([1, 2]) is none
+}
+
+test "a need is empty if no method would help" {
+  expect outlook_of("x < 1", "a 1: x 1").unmet_need([]) == []
+}
