@@ -2,7 +2,8 @@
 //
 // Build a `Scale` from grades and their limits, add each measurement to some `Readings`, and call
 // `scale.assess(readings)`. The `Assessment` says which grades are certain, possible or excluded,
-// and gives the verdict, the borderline limits and the precision that would settle them.
+// and gives the verdict, the borderline limits and the precision that would settle them. Given
+// some `Method`s, it plans the cheapest measurements that would settle the verdict.
 
 pub module
 
@@ -12,8 +13,10 @@ import ./src/fraction
 import ./src/grade
 import ./src/interval
 import ./src/limit
+import ./src/method
 import ./src/number
 import ./src/outcomes
+import ./src/plan
 import ./src/readings
 import ./src/scale
 import ./src/sum
@@ -42,6 +45,14 @@ pub type Policy = assessment.Policy
 pub type Outcomes = outcomes.Outcomes
 pub type Borderline = borderline.Borderline
 pub type Precision = borderline.Precision
+
+pub type Method = method.Method
+pub type BadMethod = method.BadMethod
+pub type MethodFlaw = method.MethodFlaw
+pub type PlanAnswer = plan.PlanAnswer
+pub type Plan = plan.Plan
+pub type Conclusion = plan.Conclusion
+pub type UnknownGrade = plan.UnknownGrade
 
 // Only claims use this. It's the value of a Number.
 pub type Fraction = fraction.Fraction

@@ -6,7 +6,9 @@ import ./borderline { Borderline, Precision }
 import ./fraction { Fraction, whole, zero_and_one }
 import ./grade { Grade }
 import ./limit { Limit, Standing }
+import ./method { BadMethod, Method }
 import ./number { Number }
+import ./plan { PlanAnswer, UnknownGrade, cheapest_plan }
 import ./readings {
   Inconsistent, Readings, Unmeasured, Values, a_factor_of_one_changes_nothing,
   a_larger_factor_allows_more, what_a_scaling_allows,
@@ -318,7 +320,7 @@ fn Assessment.settling_factor(self) -> Number {
   factor
 }
 
-fn Assessment.rank_earned_by(self, values: Values) -> Size {
+internal fn Assessment.rank_earned_by(self, values: Values) -> Size {
   claim @is_outcome(result, values)
 
   @findings.find_where(finding => all_met(finding.grade.limits, values)) else @findings.size
@@ -327,11 +329,23 @@ fn Assessment.rank_earned_by(self, values: Values) -> Size {
 fn Assessment.is_settled_at(self, factor: Number) -> Bool {
   claim result == @has_one_outcome_at(factor.value())
 
-  scaled = @readings.with_uncertainty_times(factor)
-  again = assess(@findings.map(finding => finding.grade), scaled) catch _ {
-    panic("the same quantities have readings")
-  }
-
+  again = @with_readings(@readings.with_uncertainty_times(factor))
   proof assessing_a_scaling(again, self, factor.value())
   again.is_settled()
+}
+
+// Assesses the same grades from other readings of the same quantities.
+internal fn Assessment.with_readings(self, readings: Readings) -> Assessment {
+  assess(@findings.map(finding => finding.grade), readings) catch _ {
+    panic("the same quantities have readings")
+  }
+}
+
+// Returns the cheapest of the methods that would settle the verdict, if the readings keep their
+// centers. With a target, they only have to decide whether the part earns that grade or a better
+// one. Of equally cheap plans, the one with the fewest methods wins, and then the one with the
+// earliest method that the other lacks. At worst, the time is exponential in the number of methods.
+pub fn Assessment.plan(self, methods: [Method], target: Str? = none) -> PlanAnswer
+    fails BadMethod | UnknownGrade {
+  cheapest_plan(self, methods, target)
 }

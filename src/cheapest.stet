@@ -13,7 +13,7 @@ type Branch { place: Int, floor: Integer }
 
 // Returns the positions of the methods in order, or none if even all of them wouldn't do.
 pub fn find_cheapest(outlook: Outlook, prices: [Integer]) -> List<Int>? {
-  all = List.filled_by(prices.size, at => Int(at))
+  all = outlook.every_method()
   if outlook.unmet_need(all) is not none { return none }
 
   var progress = Progress { needs: [], best: all, best_price: total_price(all, prices) }

@@ -17,6 +17,9 @@ pub fn Outlook.new(take goal: Goal, present: Readings, methods: [Method]) -> Out
   Outlook { goal, present, forecasts: methods.map(method => method.forecast(present)), by_cost }
 }
 
+// Returns the position of each method.
+pub fn Outlook.every_method(self) -> List<Int> { List.filled_by(@forecasts.size, at => Int(at)) }
+
 // Returns the readings that the methods at these positions would leave.
 pub fn Outlook.after(self, picks: [Int]) -> Readings { follow(picks, @forecasts, @present) }
 
