@@ -1,0 +1,112 @@
+// Compares plans with a slow model that tries every set of the methods. It narrows the readings
+// itself, and judges each set by its possible outcomes.
+import grading { Conclusion, Interval, Method, Number, Plan, PlanAnswer, Readings, Scale }
+import random { Rng }
+import ../src/drawn { draw_number, draw_readings, draw_scale, draw_values }
+import ../src/shorthand { grades_of, measured }
+
+fn model_answer(scale: Scale, readings: Readings, methods: [Method], target: Int?) -> PlanAnswer {
+  var best: Plan? = none
+  for subset in subsets_of(methods) {
+    var cost = Number("0")
+    for method in subset { cost = cost.add(method.cost) }
+    if best is some(plan) and (cost.compare(plan.cost), subset.size) >= (0, plan.methods.size) {
+      continue
+    }
+
+    conclusion = conclusion_from(scale, followed(readings, subset), target) else continue
+    best = Plan { methods: subset, cost, conclusion }
+  }
+
+  plan = best else return :no_plan(scale.assess(followed(readings, methods)).borderline())
+  :plan(plan)
+}
+
+// Of any two, the first has the earliest method that only one of them has.
+fn subsets_of(methods: [Method]) -> List<List<Method>> {
+  first = methods.first() else return [[]]
+  rest = subsets_of(methods[1..])
+  rest.map(subset => [first] + subset) + rest
+}
+
+fn followed(readings: Readings, methods: [Method]) -> Readings {
+  var after = Readings()
+  for quantity, interval in readings.intervals {
+    var least = interval.uncertainty()
+    for method in methods {
+      if method.uncertainties.get(quantity) is some(given) { least = least.min(given) }
+    }
+
+    after.add(quantity, Interval.around(interval.center(), least))
+  }
+
+  after
+}
+
+fn conclusion_from(scale: Scale, readings: Readings, target: Int?) -> Conclusion? {
+  outcomes = scale.outcomes(readings)
+  var all = outcomes.grades.map(name => conclusion_for(name, scale, target))
+  if outcomes.may_miss_all {
+    all.push(if target is none { :no_grade } else { :misses_target })
+  }
+
+  if all.all(each => each == all[0]) { all[0] } else { none }
+}
+
+fn conclusion_for(outcome: Str, scale: Scale, target: Int?) -> Conclusion {
+  rank = target else return :grade(outcome)
+  is_earned = scale.grades[..rank + 1].any(grade => grade.name == outcome)
+  if is_earned { :earns_target } else { :misses_target }
+}
+
+fn expect_same_as_model(edit rng: Rng, scale: Scale, readings: Readings, methods: [Method]) {
+  (assessment, target) = (scale.assess(readings), rng.below(scale.grades.size))
+  expect assessment.plan(methods) == model_answer(scale, readings, methods, none)
+  expect assessment.plan(methods, target: scale.grades[target].name)
+    == model_answer(scale, readings, methods, target)
+}
+
+// Each uncertainty is a few sixths of the present one, and may be 0 or coarser than that.
+fn draw_methods(edit rng: Rng, costs: [Number], readings: Readings) -> List<Method> {
+  var methods = List<Method>()
+  for at, cost in costs {
+    var method = Method("m{at}", cost)
+    for _ in 0..=rng.below(2) {
+      quantity = readings.intervals.keys()[rng.below(readings.intervals.size)]
+      share = Number("{[0, 1, 1, 2, 2, 3, 4, 7][rng.below(8)]}/6")
+      method = method.measuring(quantity, readings.intervals[quantity].uncertainty().mul(share))
+    }
+
+    methods.push(method)
+  }
+
+  methods
+}
+
+fn draw_small_limit(edit rng: Rng) -> Text {
+  sum = ["x", "y", "z"].map(quantity => "{rng.below(3) - 1} {quantity}").join(" + ")
+  "{sum} {["<", "<=", ">=", ">"][rng.below(4)]} {rng.below(15) - 7}"
+}
+
+test "plans are the model's where costs tie and ranges end on bounds" {
+  var rng = random.new(each(0..200))
+  limits = List.filled_by(3, _ => {
+    List.filled_by(rng.below(2) + 1, _ => draw_small_limit(edit rng)).join(",")
+  })
+
+  (scale, readings) =
+    (Scale(grades_of(limits.map(each => each[..]))), measured("x -6 6, y -6 6, z -5 7"))
+  costs = List.filled_by(6, _ => Number.from_int(rng.below(3)))
+  methods = draw_methods(edit rng, costs, readings)
+  expect_same_as_model(edit rng, scale, readings, methods)
+}
+
+test "plans are the model's for decimals and fractions" (seed: u32) {
+  var rng = random.new(seed)
+  readings = draw_readings(edit rng, rng.below(4) + 1)
+  tied = draw_values(edit rng, readings.with_uncertainty_times(Number("1/3")))
+  scale = draw_scale(edit rng, readings, tied)
+  costs = List.filled_by(rng.below(6), _ => draw_number(edit rng).abs())
+  methods = draw_methods(edit rng, costs, readings)
+  expect_same_as_model(edit rng, scale, readings, methods)
+}
