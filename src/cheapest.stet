@@ -40,7 +40,7 @@ fn Progress.explore(edit self, picks: [Int], banned: [Bool], outlook: Outlook, p
     // allow(may-not-terminate): each level picks one more of the methods.
     @explore(
       picks + [need[branch.place]],
-      with_banned(banned, need[..branch.place]),
+      with_banned(copy banned, need[..branch.place]),
       outlook,
       prices,
     )
