@@ -1,7 +1,8 @@
 // The ways that a lab can measure, and the readings that they'd give.
+import ./fraction { whole }
 import ./interval { Interval }
 import ./number { Number }
-import ./readings { Readings }
+import ./readings { Readings, Values }
 
 // For its one cost, a method measures each of these quantities to that uncertainty.
 pub data Method { name: Text, cost: Number, uncertainties: Map<Text, Number> = Map() }
@@ -30,8 +31,56 @@ BadMethod is Shown {
   }
 }
 
+pub spec fn Method.has_no_negatives(self) -> Bool {
+  whole(0).at_most(@cost.value())
+    and every _, uncertainty in @uncertainties { whole(0).at_most(uncertainty.value()) }
+}
+
+pub spec fn have_no_flaws(methods: [Method]) -> Bool {
+  every at, method in methods {
+    method.has_no_negatives() and every earlier in 0..at { methods[earlier].name != method.name }
+  }
+}
+
+// Whether these values are within each of the method's uncertainties of the present centers.
+pub spec fn Method.allows(self, values: Values, present: Readings) -> Bool {
+  every quantity, uncertainty in @uncertainties {
+    is_near_center(values, quantity, uncertainty, present)
+  }
+}
+
+pub spec fn is_near_center(
+  values: Values,
+  quantity: Str,
+  uncertainty: Number,
+  present: Readings,
+) -> Bool {
+  interval = present.intervals.get(quantity) else return true
+  values.get(quantity) is some(number)
+    and number.value().is_within(uncertainty.value(), of: interval.midpoint())
+}
+
+// Whether these could still be the true values after following the methods.
+pub spec fn are_left(values: Values, methods: [Method], present: Readings) -> Bool {
+  present.allow(values) and every method in methods { method.allows(values, present) }
+}
+
+// The same, for the forecasts at some positions.
+pub spec fn are_left_by(
+  values: Values,
+  picks: [Int],
+  forecasts: [Readings],
+  present: Readings,
+) -> Bool {
+  present.allow(values) and every at in picks {
+    if 0 <= at < forecasts.size { forecasts[at].allow(values) }
+  }
+}
+
 // Fails with the first method that has a flaw.
 pub fn check_methods(methods: [Method]) fails BadMethod {
+  claim succeeds == have_no_flaws(methods)
+
   var names = Set<Text>()
   for method in methods {
     name = method.name
@@ -48,8 +97,16 @@ pub fn check_methods(methods: [Method]) fails BadMethod {
 // Returns what the method would read, if it found the same centers as the present readings. A
 // quantity that's unmeasured or inconsistent has no center, and is left out.
 pub fn Method.forecast(self, present: Readings) -> Readings {
+  claim every values: Values { result.allow(values) == @allows(values, present) }
+
   var forecast = Readings()
   for quantity, uncertainty in @uncertainties {
+    invariant every values: Values {
+      forecast.allow(values) == every each, given in @uncertainties {
+        _rest.has(each) or is_near_center(values, each, given, present)
+      }
+    }
+
     interval = present.intervals.get(quantity) else continue
     forecast.add(quantity, Interval.around(interval.center(), uncertainty)) catch _ {
       panic("a method has one uncertainty for each quantity, which isn't negative")
@@ -62,12 +119,28 @@ pub fn Method.forecast(self, present: Readings) -> Readings {
 // Returns the readings after adding the forecasts at these positions. They have the same centers,
 // so each quantity is left with the least of its uncertainties.
 pub fn follow(picks: [Int], forecasts: [Readings], present: Readings) -> Readings {
+  claim every values: Values {
+    result.allow(values) == are_left_by(values, picks, forecasts, present)
+  }
+
   var narrowed = copy present
-  for at in picks {
-    for quantity, interval in forecasts[at].intervals {
-      narrowed.add(quantity, interval) catch _ { panic("readings with one center overlap") }
+  for done, at in picks {
+    invariant every values: Values {
+      narrowed.allow(values) == are_left_by(values, picks[..done], forecasts, present)
     }
+
+    add_forecast(edit narrowed, forecasts[at])
   }
 
   narrowed
+}
+
+fn add_forecast(edit readings: Readings, forecast: Readings) {
+  claim every values: Values {
+    readings.allow(values) == ((old readings).allow(values) and forecast.allow(values))
+  }
+
+  for quantity, interval in forecast.intervals {
+    readings.add(quantity, interval) catch _ { panic("readings with one center overlap") }
+  }
 }
