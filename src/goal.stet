@@ -7,6 +7,7 @@ import ./search { all_met, find_example }
 pub type Goal { better: List<Grade>, accepted: List<Grade> }
 
 pub spec fn Goal.holds(self, values: Values) -> Bool {
+  opaque
   none_holds(@better, values) and not none_holds(@accepted, values)
 }
 

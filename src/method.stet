@@ -1,5 +1,5 @@
 // The ways that a lab can measure, and the readings that they'd give.
-import ./fraction { whole }
+import ./fraction { Fraction, whole }
 import ./interval { Interval }
 import ./number { Number }
 import ./readings { Readings, Values }
@@ -42,6 +42,26 @@ pub spec fn have_no_flaws(methods: [Method]) -> Bool {
   }
 }
 
+// Any set of the methods can be given as a selection of their positions.
+pub spec fn is_selection(picks: [Int], count: Int) -> Bool {
+  picks.size <= count and are_positions(picks, count)
+}
+
+pub spec fn are_positions(picks: [Int], count: Int) -> Bool {
+  every at in picks { 0 <= at < count }
+}
+
+pub spec fn picked(picks: [Int], methods: [Method]) -> [Method] {
+  require are_positions(picks, methods.size)
+
+  picks.map(at => methods[at])
+}
+
+pub spec fn cost_of(methods: [Method]) -> Fraction {
+  last = methods.last() else return whole(0)
+  cost_of(methods[..methods.size - 1]).plus(last.cost.value())
+}
+
 // Whether these values are within each of the method's uncertainties of the present centers.
 pub spec fn Method.allows(self, values: Values, present: Readings) -> Bool {
   every quantity, uncertainty in @uncertainties {
@@ -72,8 +92,8 @@ pub spec fn are_left_by(
   forecasts: [Readings],
   present: Readings,
 ) -> Bool {
-  present.allow(values) and every at in picks {
-    if 0 <= at < forecasts.size { forecasts[at].allow(values) }
+  present.allow(values) and every at, forecast in forecasts {
+    if picks.has(at) { forecast.allow(values) }
   }
 }
 

@@ -28,9 +28,17 @@ pub spec fn meets(picks: [Int], need: [Int]) -> Bool {
   any at in need { picks.has(at) }
 }
 
+pub spec fn meets_all(picks: [Int], needs: [Need]) -> Bool {
+  every need in needs { meets(picks, need) }
+}
+
+// Whether some values miss the goal, and only these methods would rule them out.
 pub spec fn Outlook.has_need(self, need: [Int]) -> Bool {
-  every picks: [Int] {
-    if @is_reached_by(picks) { meets(picks, need) }
+  opaque
+  any miss: Values {
+    @present.allow(miss)
+      and not @goal.holds(miss)
+      and every at, forecast in @forecasts { forecast.allow(miss) or need.has(at) }
   }
 }
 
@@ -54,7 +62,11 @@ pub fn Outlook.new(take goal: Goal, present: Readings, methods: [Method]) -> Out
 }
 
 // Returns the position of each method.
-pub fn Outlook.every_method(self) -> List<Int> { List.filled_by(@forecasts.size, at => Int(at)) }
+pub fn Outlook.every_method(self) -> List<Int> {
+  claim every at in 0..@forecasts.size { result.has(at) } by { prove result[at] == at }
+
+  List.filled_by(@forecasts.size, at => Int(at))
+}
 
 // Returns the readings that the methods at these positions would leave.
 pub fn Outlook.after(self, picks: [Int]) -> Readings { follow(picks, @forecasts, @present) }
@@ -114,4 +126,31 @@ fn Outlook.ruling_out(self, values: Values) -> Need {
 
   found.sort_with((a, b) => if a.0 == b.0 { a.1.compare(b.1) < 0 } else { a.0 < b.0 })
   found.map(each => each.2)
+}
+
+pub proof fn more_methods_never_hurt(outlook: Outlook, fewer: [Int], more: [Int]) {
+  spec has_them_all = every at in 0..outlook.forecasts.size {
+    if fewer.has(at) { more.has(at) }
+  }
+
+  claim if has_them_all and outlook.is_reached_by(fewer) { outlook.is_reached_by(more) }
+
+  prove every values: Values {
+    if has_them_all and are_left_by(values, more, outlook.forecasts, outlook.present) {
+      are_left_by(values, fewer, outlook.forecasts, outlook.present)
+    }
+  }
+}
+
+proof fn a_plan_meets_a_need(outlook: Outlook, picks: [Int], need: [Int]) {
+  claim if outlook.has_need(need) and outlook.is_reached_by(picks) { meets(picks, need) }
+}
+
+pub proof fn a_plan_meets_every_need(picks: [Int], needs: [Need], outlook: Outlook) {
+  require every need in needs { outlook.has_need(need) }
+  claim if outlook.is_reached_by(picks) { meets_all(picks, needs) } by {
+    prove every need in needs { meets(picks, need) } by {
+      a_plan_meets_a_need(outlook, picks, need)
+    }
+  }
 }

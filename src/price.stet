@@ -1,28 +1,67 @@
 // Gives each method a whole number, so that of any two plans, the winner has the lower total. No
 // two plans then tie, which spares the search from visiting all of the equally cheap ones.
+
+part price_lemmas
+
 import big { Integer }
-import ./method { Method }
-import ./need { Need }
+import ./fraction { adding_ratios, canceling, comparing_ratios, quotient, whole }
+import ./method { Method, are_positions, cost_of, is_selection, picked }
+import ./need { Need, meets, meets_all }
 import ./number { Number, exact_quotient }
+
+pub spec fn price_of(picks: [Int], prices: [Integer]) -> Int {
+  picks.sum(at => if prices.get(at) is some(price) { price.value() } else { 0 })
+}
+
+pub spec fn has_no_negatives(prices: [Integer]) -> Bool {
+  every price in prices { price.value() >= 0 }
+}
+
+pub spec fn follow_costs(prices: [Integer], methods: [Method]) -> Bool {
+  every one: [Int] {
+    every other: [Int] { ranks_fairly(one, other, prices, methods) }
+  }
+}
+
+// If one selection's price is no higher than the other's, then nor is its cost.
+pub spec fn ranks_fairly(one: [Int], other: [Int], prices: [Integer], methods: [Method]) -> Bool {
+  if are_positions(one, methods.size)
+      and is_selection(other, methods.size)
+      and price_of(one, prices) <= price_of(other, prices) {
+    cost_of(picked(one, methods)).at_most(cost_of(picked(other, methods)))
+  }
+}
 
 // A price has three parts, and each outweighs any total of those after it: the cost, a fee for
 // being one more method, and a discount that halves with each place on the list.
 pub fn prices_of(methods: [Method]) -> List<Integer> {
+  proved require every method in methods { whole(0).at_most(method.cost.value()) }
+  claim result.size == methods.size and has_no_negatives(result) and follow_costs(result, methods)
+
   fee = Integer.from_int(2).pow(methods.size)
   unit = common_denominator(methods)
   step = fee.mul_int(methods.size + 1)
 
   var prices = List<Integer>()
   for at, method in methods {
+    invariant prices.size == at and has_no_negatives(prices)
+    invariant every earlier, price in prices {
+      is_price_of(price.value(), methods[earlier].cost, unit.value(), step.value(), fee.value())
+    }
+
     units = exact_quotient(method.cost.numerator.mul(unit), method.cost.denominator)
+    proof counting_units(method.cost, unit.value(), units.value())
     discount = fee.shr(at + 1)
     prices.push(units.mul(step).add(fee.sub(discount)))
   }
 
+  proof a_step_outweighs_all_fees(prices, methods, unit.value(), step.value(), fee.value())
   prices
 }
 
 fn common_denominator(methods: [Method]) -> Integer {
+  claim result.value() > 0
+
   var common = Integer.from_int(1)
   for method in methods {
     ratio = Number.from_ratio(common, method.cost.denominator) else panic("a denominator isn't 0")
@@ -33,6 +72,8 @@ fn common_denominator(methods: [Method]) -> Integer {
 }
 
 pub fn total_price(picks: [Int], prices: [Integer]) -> Integer {
+  claim result.value() == price_of(picks, prices) and are_positions(picks, prices.size)
+
   var total = Integer.from_int(0)
   for at in picks { total = total.add(prices[at]) }
   total
@@ -44,18 +85,67 @@ pub data Estimate { floor: Integer, surcharges: List<Integer> }
 // Each need takes the same amount off the prices of all its methods, and a plan has to pay that at
 // least once. So a method that meets many needs is shared among them, and isn't counted for each.
 pub fn estimate(needs: [Need], prices: [Integer]) -> Estimate {
+  proved require has_no_negatives(prices)
+  claim has_no_negatives(result.surcharges)
+  claim every picks: [Int] {
+    if meets_all(picks, needs) {
+      result.floor.value() + price_of(picks, result.surcharges) <= price_of(picks, prices)
+    }
+  }
+
   var floor = Integer.from_int(0), surcharges = copy prices
   for need in needs {
-    if need.any(at => surcharges[at].is_zero()) { continue }
-
-    var share = copy surcharges[need[0]]
-    for at in need {
-      if surcharges[at].compare(share) < 0 { share = surcharges[at] }
+    invariant has_no_negatives(surcharges)
+    invariant every picks: [Int] {
+      if meets_all(picks, needs) {
+        floor.value() + price_of(picks, surcharges) <= price_of(picks, prices)
+      }
     }
 
-    for at in need { surcharges[at] = surcharges[at].sub(share) }
-    floor = floor.add(share)
+    if need.any(at => surcharges[at].is_zero()) { continue }
+    floor = floor.add(take_share(edit surcharges, need))
   }
 
   Estimate { floor, surcharges }
+}
+
+// Takes the least of a need's prices off each of them, and returns it.
+fn take_share(edit prices: List<Integer>, need: Need) -> Integer {
+  proved require has_no_negatives(prices)
+  claim has_no_negatives(prices)
+  claim every picks: [Int] {
+    if meets(picks, need) {
+      result.value() + price_of(picks, prices) <= price_of(picks, old prices)
+    }
+  } by {
+    paying_a_share(picks, need, result.value(), old prices, prices)
+  }
+
+  before = need.map(at => prices[at])
+  share = least(before)
+  prove every place, at in need {
+    before[place].value() >= share.value() and prices[at].value() >= share.value()
+  }
+
+  for done, at in need {
+    invariant prices.size == (old prices).size and has_no_negatives(prices)
+    invariant every each, price in old prices {
+      prices[each].value() == price.value() - if need[..done].has(each) { share.value() } else { 0 }
+    }
+
+    prices[at] = before[done].sub(share)
+  }
+
+  share
+}
+
+fn least(prices: [Integer]) -> Integer {
+  claim prices.has(result) and every price in prices { result.value() <= price.value() }
+
+  var lowest = copy prices[0]
+  for price in prices {
+    if price.compare(lowest) < 0 { lowest = price }
+  }
+
+  lowest
 }
