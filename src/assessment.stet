@@ -8,7 +8,7 @@ import ./grade { Grade }
 import ./limit { Limit, Standing }
 import ./method { BadMethod, Method }
 import ./number { Number }
-import ./plan { PlanAnswer, UnknownGrade, cheapest_plan }
+import ./plan { PlanAnswer, UnknownGrade, cheapest_plan, is_valid_request }
 import ./readings {
   Inconsistent, Readings, Unmeasured, Values, a_factor_of_one_changes_nothing,
   a_larger_factor_allows_more, what_a_scaling_allows,
@@ -347,5 +347,8 @@ internal fn Assessment.with_readings(self, readings: Readings) -> Assessment {
 // earliest method that the other lacks. At worst, the time is exponential in the number of methods.
 pub fn Assessment.plan(self, methods: [Method], target: Str? = none) -> PlanAnswer
     fails BadMethod | UnknownGrade {
+  claim succeeds == is_valid_request(self, methods, target)
+  claim if succeeds { result.is_true_of(self, methods, target) }
+
   cheapest_plan(self, methods, target)
 }
