@@ -68,6 +68,8 @@ pub fn find_cheapest(outlook: Outlook, prices: [Integer]) -> List<Int>? {
   }
 
   all = outlook.every_method()
+
+  // If any set of the methods would do, then so would all of them.
   prove every other: [Int] {
     if outlook.is_reached_by(other) { outlook.is_reached_by(all) }
   } by {
@@ -94,7 +96,6 @@ fn Progress.explore(edit self, picks: [Int], banned: [Bool], outlook: Outlook, p
   if @needs.all(need => is_met(need, picks)) {
     need = outlook.unmet_need(picks) else {
       if spent.compare(@best_price) < 0 { (@best, @best_price) = (picks, spent) }
-      proof adding_methods_saves_nothing(@best_price, picks, banned, outlook, prices)
       return
     }
 
@@ -110,7 +111,6 @@ fn Progress.explore(edit self, picks: [Int], banned: [Bool], outlook: Outlook, p
   }
 
   for done, branch in branches {
-    invariant @is_true_of(outlook, prices) and @best_price.value() <= (old @best_price).value()
     invariant every more: [Int] {
       every earlier in branches[..done] {
         if completes(more, picks, banned, outlook) and earlier.covers(more, need, prices) {
@@ -144,10 +144,6 @@ fn open_needs(needs: [Need], picks: [Int], banned: [Bool]) -> List<Need> {
 
   var open = List<Need>()
   for need in needs {
-    invariant every more: [Int] {
-      if meets_all(picks + more, needs) and avoids(more, banned) { meets_all(more, open) }
-    }
-
     if not is_met(need, picks) { open.push(need.filter(at => not banned[at])) }
   }
 
@@ -179,7 +175,6 @@ fn branch_out(needs: [Need], prices: [Integer]) -> (Need, List<Branch>) {
       any branch in branches { branch.covers(more, need, prices) }
     }
   } by {
-    each_pick_is_paid_for(more, estimated.surcharges)
     prove need.find_where(at => more.has(at)) is some(place)
       and branches[place].covers(more, need, prices)
   }

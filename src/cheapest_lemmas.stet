@@ -2,19 +2,6 @@
 
 part of cheapest
 
-proof fn adding_methods_saves_nothing(
-  price: Integer,
-  picks: [Int],
-  banned: [Bool],
-  outlook: Outlook,
-  prices: [Integer],
-) {
-  require has_no_negatives(prices) and price.value() <= price_of(picks, prices)
-  claim is_unbeaten(price, picks, banned, outlook, prices)
-
-  prove every more: [Int] { price_of(more, prices) >= 0 } by { each_pick_is_paid_for(more, prices) }
-}
-
 proof fn picking_one(
   price: Integer,
   picks: [Int],
@@ -51,7 +38,5 @@ proof fn moving_a_pick(
   if more.find(pick) is some(at) {
     rest = more.without(at)
     more_methods_never_hurt(outlook, picks + more, picks + [pick] + rest)
-    prove completes(rest, picks + [pick], banned, outlook)
-    prove price_of(more, prices) == price_of([pick], prices) + price_of(rest, prices)
   }
 }

@@ -63,7 +63,7 @@ pub fn Outlook.new(take goal: Goal, present: Readings, methods: [Method]) -> Out
 
 // Returns the position of each method.
 pub fn Outlook.every_method(self) -> List<Int> {
-  claim every at in 0..@forecasts.size { result.has(at) } by { prove result[at] == at }
+  claim every at in 0..@forecasts.size { result.has(at) }
 
   List.filled_by(@forecasts.size, at => Int(at))
 }
@@ -134,23 +134,9 @@ pub proof fn more_methods_never_hurt(outlook: Outlook, fewer: [Int], more: [Int]
   }
 
   claim if has_them_all and outlook.is_reached_by(fewer) { outlook.is_reached_by(more) }
-
-  prove every values: Values {
-    if has_them_all and are_left_by(values, more, outlook.forecasts, outlook.present) {
-      are_left_by(values, fewer, outlook.forecasts, outlook.present)
-    }
-  }
-}
-
-proof fn a_plan_meets_a_need(outlook: Outlook, picks: [Int], need: [Int]) {
-  claim if outlook.has_need(need) and outlook.is_reached_by(picks) { meets(picks, need) }
 }
 
 pub proof fn a_plan_meets_every_need(picks: [Int], needs: [Need], outlook: Outlook) {
   require every need in needs { outlook.has_need(need) }
-  claim if outlook.is_reached_by(picks) { meets_all(picks, needs) } by {
-    prove every need in needs { meets(picks, need) } by {
-      a_plan_meets_a_need(outlook, picks, need)
-    }
-  }
+  claim if outlook.is_reached_by(picks) { meets_all(picks, needs) }
 }

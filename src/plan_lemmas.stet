@@ -24,7 +24,6 @@ proof fn no_method_rules_out_the_centers(centers: Values, methods: [Method], pre
 
   claim are_left(centers, methods, present)
 
-  zero_and_one(whole(1))
   shrinking_allows_nothing_new(present)
   prove every center: Fraction {
     every uncertainty: Fraction {
@@ -65,11 +64,4 @@ proof fn reaching_is_settling(
 
   forecasts_leave_the_same_values(picks, outlook, methods)
   prove are_left(centers, picked(picks, methods), assessment.readings)
-  prove every one: Values {
-    every other: Values {
-      if agree(centers, one, assessment, target) and agree(centers, other, assessment, target) {
-        agree(one, other, assessment, target)
-      }
-    }
-  }
 }

@@ -95,7 +95,7 @@ pub fn estimate(needs: [Need], prices: [Integer]) -> Estimate {
 
   var floor = Integer.from_int(0), surcharges = copy prices
   for need in needs {
-    invariant has_no_negatives(surcharges)
+    // A share only moves to the floor, from the surcharge of a method that the plan has.
     invariant every picks: [Int] {
       if meets_all(picks, needs) {
         floor.value() + price_of(picks, surcharges) <= price_of(picks, prices)
@@ -123,12 +123,8 @@ fn take_share(edit prices: List<Integer>, need: Need) -> Integer {
 
   before = need.map(at => prices[at])
   share = least(before)
-  prove every place, at in need {
-    before[place].value() >= share.value() and prices[at].value() >= share.value()
-  }
 
   for done, at in need {
-    invariant prices.size == (old prices).size and has_no_negatives(prices)
     invariant every each, price in old prices {
       prices[each].value() == price.value() - if need[..done].has(each) { share.value() } else { 0 }
     }

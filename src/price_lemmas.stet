@@ -2,7 +2,7 @@
 
 part of price
 
-// A cost as a count of the unit's fractions.
+// A cost's numerator, once it's written over the common denominator `unit`.
 spec fn units_in(cost: Number, unit: Int) -> Int {
   opaque
   cost.numerator.value() * unit / cost.denominator.value()
@@ -51,10 +51,6 @@ proof fn adding_up(
     (before, added) = (total_units(rest, methods, unit), units_in(methods[last].cost, unit))
     prove total_units(picks, methods, unit) == before + added
     prove identical(picked(picks, methods), picked(rest, methods) + [methods[last]])
-    adding_ratios(before, unit, added, unit)
-    canceling(before + added, unit, unit)
-  } else {
-    canceling(0, 1, unit)
   }
 }
 
