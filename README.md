@@ -3,7 +3,7 @@
 A Stet package that applies threshold rules to measurements with error ranges. A part measured at
 9.98, give or take 0.05, may or may not be under a limit of 10. This says which grades are certain,
 possible or excluded, gives a cautious or a lenient verdict, and works out how much more precision
-would settle the matter. All of its arithmetic is exact.
+would settle the matter, and the cheapest measurements that would. All of its arithmetic is exact.
 
 Add it to your project with `stet add PATH/TO/THIS/FOLDER lab/grading`.
 
@@ -49,6 +49,7 @@ builds it.
 | `Interval(low, high)`, `Interval.around(center, uncertainty)`, `Interval.exactly(value)` | A reading, which includes both ends. A backward one fails with `EmptyInterval`. |
 | `readings.add(quantity, interval)` | Narrows a quantity to what all its readings share. If that's nothing, it fails with `Inconsistent`, and the quantity stays inconsistent. |
 | `readings.discard(quantity)` | Forgets all readings of one quantity, so that you can measure it afresh. Only this clears an inconsistency. |
+| `Method(name, cost).measuring(quantity, uncertainty)` | A way to measure, for planning. Repeat `measuring` for each quantity that its one cost covers. |
 
 ## What you get
 
@@ -63,6 +64,7 @@ builds it.
 | `assessment.is_settled()` | Whether the two verdicts agree. |
 | `assessment.borderline()` | Each open limit of a possible grade. It has the sum's `range`, the `margin` from its center to the bound, the uncertainty `needed` to settle it, and in `needed_alone`, the quantities that could settle it by themselves. |
 | `assessment.factor_to_settle()` | What every uncertainty has to be multiplied by to settle the verdict, such as "under 0.4". It's none if that's settled. |
+| `assessment.plan(methods)`, or with `target: "B"` | The cheapest methods that would settle the verdict, or decide "B or better". See Planning measurements. |
 | `scale.outcomes(readings)` | The grades that could turn out to be the best that holds, and whether all could be missed. It fails as `assess` does. |
 | `readings.inconsistencies` | A map from each inconsistent quantity to its first clash, in the order that they clashed. |
 
@@ -77,6 +79,62 @@ limit, so assess again once you have it.
 An inconsistency is remembered, even if you catch the failure and carry on. Each later reading of
 that quantity fails with the details of its first clash. So do `assess`, `outcomes`, a sum's `range`
 and a limit's `standing`, if they name it, even at weight 0. If no limit names it, it stops nothing.
+
+## Planning measurements
+
+```stet
+import lab/grading { Grade, Interval, Limit, Method, Number, PlanAnswer, Readings, Scale, Sum }
+
+fn main() {
+  scale = Scale([
+    Grade { name: "A", limits: [Limit(Sum.of("strength"), :at_least, Number("50"))] },
+    Grade { name: "B", limits: [Limit(Sum.of("strength"), :at_least, Number("40"))] },
+  ])
+
+  var readings = Readings()
+  readings.add("strength", Interval.around(Number("49"), Number("10")))
+  hardness = Method("hardness", Number("2")).measuring("strength", Number("4"))
+  tensile = Method("tensile", Number("20")).measuring("strength", Number("0.5"))
+
+  assessment = scale.assess(readings)
+  report(assessment.plan([hardness, tensile]))
+  report(assessment.plan([hardness, tensile], target: "B"))
+  report(assessment.plan([hardness]))
+}
+
+fn report(answer: PlanAnswer) {
+  match answer {
+    :plan(plan) => {
+      names = plan.methods.map(method => method.name).join(", ")
+      Console.print("[{names}] for {plan.cost}: the bar {plan.conclusion}")
+    }
+    :no_plan(left) => {
+      Console.print("no plan would do")
+      for borderline in left { Console.print("  {borderline}") }
+    }
+  }
+}
+```
+
+That's demo/plan.stet, and it prints:
+
+    [tensile] for 20: the bar gets B
+    [hardness] for 2: the bar earns the target
+    no plan would do
+      A: strength >= 50 has a margin of -1, give or take 4
+
+Following a plan leaves each quantity with its present center, and the least of its present
+uncertainty and those that the plan's methods give. **Real readings move the centers, so assess and
+plan again once you have them.**
+
+- `:plan(plan)` has the `methods` in the order of your list, their `cost`, and a `conclusion`. That's
+  `:grade(name)` or `:no_grade`, or with a target, `:earns_target` or `:misses_target`. If the matter
+  is settled already, the plan is empty and costs 0.
+- `:no_plan(left)` has the limits that would still be borderline after using every method.
+- Of equally cheap plans, the one with the fewest methods wins, and then the one with the earliest
+  listed method that only one of them has.
+- A negative cost or uncertainty, or a repeated name, fails with `BadMethod`. A target that isn't on
+  the scale fails with `UnknownGrade`. Quantities that the scale doesn't name are ignored.
 
 ## How large a scale can be
 
@@ -106,6 +164,25 @@ tolerances, 1.5 s for 1,000 open bins, and 60 to 90 s for those 18 grades. Each 
 
 Discarding an inconsistent quantity visits the other inconsistent ones, to keep them in order. It
 takes 6 s to discard 20,000 that have all clashed.
+
+A plan is always the cheapest, however long that takes to find.
+
+| Limits and methods | `plan` |
+|-|-|
+| A carbon equivalent of seven elements, with the hardest 20 methods that we found | 0.03 s |
+| The same, if each uncertainty has 1,000 digits, or 5,000 | 2 to 5 s, or 25 to 80 s |
+| 100 tolerances, each with three gauges of its own, and one machine for them all | 0.05 s |
+| The same, with 40 more machines that each measure ten of the quantities | 0.4 s |
+| 1,000 tolerances, with their 3,000 gauges and one machine | 4 s |
+| One tolerance, with 50,000 methods | 1 s, and 800 MB |
+| A sum of 14, 16 or 18 quantities, each with a method that costs just what it gains | 0.3 s, 2 s or 30 s |
+| 10 or 20 limits, each on a sum of its own two quantities, with three gauges for each quantity | 0.2 s, or over 100 s |
+
+At worst, the time is exponential in the number of methods that a plan could need. The search is slow
+when many quantities can make up for each other, as in a long sum or in many short ones, and no
+method is a clear bargain, so that a great many plans cost nearly the same. It also judges the grades
+again for each promising set of methods. That can take as long as `assess`, or with a target, as long
+as the cautious verdict. Its memory grows at least with the square of the number of methods.
 
 ## What's proved, checked and tested
 
@@ -137,6 +214,11 @@ These are proved for every scale and all rational values, in any call that retur
 - Multiplying every uncertainty by one factor, around the same centers, settles an open verdict
   exactly when the factor is as `factor_to_settle` says. That's none exactly when it's settled now.
 - No advice is impossible to follow, such as "under 0". An exact value always meets it.
+- A plan has only methods from your list, and costs their total. All values that it would leave,
+  around the same centers, have the outcome that it gives, or earn or miss the target as it says.
+- If any set of the methods would settle what was asked, there's a plan, and it costs no more.
+- Planning is refused exactly when a cost or an uncertainty is negative, two methods share a name, or
+  the target isn't on the scale.
 - A scale is refused exactly when two grades share a name, and an assessment exactly when a limit
   names a quantity that's unmeasured or inconsistent.
 - Adding, subtracting, multiplying, dividing and comparing numbers are exact, and so are an
@@ -161,7 +243,9 @@ These are only tested:
 - Reading numbers, `==` on them, `to_float`, and all that's printed.
 - The order of the names from `grades` and `outcomes`, the order of `inconsistencies`, which failure
   is reported and its details, a limit's name, and the defaults of arguments.
+- Which of several equally cheap plans wins, that a plan lists each method once and in order, the
+  limits that are given when no plan would do, and that the search for a plan ends.
 - That a quantity whose weight is 0 still needs readings that are consistent.
 
 The tests also compare the standings, verdicts and outcomes with an independent model, and check the
-borderline limits and the advice by brute force, in case a claim says the wrong thing.
+borderline limits, the advice and the plans by brute force, in case a claim says the wrong thing.

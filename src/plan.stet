@@ -27,6 +27,17 @@ pub data Plan { methods: List<Method>, cost: Number, conclusion: Conclusion }
 // that grade or a better one.
 pub type Conclusion = grade(Text) | no_grade | earns_target | misses_target
 
+pub Conclusion is Shown {
+  fn text(self) -> Text {
+    match self {
+      :grade(name) => "gets {name}"
+      :no_grade => "gets no grade"
+      :earns_target => "earns the target"
+      :misses_target => "misses the target"
+    }
+  }
+}
+
 pub data UnknownGrade { name: Text }
 
 UnknownGrade is Shown {

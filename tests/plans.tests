@@ -9,13 +9,7 @@ fn assessed(grades: [(Str, Str)], readings: Str) -> Assessment {
 
 fn planned(assessment: Assessment, methods: Str, target: Str? = none) -> Text {
   :plan(plan) = assessment.plan(methods_of(methods), target) else return "no plan"
-  "[{plan.methods.map(method => method.name).join(", ")}] for {plan.cost}: "
-    + match plan.conclusion {
-      :grade(name) => name
-      :no_grade => "no grade"
-      :earns_target => "earned"
-      :misses_target => "missed"
-    }
+  "[{plan.methods.map(method => method.name).join(", ")}] for {plan.cost}: {plan.conclusion}"
 }
 
 fn heat() -> Assessment {
@@ -34,9 +28,9 @@ const all_seven = "C 0.001, Mn 0.001, Cr 0.001, Mo 0.001, V 0.001, Ni 0.001, Cu 
 test "a heat is settled by the cheapest methods, or the fewest of those that tie" {
   three = "{spark}; {combustion}; {titration}"
   expect planned(heat(), "{three}; referee 70: {all_seven}")
-    == "[combustion, titration] for 65: weldable"
-  expect planned(heat(), "{three}; referee 65: {all_seven}") == "[referee] for 65: weldable"
-  expect planned(heat(), "{spark}; {combustion}") == "[spark, combustion] for 70: weldable"
+    == "[combustion, titration] for 65: gets weldable"
+  expect planned(heat(), "{three}; referee 65: {all_seven}") == "[referee] for 65: gets weldable"
+  expect planned(heat(), "{spark}; {combustion}") == "[spark, combustion] for 70: gets weldable"
 }
 
 test "if no plan would do, the answer has the limits that every method would leave" {
@@ -47,17 +41,17 @@ test "if no plan would do, the answer has the limits that every method would lea
 }
 
 test "a target that's decided already needs no methods" {
-  expect planned(heat(), "", target: "preheat") == "[] for 0: earned"
+  expect planned(heat(), "", target: "preheat") == "[] for 0: earns the target"
 }
 
 const gauges = "a 1: x 0.02; b 5: x 0.01; c 0: x 0.05"
 
 test "a plan may end on a bound only if the bound has the center's outcome" {
   (limit, reading, expected) = each(
-    ("x < 10", "x 9.93 10.03", "[b] for 5: pass"),
-    ("x < 10", "x 9.97 10.07", "[a] for 1: no grade"),
-    ("x <= 10", "x 9.93 10.03", "[a] for 1: pass"),
-    ("x <= 10", "x 9.97 10.07", "[b] for 5: no grade"),
+    ("x < 10", "x 9.93 10.03", "[b] for 5: gets pass"),
+    ("x < 10", "x 9.97 10.07", "[a] for 1: gets no grade"),
+    ("x <= 10", "x 9.93 10.03", "[a] for 1: gets pass"),
+    ("x <= 10", "x 9.97 10.07", "[b] for 5: gets no grade"),
     ("x < 10", "x 9.95 10.05", "no plan"),
     ("x <= 10", "x 9.95 10.05", "no plan"),
   )
@@ -67,45 +61,45 @@ test "a plan may end on a bound only if the bound has the center's outcome" {
 
 test "only an exact method settles a center that's on the bound" {
   on_bound = assessed([("pass", "x < 10")], "x 9.95 10.05")
-  expect planned(on_bound, "{gauges}; exact 9: x 0") == "[exact] for 9: no grade"
+  expect planned(on_bound, "{gauges}; exact 9: x 0") == "[exact] for 9: gets no grade"
 }
 
 test "a target only has to be decided, whichever grade the part turns out to have" {
   bar = assessed([("A", "s >= 50"), ("B", "s >= 40, s < 50"), ("reject", "")], "s 39 59")
   methods = "hardness 2: s 4; tensile 20: s 0.5"
-  expect planned(bar, methods) == "[tensile] for 20: B"
-  expect planned(bar, methods, target: "B") == "[hardness] for 2: earned"
-  expect planned(bar, methods, target: "A") == "[tensile] for 20: missed"
-  expect planned(bar, methods, target: "reject") == "[] for 0: earned"
+  expect planned(bar, methods) == "[tensile] for 20: gets B"
+  expect planned(bar, methods, target: "B") == "[hardness] for 2: earns the target"
+  expect planned(bar, methods, target: "A") == "[tensile] for 20: misses the target"
+  expect planned(bar, methods, target: "reject") == "[] for 0: earns the target"
 }
 
 test "limits that exclude a grade only together count" {
   joint = assessed([("fit", "x + y >= 1, x + -1 y >= 1"), ("scrap", "")], "x -2 2, y -2 2")
-  expect planned(joint, "p 1: x 0.9; q 3: x 0.1; r 3: y 0.1") == "[p] for 1: scrap"
+  expect planned(joint, "p 1: x 0.9; q 3: x 0.1; r 3: y 0.1") == "[p] for 1: gets scrap"
 }
 
 test "a limit that can't change the outcome may stay open" {
   piece = assessed([("A", "x <= 1"), ("B", "y <= 0")], "x -2 2, y -2 2")
-  expect planned(piece, "p 1: x 1; q 0: y 0") == "[p] for 1: A"
+  expect planned(piece, "p 1: x 1; q 0: y 0") == "[p] for 1: gets A"
 }
 
 test "of plans that tie, the one with the earliest method wins" {
   pair = assessed([("pass", "x + y <= 1.1")], "x -1 1, y -1 1")
   methods = ["a 0.1: x 0.1", "b 0.2: y 0.1", "c 0.2: x 0.1", "d 0.1: y 0.1"]
-  expect planned(pair, methods.join(";")) == "[a] for 0.1: pass"
-  expect planned(pair, methods.reversed().join(";")) == "[d] for 0.1: pass"
+  expect planned(pair, methods.join(";")) == "[a] for 0.1: gets pass"
+  expect planned(pair, methods.reversed().join(";")) == "[d] for 0.1: gets pass"
 }
 
 test "quantities that the scale doesn't name are ignored, and the plan has the whole method" {
   pair = assessed([("pass", "x + y <= 1.1")], "x -1 1, y -1 1, z 0 1, z 2 3")
   methods = "a 0.1: x 0.1, z 0.1, w 0.1; b 0.2: y 0.1; c 0.2: x 0.1; d 0.1: y 0.1; idle 0"
-  expect planned(pair, methods) == "[a] for 0.1: pass"
+  expect planned(pair, methods) == "[a] for 0.1: gets pass"
   expect pair.plan(methods_of(methods)) is :plan(plan) and plan.methods == methods_of(methods)[..1]
 }
 
 test "bad methods and targets are refused by name, even if the matter is settled" {
   settled = assessed([("pass", "x < 10")], "x 8.95 9.05")
-  expect planned(settled, gauges) == "[] for 0: pass"
+  expect planned(settled, gauges) == "[] for 0: gets pass"
   expect planned(settled, gauges.replace("b 5", "b -1")) fails BadMethod {
     name: "b",
     flaw: :negative_cost,
