@@ -1,7 +1,10 @@
 # Notes
 
 ## Open questions
-None.
+- Should a method's negative uncertainty be ignored if the scale doesn't name its quantity? For now
+  it's refused, so that a list of methods is good or bad whatever the scale.
+- Does the 10 s for a heat with "any 20 methods" cover uncertainties with thousands of digits? It's
+  met at 1,000 digits, but not at 5,000.
 
 ## Rules that must always hold
 1. A grade called certain holds for every value within the intervals.
