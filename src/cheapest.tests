@@ -3,8 +3,10 @@ import ./price { prices_of }
 import ./shorthand { grades_of, measured, methods_of }
 
 fn cheapest(limits: Str, listed: Str) -> List<Int>? {
-  (goal, methods) = (Goal(grades_of([limits]), 0, 0), methods_of(listed))
-  find_cheapest(Outlook(goal, measured("x -9 9, y -9 9, z -9 9"), methods), prices_of(methods))
+  (grades, methods) = (grades_of([limits]), methods_of(listed))
+  readings = measured("x -9 9, y -9 9, z -9 9")
+  grades[0].check_measured(readings)
+  find_cheapest(Outlook(Goal(grades, 0, 0), readings, methods), prices_of(methods))
 }
 
 test "one method for several quantities can beat the cheapest for each" {
