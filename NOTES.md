@@ -1,10 +1,11 @@
 # Notes
 
 ## Open questions
-- Should a method's negative uncertainty be ignored if the scale doesn't name its quantity? For now
-  it's refused, so that a list of methods is good or bad whatever the scale.
-- Does the 10 s for a heat with "any 20 methods" cover uncertainties with thousands of digits? It's
-  met at 1,000 digits, but not at 5,000.
+- May advice be rounded down, where the ticket says to the nearest? At 2 places, "at most 0.016" would
+  become "at most 0.02", and measuring to 0.02 doesn't settle the matter (rule 7). So for now it's
+  "at most 0.01". Like any rounding, that keeps "nothing less would" only to within a last place.
+- May "under" become "at most" where advice rounds down to zero, though the wording is to stay?
+  Nobody can measure to "under 0.00", so for now "under 0.004" at 2 places is "at most 0.00".
 
 ## Rules that must always hold
 1. A grade called certain holds for every value within the intervals.
@@ -25,6 +26,10 @@
 11. Following a plan, around the same centers, settles what was asked, just as its answer said.
 12. No cheaper set of the methods would settle it.
 13. The answer is that no plan would do only when no set of the methods would.
+14. A figure that fits in the places asked for is shown exactly.
+15. A figure that's shown is less than one unit of its last place from the exact one.
+16. Rounding changes no standing, verdict or plan.
+17. Rounded advice allows no uncertainty that the exact advice doesn't, and an exact value meets it.
 
 ## Other rules
 - A grade holds wherever its limits do, even if a better one holds too. The best grade that holds is
@@ -53,7 +58,8 @@
   inconsistent. But a negative uncertainty is refused for those too.
 - A negative cost or uncertainty, a repeated method name and an unknown target are refused even if the
   matter is settled. The first bad method on the list is reported, and only then a bad target.
-- No call has a time limit, and the sizes in README.md are enough.
+- No call has a time limit, and the sizes in README.md are enough. The 10 s for planning a heat with
+  any 20 methods doesn't cover uncertainties with thousands of digits.
 - Readings that only touch are consistent, and leave the one value that they share.
 - Quantities vary independently within their intervals. One that's named twice has one value.
 - Every quantity that a limit names needs a reading, even if its weight is 0 or the verdict doesn't
@@ -64,3 +70,8 @@
 - A possible grade's limits are listed as borderline even if a better grade is certain.
 - A number's text may have 5,000 significant digits, and the last of them may be up to 5,000 places
   from the units, unless the caller passes a larger `max_digits`. Arithmetic has no limit.
+- A number, a margin and a "give or take" round to the nearest, with an exact half going to the even
+  digit. Advice rounds down. A limit's own weights and bound are never rounded.
+- A rounded figure keeps its trailing zeros, has no point at 0 places, and keeps its minus sign even
+  if it rounds to zero.
+- Places run from 0 to 100. Any other count is refused, with a failure that gives it.
