@@ -23,6 +23,7 @@ import ./src/sum
 
 pub type Number = number.Number
 pub type BadNumber = number.BadNumber
+pub type BadPlaces = number.BadPlaces
 
 pub type Interval = interval.Interval
 pub type EmptyInterval = interval.EmptyInterval

@@ -1,7 +1,7 @@
 // Exact rational numbers of any size. A value that lies on a limit has to be seen to lie on it, so
-// nothing here rounds or overflows.
+// their arithmetic never rounds or overflows.
 
-part number_text
+part number_text, number_rounding
 
 import big { Integer }
 import decimal
