@@ -8,7 +8,7 @@ import ./fraction {
 }
 import ./interval { Interval, lies_around_its_midpoint }
 import ./limit { Limit, splitting_past_the_margin }
-import ./number { Number }
+import ./number { BadPlaces, Number }
 import ./readings { Readings }
 import ./sum { keeping_the_centers, radius_is_not_negative, remeasuring, value_of }
 
@@ -52,9 +52,16 @@ pub data Borderline {
 }
 
 pub Borderline is Shown {
-  fn text(self) -> Text {
-    "{@grade}: {@limit} has a margin of {@margin}, give or take {@range.uncertainty()}"
-  }
+  fn text(self) -> Text { @worded("{@margin}", "{@range.uncertainty()}") }
+}
+
+// The limit's own weights and bound come from a standard, so they aren't rounded.
+pub fn Borderline.rounded_text(self, places: Int) -> Text fails BadPlaces {
+  @worded(@margin.rounded_text(places), @range.uncertainty().rounded_text(places))
+}
+
+fn Borderline.worded(self, margin: Str, uncertainty: Str) -> Text {
+  "{@grade}: {@limit} has a margin of {margin}, give or take {uncertainty}"
 }
 
 pub spec fn Borderline.is_true_of(self, readings: Readings) -> Bool {

@@ -1,7 +1,8 @@
 // Figures that are rounded for a report, through the names that a user sees.
-import grading { BadPlaces, Number }
+import grading { Assessment, BadPlaces, Grade, Number, Scale }
 import random
 import ../src/drawn { draw_number }
+import ../src/shorthand { limits_of, measured, methods_of }
 
 type Places = Int where 0 <= it <= 100
 
@@ -53,10 +54,45 @@ test "a figure that fits is exact, and a half goes to the even one" (units: i32,
   expect Number(tie.rounded_text(places)) == even
 }
 
+fn assessed(name: Str, limits: Str, readings: Str) -> Assessment {
+  Scale([Grade { name, limits: limits_of(limits) }]).assess(measured(readings))
+}
+
+fn rod(ends: Str) -> Assessment { assessed("fine", "length < 10", "length {ends}") }
+
+fn heat() -> Assessment {
+  assessed("weldable", "C + 1/6 Mn <= 0.405", "C 0.16 0.18, Mn 1.31 1.39")
+}
+
+test "a borderline limit's margin is rounded, and still shows its side" {
+  (ends, places, figures) = each(
+    ("9.93 10.03", 3, "0.020, give or take 0.050"),
+    ("9.97 10.07", 3, "-0.020, give or take 0.050"),
+    ("9.97 10.07", 1, "-0.0, give or take 0.0"),
+    ("9.93 10.038", 2, "0.02, give or take 0.05"),
+  )
+
+  expect rod(ends).borderline()[0].rounded_text(places)
+    == "fine: length < 10 has a margin of {figures}"
+}
+
+test "a limit's weights and bound aren't rounded, and nor is its plain text" {
+  borderline = heat().borderline()[0]
+  expect borderline.rounded_text(2)
+    == "weldable: C + 1/6 * Mn <= 0.405 has a margin of 0.01, give or take 0.02"
+  expect "{borderline}" == "weldable: C + 1/6 * Mn <= 0.405 has a margin of 0.01, give or take 1/60"
+}
+
+test "a limit that no plan would settle can be rounded too" {
+  :no_plan([left]) = heat().plan(methods_of("titration 25: Mn 0.01")) else panic("one is left")
+  expect left.rounded_text(3).ends_with("has a margin of 0.010, give or take 0.012")
+}
+
 test "a count of places outside 0 to 100 is refused, and the failure gives it" {
   count = each(-1, 101, Int.min_value(), Int.max_value())
-  third = Number("1/3")
+  (third, borderline) = (Number("1/3"), heat().borderline()[0])
   expect refusal(() => third.rounded_text(count)) == BadPlaces { places: count }
+  expect refusal(() => borderline.rounded_text(count)) == BadPlaces { places: count }
 }
 
 fn refusal(print: fn() -> Text fails BadPlaces) -> BadPlaces? {
