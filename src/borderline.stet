@@ -16,11 +16,34 @@ import ./sum { keeping_the_centers, radius_is_not_negative, remeasuring, value_o
 pub type Precision = under(Number) | at_most(Number)
 
 pub Precision is Shown {
-  fn text(self) -> Text {
-    match self {
-      :under(threshold) => "under {threshold}"
-      :at_most(threshold) => "at most {threshold}"
-    }
+  fn text(self) -> Text { @worded("{@figure()}") }
+}
+
+// Advice rounds down, and not to the nearest, since measuring to a larger figure wouldn't settle
+// the matter.
+pub fn Precision.rounded_text(self, places: Int) -> Text fails BadPlaces {
+  rounded = @rounded_down(places)
+  rounded.worded(rounded.figure().rounded_text(places))
+}
+
+fn Precision.rounded_down(self, places: Int) -> Precision fails BadPlaces {
+  figure = @figure().rounded_down(places)
+
+  // Nobody can measure to "under 0.00", but an exact value is under any positive figure.
+  has_vanished = figure.sign() == 0 and @figure().sign() > 0
+  precision(figure, is_included: self is :at_most(_) or has_vanished)
+}
+
+fn Precision.figure(self) -> read Number {
+  match self {
+    :under(threshold) | :at_most(threshold) => threshold
+  }
+}
+
+fn Precision.worded(self, figure: Str) -> Text {
+  match self {
+    :under(_) => "under {figure}"
+    :at_most(_) => "at most {figure}"
   }
 }
 

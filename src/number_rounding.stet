@@ -20,6 +20,12 @@ pub fn Number.rounded_text(self, places: Int) -> Text fails BadPlaces {
   if @sign() < 0 { "-{figure}" } else { figure }
 }
 
+// Returns the largest number that fits in these places and is no more than this one.
+internal fn Number.rounded_down(self, places: Int) -> Number fails BadPlaces {
+  check_places(places)
+  reduced(@units(places, :floor), power_of_ten(places))
+}
+
 fn check_places(places: Int) fails BadPlaces {
   if not 0 <= places <= max_places { fail BadPlaces { places } }
 }

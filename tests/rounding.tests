@@ -1,7 +1,7 @@
 // Figures that are rounded for a report, through the names that a user sees.
-import grading { Assessment, BadPlaces, Grade, Number, Scale }
+import grading { Assessment, BadPlaces, Grade, Interval, Number, Precision, Scale }
 import random
-import ../src/drawn { draw_number }
+import ../src/drawn { draw_number, draw_readings, draw_scale, draw_values }
 import ../src/shorthand { limits_of, measured, methods_of }
 
 type Places = Int where 0 <= it <= 100
@@ -88,11 +88,76 @@ test "a limit that no plan would settle can be rounded too" {
   expect left.rounded_text(3).ends_with("has a margin of 0.010, give or take 0.012")
 }
 
+// The advice for the one limit's sum, for each quantity alone, and as a factor.
+fn advice(assessment: Assessment, places: Int) -> Text {
+  borderline = assessment.borderline()[0]
+  factor = assessment.factor_to_settle() else panic("the verdict is open")
+  alone = borderline.needed_alone.map((name, needed) => "{name} {needed.rounded_text(places)}")
+  "{borderline.needed.rounded_text(places)}; {alone.join(", ")}; {factor.rounded_text(places)}"
+}
+
+test "advice that fits is shown exactly" {
+  expect advice(rod("9.93 10.03"), 3) == "under 0.020; length under 0.020; under 0.400"
+  expect advice(rod("9.97 10.07"), 3) == "at most 0.020; length at most 0.020; at most 0.400"
+}
+
+test "advice that doesn't fit is rounded down, even if the figure above is nearer" {
+  expect advice(heat(), 2) == "at most 0.01; C at most 0.00, Mn at most 0.00; at most 0.60"
+  expect advice(rod("9.96 10.008"), 2) == "under 0.01; length under 0.01; under 0.66"
+  expect advice(rod("9.992 10.04"), 2) == "at most 0.01; length at most 0.01; at most 0.66"
+  expect Precision.at_most(Number("7/750")).rounded_text(3) == "at most 0.009"
+  expect Precision.at_most(Number("0.9996")).rounded_text(3) == "at most 0.999"
+}
+
+test "advice that rounds down to zero asks for an exact value" {
+  expect advice(rod("9.93 10.03"), 1) == "at most 0.0; length at most 0.0; under 0.4"
+  expect advice(rod("9.93 10.03"), 0) == "at most 0; length at most 0; at most 0"
+  expect advice(rod("9.95 10.05"), 2) == "at most 0.00; length at most 0.00; at most 0.00"
+}
+
+test "a caller's own precision that nothing meets isn't loosened" {
+  expect Precision.under(Number("0")).rounded_text(2) == "under 0.00"
+  expect Precision.at_most(Number("-0.001")).rounded_text(2) == "at most -0.01"
+}
+
+// The largest uncertainty that a reader of this advice would allow, or very nearly.
+fn coarsest(advice_text: Str) -> Number {
+  (words, figure) = advice_text.cut_last(' ')
+  Number(figure else "").sub(Number(if words == "under" { "1e-110" } else { "0" }))
+}
+
+test "measuring as rounded advice says settles the matter" (seed: u32) {
+  var rng = random.new(seed)
+  readings = draw_readings(edit rng, rng.below(3) + 1)
+  tied = draw_values(edit rng, readings)
+  scale = draw_scale(edit rng, readings, tied)
+  (assessment, places) = (scale.assess(readings), rng.below(6))
+
+  if assessment.factor_to_settle() is some(factor) {
+    finer = readings.with_uncertainty_times(coarsest(factor.rounded_text(places)))
+    expect scale.assess(finer).is_settled()
+  }
+
+  for borderline in assessment.borderline() {
+    share = coarsest(borderline.needed.rounded_text(places)).div(borderline.range.uncertainty())
+      else panic("an open limit's sum is uncertain")
+    expect borderline.limit.standing(readings.with_uncertainty_times(share)) != :possible
+
+    for quantity, needed in borderline.needed_alone {
+      center = readings.intervals[quantity].center()
+      var finer = copy readings
+      finer.add(quantity, Interval.around(center, coarsest(needed.rounded_text(places))))
+      expect borderline.limit.standing(finer) != :possible
+    }
+  }
+}
+
 test "a count of places outside 0 to 100 is refused, and the failure gives it" {
   count = each(-1, 101, Int.min_value(), Int.max_value())
   (third, borderline) = (Number("1/3"), heat().borderline()[0])
   expect refusal(() => third.rounded_text(count)) == BadPlaces { places: count }
   expect refusal(() => borderline.rounded_text(count)) == BadPlaces { places: count }
+  expect refusal(() => borderline.needed.rounded_text(count)) == BadPlaces { places: count }
 }
 
 fn refusal(print: fn() -> Text fails BadPlaces) -> BadPlaces? {
