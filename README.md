@@ -65,6 +65,7 @@ builds it.
 | `assessment.borderline()` | Each open limit of a possible grade. It has the sum's `range`, the `margin` from its center to the bound, the uncertainty `needed` to settle it, and in `needed_alone`, the quantities that could settle it by themselves. |
 | `assessment.factor_to_settle()` | What every uncertainty has to be multiplied by to settle the verdict, such as "under 0.4". It's none if that's settled. |
 | `assessment.plan(methods)`, or with `target: "B"` | The cheapest methods that would settle the verdict, or decide "B or better". See Planning measurements. |
+| `number.rounded_text(places)`, or the same on a borderline limit or advice | Its text, with the figures rounded. See Rounding for a report. |
 | `scale.outcomes(readings)` | The grades that could turn out to be the best that holds, and whether all could be missed. It fails as `assess` does. |
 | `readings.inconsistencies` | A map from each inconsistent quantity to its first clash, in the order that they clashed. |
 
@@ -135,6 +136,58 @@ plan again once you have them.**
   listed method that only one of them has.
 - A negative cost or uncertainty, or a repeated name, fails with `BadMethod`. A target that isn't on
   the scale fails with `UnknownGrade`. Quantities that the scale doesn't name are ignored.
+
+## Rounding for a report
+
+A number, a borderline limit and any advice on precision each have `rounded_text(places)`.
+
+```stet
+import lab/grading { Grade, Interval, Limit, Number, Readings, Scale, Sum }
+
+const places = 3
+
+fn main() {
+  equivalent = Sum.of("C").plus("Mn", Number("1/6"))
+  weldable = Grade { name: "weldable", limits: [Limit(equivalent, :at_most, Number("0.405"))] }
+
+  var readings = Readings()
+  readings.add("C", Interval.around(Number("0.17"), Number("0.01")))
+  readings.add("Mn", Interval.around(Number("1.34"), Number("0.04")))
+  Console.print("carbon equivalent: {equivalent.range(readings).center().rounded_text(places)}")
+
+  assessment = Scale([weldable]).assess(readings)
+  for borderline in assessment.borderline() {
+    Console.print(borderline.rounded_text(places))
+    Console.print("  the sum needs an uncertainty {borderline.needed.rounded_text(places)}")
+    for quantity, needed in borderline.needed_alone {
+      Console.print("  {quantity} alone needs an uncertainty {needed.rounded_text(places)}")
+    }
+  }
+
+  if assessment.factor_to_settle() is some(factor) {
+    Console.print("or multiply every uncertainty by {factor.rounded_text(places)}")
+  }
+}
+```
+
+That's demo/report.stet, and it prints:
+
+    carbon equivalent: 0.393
+    weldable: C + 1/6 * Mn <= 0.405 has a margin of 0.012, give or take 0.017
+      the sum needs an uncertainty at most 0.011
+      C alone needs an uncertainty at most 0.005
+      Mn alone needs an uncertainty at most 0.010
+    or multiply every uncertainty by at most 0.700
+
+- A number, a margin and a "give or take" round to the nearest, with an exact half going to the even
+  digit. A limit's own weights and bound aren't rounded.
+- **Advice rounds down, so that following it still settles the matter.** Above, the margin and the
+  advice for the sum are both 7/600, and an uncertainty of 0.012 would leave the limit open.
+- Advice that rounds down to zero says "at most 0.000", and never "under 0.000", which nobody could
+  meet. Ask for more places to see whether a little uncertainty would do.
+- Trailing zeros stay, and there's no point at 0 places. A negative figure keeps its minus sign even
+  if it rounds to zero, so that a margin still shows its side.
+- Places run from 0 to 100. Any other count fails with `BadPlaces`, which gives it as `places`.
 
 ## How large a scale can be
 
