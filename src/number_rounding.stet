@@ -12,11 +12,30 @@ pub BadPlaces is Shown {
   }
 }
 
+// No other count of units of the last place is nearer to this number, or as near and even.
+pub spec fn Number.is_nearest(self, units: Int, places: Int) -> Bool {
+  twice = 2 * max(@overshoot(units, places), -@overshoot(units, places))
+  twice < @denominator.value() or (twice == @denominator.value() and units % 2 == 0)
+}
+
+// How many units of the last place a count of them is above this number, times the denominator.
+pub spec fn Number.overshoot(self, units: Int, places: Int) -> Int {
+  units * @denominator.value() - @numerator.value() * Int(10).power(places)
+}
+
 // Rounds to the nearest, with an exact half going to the even digit. A negative number keeps its
 // sign even if it rounds to zero, so that a margin still shows its side.
 pub fn Number.rounded_text(self, places: Int) -> Text fails BadPlaces {
+  claim succeeds == (0 <= places <= 100)
+  claim if succeeds { is_faithful(result, @value(), places) }
+  claim if succeeds { @is_nearest(units_shown(result), places) }
+  claim if succeeds { has_minus(result) == @value().below(whole(0)) }
+
   check_places(places)
-  figure = with_point(@abs().units(places, :half_even).decimal(), places)
+  units = @units(places, :half_even)
+  proof reading_a_decimal(units.magnitude.value())
+  figure = with_point(units.magnitude.decimal(), places)
+  proof adding_a_minus(figure)
   if @sign() < 0 { "-{figure}" } else { figure }
 }
 
@@ -32,13 +51,26 @@ fn check_places(places: Int) fails BadPlaces {
 
 // How many units of the last place this number comes to.
 fn Number.units(self, places: Size, rounding: Round) -> Integer {
-  @numerator.mul(power_of_ten(places)).div_rounded(@denominator, rounding)
+  spec scale = Int(10).power(places)
+  claim is_close(quotient(result.value(), scale), @value(), scale)
+  claim if rounding == :half_even { @is_nearest(result.value(), places) }
+  claim if @numerator.value() < 0 { result.value() <= 0 } else { result.value() >= 0 }
+
+  units = @numerator.mul(power_of_ten(places)).div_rounded(@denominator, rounding)
     else panic("a denominator isn't 0")
+  proof missing_by_under_a_unit(units.value(), scale, @numerator.value(), @denominator.value())
+  units
 }
 
 fn with_point(digits: Str, places: Size) -> Text {
+  proved require is_all_digits(digits)
+  claim digits_value(result) == digits_value(digits)
+  claim places_shown(result) == places and not has_minus(result)
+
   if places == 0 { return digits }
   padded = digits.pad_start(places + 1, '0')
+  proof padding_digits(digits, places + 1)
   point = padded.size - places
+  proof adding_a_point(padded, point)
   "{padded[..point]}.{padded[point..]}"
 }

@@ -56,6 +56,13 @@ pub fn Number.to_float(self) -> F64? { @numerator.divide_to_float(@denominator) 
 
 fn power_of_ten(exponent: Size) -> Integer {
   claim result.value() > 0
+  claim result.value() == Int(10).power(exponent)
 
+  proof the_powers_agree(exponent)
   Integer.from_int(10).pow(exponent)
+}
+
+// `big` and std each have their own word for a power.
+proof fn the_powers_agree(exponent: Int) {
+  claim big.power(10, exponent) == Int(10).power(exponent)
 }
