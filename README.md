@@ -276,14 +276,25 @@ These are proved for every scale and all rational values, in any call that retur
   names a quantity that's unmeasured or inconsistent.
 - Adding, subtracting, multiplying, dividing and comparing numbers are exact, and so are an
   interval's center and uncertainty.
+- The figure in the rounded text of a number or of advice has the places asked for. It's exact if it
+  fits in them, and is always less than one unit of its last place from the exact one.
+- A number's rounded text is the nearest figure, or the even one of two. It has a minus sign exactly
+  when the number is negative.
+- Rounded advice, as it reads, allows no uncertainty or factor that the exact advice doesn't, and an
+  exact value still meets it.
+- Rounding is refused exactly when the places aren't from 0 to 100.
+
+Rounding can't change a standing, a verdict or a plan, since the compiler lets `rounded_text` only
+read its arguments, and it returns only text.
 
 The proofs stop in three places:
 - **The solver is checked at run time.** It proposes values that meet some limits, a reason why none
   can, or the least factor at which some can. Proved code checks its evidence on every call, and
   panics if that's wrong. So a slip in the solver can't give a wrong answer, but no proof says that
   a call won't panic, or that it ends.
-- **They start from Numbers, and end at the values that are returned.** They say nothing of text.
-  They also assume the claims of Stet's `big` and std.
+- **They start from Numbers, and end at the values that are returned.** The only text that they
+  cover is that of a rounded number or of rounded advice, and there they read just its digits, point,
+  sign and "under" or "at most". They also assume the claims of Stet's `big` and std.
 - **Some need values that only code can build.** That a range's ends are reached, that a borderline
   limit could go either way, that the cautious verdict is itself a possible outcome, and that no
   larger factor would do are proved in proved.stet, for runs in which that code returns. A test runs
@@ -293,7 +304,9 @@ These are only tested:
 - That the solver ends, and that its evidence passes. It's tried on small whole numbers, and on up
   to ten quantities with decimals, fractions and sizes from 1e-20 to 1e21, where ties, examples and
   conflicts are planted. The scripts in test/ run far larger scales, and limit their time.
-- Reading numbers, `==` on them, `to_float`, and all that's printed.
+- Reading numbers, `==` on them, `to_float`, and all else that's printed. That includes a rounded
+  figure's having no stray characters or zeros, and a rounded borderline limit's wording and which
+  numbers it rounds.
 - The order of the names from `grades` and `outcomes`, the order of `inconsistencies`, which failure
   is reported and its details, a limit's name, and the defaults of arguments.
 - Which of several equally cheap plans wins, that a plan lists each method once and in order, the

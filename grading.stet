@@ -3,7 +3,8 @@
 // Build a `Scale` from grades and their limits, add each measurement to some `Readings`, and call
 // `scale.assess(readings)`. The `Assessment` says which grades are certain, possible or excluded,
 // and gives the verdict, the borderline limits and the precision that would settle them. Given
-// some `Method`s, it plans the cheapest measurements that would settle the verdict.
+// some `Method`s, it plans the cheapest measurements that would settle the verdict. For a report,
+// numbers, borderline limits and precisions have a `rounded_text`.
 
 pub module
 

@@ -2,6 +2,7 @@
 
 part borderline_lemmas
 
+import ./figure { is_faithful, value_shown }
 import ./fraction {
   Fraction, commuting, distributing, negating_a_product, over_one_bottom, scaling_keeps_order,
   whole, zero_and_one,
@@ -22,6 +23,18 @@ pub Precision is Shown {
 // Advice rounds down, and not to the nearest, since measuring to a larger figure wouldn't settle
 // the matter.
 pub fn Precision.rounded_text(self, places: Int) -> Text fails BadPlaces {
+  claim succeeds == (0 <= places <= 100)
+  claim if succeeds { is_faithful(figure_in(result), @threshold(), places) }
+
+  // Whoever follows the text meets the exact advice too, and isn't asked for the impossible.
+  claim if succeeds {
+    every uncertainty: Fraction {
+      if allows(result, uncertainty) { @admits(uncertainty) }
+    }
+  }
+
+  claim if succeeds and @admits(whole(0)) { allows(result, whole(0)) }
+
   rounded = @rounded_down(places)
   rounded.worded(rounded.figure().rounded_text(places))
 }
@@ -41,6 +54,8 @@ fn Precision.figure(self) -> read Number {
 }
 
 fn Precision.worded(self, figure: Str) -> Text {
+  claim figure_in(result) == figure and says_under(result) == (self is :under(_))
+
   match self {
     :under(_) => "under {figure}"
     :at_most(_) => "at most {figure}"
@@ -58,6 +73,18 @@ pub spec fn Precision.threshold(self) -> Fraction {
   match self {
     :under(threshold) | :at_most(threshold) => threshold.value()
   }
+}
+
+// Whether someone who reads this advice would take the uncertainty to be small enough.
+pub spec fn allows(advice: [u8], uncertainty: Fraction) -> Bool {
+  shown = value_shown(figure_in(advice))
+  if says_under(advice) { uncertainty.below(shown) } else { uncertainty.at_most(shown) }
+}
+
+pub spec fn says_under(advice: [u8]) -> Bool { advice.starts_with("under ") }
+
+pub spec fn figure_in(advice: [u8]) -> [u8] {
+  advice.strip_prefix(if says_under(advice) { "under " } else { "at most " }) else []
 }
 
 // Each precision supposes that the readings keep their centers.
@@ -80,6 +107,8 @@ pub Borderline is Shown {
 
 // The limit's own weights and bound come from a standard, so they aren't rounded.
 pub fn Borderline.rounded_text(self, places: Int) -> Text fails BadPlaces {
+  claim succeeds == (0 <= places <= 100)
+
   @worded(@margin.rounded_text(places), @range.uncertainty().rounded_text(places))
 }
 

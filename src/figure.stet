@@ -17,9 +17,9 @@ pub spec fn is_close(shown: Fraction, exact: Fraction, scale: Int) -> Bool {
   require scale > 0
 
   unit = quotient(1, scale)
-  shown.below(exact.plus(unit)) and exact.below(shown.plus(unit)) and every units: Int {
-    if exact == quotient(units, scale) { shown == exact }
-  }
+  shown.below(exact.plus(unit))
+    and exact.below(shown.plus(unit))
+    and if exact.fits(scale) { shown == exact }
 }
 
 pub spec fn value_shown(figure: [u8]) -> Fraction {

@@ -62,9 +62,5 @@ pub proof fn missing_by_under_a_unit(units: Int, scale: Int, top: Int, bottom: I
   adding_ratios(units, scale, 1, scale)
   canceling(units + 1, scale, scale)
   comparing_ratios(top, bottom, units + 1, scale)
-  prove every exact: Int {
-    if quotient(top, bottom) == quotient(exact, scale) { exact == units }
-  } by {
-    comparing_ratios(top, bottom, exact, scale)
-  }
+  comparing_ratios(top, bottom, quotient(top, bottom).top_over(scale), scale)
 }

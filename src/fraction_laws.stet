@@ -31,19 +31,19 @@ spec fn common_bottom(fractions: [Fraction]) -> Int {
 }
 
 // Whether this fraction can be written with that bottom.
-spec fn Fraction.fits(self, bottom: Int) -> Bool {
+pub spec fn Fraction.fits(self, bottom: Int) -> Bool {
   opaque
   bottom > 0 and self == quotient(@top_over(bottom), bottom)
 }
 
-spec fn Fraction.top_over(self, bottom: Int) -> Int {
+pub spec fn Fraction.top_over(self, bottom: Int) -> Int {
   opaque
   @top * bottom / @bottom
 }
 
 proof fn is_its_own_ratio(a: Fraction) { claim a == quotient(a.top, a.bottom) }
 
-proof fn ratio_fits(top: Int, bottom: Int) {
+pub proof fn ratio_fits(top: Int, bottom: Int) {
   require bottom > 0
   claim quotient(top, bottom).top_over(bottom) == top and quotient(top, bottom).fits(bottom)
 

@@ -10,7 +10,8 @@ import ./figure {
   missing_by_under_a_unit, padding_digits, places_shown, reading_a_decimal, units_shown,
 }
 import ./fraction {
-  Fraction, adding_ratios, canceling, comparing_ratios, multiplying_ratios, quotient, whole,
+  Fraction, adding_ratios, canceling, comparing_ratios, multiplying_ratios, quotient, ratio_fits,
+  whole,
 }
 
 // Always in lowest terms, so that `==` compares values.

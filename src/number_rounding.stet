@@ -41,8 +41,22 @@ pub fn Number.rounded_text(self, places: Int) -> Text fails BadPlaces {
 
 // Returns the largest number that fits in these places and is no more than this one.
 internal fn Number.rounded_down(self, places: Int) -> Number fails BadPlaces {
+  spec scale = Int(10).power(places)
+  claim succeeds == (0 <= places <= 100)
+  claim if succeeds {
+    result.value().fits(scale) and result.value().at_most(@value())
+  }
+
+  claim if succeeds { is_close(result.value(), @value(), scale) }
+  claim if succeeds and whole(0).at_most(@value()) { whole(0).at_most(result.value()) }
+
   check_places(places)
-  reduced(@units(places, :floor), power_of_ten(places))
+  units = @units(places, :floor)
+  proof comparing_ratios(units.value(), scale, @numerator.value(), @denominator.value())
+  proof comparing_ratios(0, 1, @numerator.value(), @denominator.value())
+  proof comparing_ratios(0, 1, units.value(), scale)
+  proof ratio_fits(units.value(), scale)
+  reduced(units, power_of_ten(places))
 }
 
 fn check_places(places: Int) fails BadPlaces {
@@ -54,6 +68,7 @@ fn Number.units(self, places: Size, rounding: Round) -> Integer {
   spec scale = Int(10).power(places)
   claim is_close(quotient(result.value(), scale), @value(), scale)
   claim if rounding == :half_even { @is_nearest(result.value(), places) }
+  claim if rounding == :floor { @overshoot(result.value(), places) <= 0 }
   claim if @numerator.value() < 0 { result.value() <= 0 } else { result.value() >= 0 }
 
   units = @numerator.mul(power_of_ten(places)).div_rounded(@denominator, rounding)
