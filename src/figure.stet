@@ -2,7 +2,7 @@
 
 part figure_lemmas
 
-import ./fraction { Fraction, adding_ratios, canceling, comparing_ratios, quotient }
+import ./fraction { Fraction, adding_ratios, comparing_ratios, quotient }
 
 // The figure has these places, and is less than a unit of the last from the exact value. If the
 // value fits in them, it's shown exactly.

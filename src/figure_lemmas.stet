@@ -10,29 +10,10 @@ pub proof fn reading_a_decimal(n: Int) {
   if n >= 10 { reading_a_decimal(n / 10) }
 }
 
-pub proof fn reading_zeros(count: Int) {
-  decreases max(count, 0)
-  claim digits_value(repeated_byte('0', count)) == 0
-
-  if count > 0 { reading_zeros(count - 1) }
-}
-
-// Texts that read alike still do with the same ending.
-pub proof fn reading_on(a: [u8], b: [u8], ending: [u8]) {
-  require digits_value(a) == digits_value(b)
-  decreases ending.size
-  claim digits_value(a + ending) == digits_value(b + ending)
-
-  if ending.size > 0 { reading_on(a, b, ending[..ending.size - 1]) }
-}
-
 pub proof fn padding_digits(digits: [u8], width: Int) {
   require is_all_digits(digits)
   claim is_all_digits(digits.pad_start(width, '0'))
   claim digits_value(digits.pad_start(width, '0')) == digits_value(digits)
-
-  reading_zeros(width - digits.char_count())
-  reading_on(repeated_byte('0', width - digits.char_count()), [], digits)
 }
 
 pub proof fn adding_a_point(digits: [u8], point: Int) {
@@ -41,16 +22,11 @@ pub proof fn adding_a_point(digits: [u8], point: Int) {
   spec figure = digits[..point] + ['.'] + digits[point..]
   claim digits_value(figure) == digits_value(digits)
   claim places_shown(figure) == digits.size - point and not has_minus(figure)
-
-  reading_on(digits[..point] + ['.'], digits[..point], digits[point..])
-  prove figure[point] == '.'
 }
 
 pub proof fn adding_a_minus(figure: [u8]) {
   claim units_shown(['-'] + figure) == -digits_value(figure)
   claim places_shown(['-'] + figure) == places_shown(figure)
-
-  reading_on(['-'], [], figure)
 }
 
 pub proof fn missing_by_under_a_unit(units: Int, scale: Int, top: Int, bottom: Int) {
@@ -59,8 +35,8 @@ pub proof fn missing_by_under_a_unit(units: Int, scale: Int, top: Int, bottom: I
 
   adding_ratios(top, bottom, 1, scale)
   comparing_ratios(units, scale, top * scale + bottom, bottom * scale)
-  adding_ratios(units, scale, 1, scale)
-  canceling(units + 1, scale, scale)
   comparing_ratios(top, bottom, units + 1, scale)
+
+  // A value that fits is a whole count of units too, and two counts under a unit apart are equal.
   comparing_ratios(top, bottom, quotient(top, bottom).top_over(scale), scale)
 }
