@@ -1,9 +1,10 @@
 # Notes
 
 ## Open questions
-- May advice be rounded down, where the ticket says to the nearest? At 2 places, "at most 0.016" would
-  become "at most 0.02", and measuring to 0.02 doesn't settle the matter (rule 7). So for now it's
-  "at most 0.01". Like any rounding, that keeps "nothing less would" only to within a last place.
+- May advice be rounded down, where the ticket says to the nearest? At 2 places, "at most 0.016"
+  would become "at most 0.02", and measuring to 0.02 doesn't settle the matter (rule 7). So for now
+  it's "at most 0.01". The exact advice keeps that rule's "nothing less would", but a rounded figure
+  can only keep it to within a unit of its last place.
 - May "under" become "at most" where advice rounds down to zero, though the wording is to stay?
   Nobody can measure to "under 0.00", so for now "under 0.004" at 2 places is "at most 0.00".
 

@@ -293,8 +293,8 @@ The proofs stop in three places:
   panics if that's wrong. So a slip in the solver can't give a wrong answer, but no proof says that
   a call won't panic, or that it ends.
 - **They start from Numbers, and end at the values that are returned.** The only text that they
-  cover is that of a rounded number or of rounded advice, and there they read just its digits, point,
-  sign and "under" or "at most". They also assume the claims of Stet's `big` and std.
+  cover is that of a rounded number or of rounded advice, and there they read just its digits,
+  point, sign and "under" or "at most". They also assume the claims of Stet's `big` and std.
 - **Some need values that only code can build.** That a range's ends are reached, that a borderline
   limit could go either way, that the cautious verdict is itself a possible outcome, and that no
   larger factor would do are proved in proved.stet, for runs in which that code returns. A test runs
@@ -304,9 +304,9 @@ These are only tested:
 - That the solver ends, and that its evidence passes. It's tried on small whole numbers, and on up
   to ten quantities with decimals, fractions and sizes from 1e-20 to 1e21, where ties, examples and
   conflicts are planted. The scripts in test/ run far larger scales, and limit their time.
-- Reading numbers, `==` on them, `to_float`, and all else that's printed. That includes a rounded
-  figure's having no stray characters or zeros, and a rounded borderline limit's wording and which
-  numbers it rounds.
+- Reading numbers, `==` on them, `to_float`, and all else that's printed. That includes how a
+  rounded figure is spelled, such as the one 0 before its point, when rounded advice says "under",
+  and a rounded borderline limit's wording and which numbers it rounds.
 - The order of the names from `grades` and `outcomes`, the order of `inconsistencies`, which failure
   is reported and its details, a limit's name, and the defaults of arguments.
 - Which of several equally cheap plans wins, that a plan lists each method once and in order, the
