@@ -239,74 +239,79 @@ as the cautious verdict. Its memory grows at least with the square of the number
 
 ## What's proved, checked and tested
 
-These are proved for every scale and all rational values, in any call that returns:
-- A grade is called certain exactly when it holds for every value within the intervals, and excluded
-  exactly when it holds for none.
-- Narrowing an interval, or adding a reading that's accepted, never brings an excluded grade back,
-  makes a certain one doubtful, makes the cautious verdict worse or changes a settled verdict
-  (proved.stet).
-- After any series of readings and discards, a quantity is inconsistent exactly when its readings
-  since any discard share no value, whatever their order. A scale that names it then gets no
-  assessment and no outcomes (proved.stet).
+The rules below are proved for every scale and all rational values, in any call that returns. A
+part's *outcome* is the best grade that its true values meet, or no grade if they meet none.
+
+Readings and numbers:
+- A quantity is inconsistent exactly when its readings since any discard share no value, whatever
+  their order. A scale that names it then gets no assessment and no outcomes.
 - A reading is refused exactly when its quantity is inconsistent already or becomes so. Otherwise
   just the shared values are kept. A discard leaves its quantity unmeasured. Neither changes another
   quantity.
-- All values within the intervals earn the cautious verdict or a better grade, and that's true of no
-  better verdict. It's the worst possible outcome, and is none exactly when some values meet no
-  grade. The lenient verdict is the best grade that can hold.
-- The outcomes are exactly the grades that are the best to hold for some values.
-- `is_settled` is true exactly when all values within the intervals have the same outcome, which is
-  exactly when the two verdicts agree.
+- Adding, subtracting, multiplying, dividing and comparing numbers are exact, and so are an
+  interval's center and uncertainty.
+
+Grades and verdicts:
+- A grade is called certain exactly when it holds for every value within the intervals, and excluded
+  exactly when it holds for none.
+- `outcomes` lists exactly the grades that could be the outcome.
+- The cautious verdict is the worst possible outcome. So the part earns that grade or a better one,
+  and no better verdict could promise that. The lenient verdict is the best possible outcome.
+- `is_settled` is true exactly when just one outcome is possible, which is when the verdicts agree.
+- Narrowing an interval, or adding a reading that's accepted, never brings an excluded grade back,
+  makes a certain one doubtful, makes the cautious verdict worse or changes a settled verdict.
+- A scale is refused exactly when two grades share a name, and an assessment exactly when a limit
+  names a quantity that's unmeasured or inconsistent.
+
+Borderline limits and advice, where advice supposes that the readings keep their centers:
 - The borderline list has exactly the limits that could go either way, of every possible grade, in
   order. Each possible grade has at least one.
 - A borderline limit's `range` runs from the lowest value that its sum can take to the highest. Its
   `margin` is from the center of that range to the bound, and is negative on the wrong side.
-- Readings with the same centers settle that limit exactly when its sum's uncertainty is as `needed`
-  says. If just one quantity's uncertainty changes, they settle it exactly when `needed_alone` lists
-  that quantity, and its uncertainty is as listed.
-- Multiplying every uncertainty by one factor, around the same centers, settles an open verdict
-  exactly when the factor is as `factor_to_settle` says. That's none exactly when it's settled now.
-- No advice is impossible to follow, such as "under 0". An exact value always meets it.
-- A plan has only methods from your list, and costs their total. All values that it would leave,
-  around the same centers, have the outcome that it gives, or earn or miss the target as it says.
+- Measuring as precisely as advised settles the matter, and nothing less would. That's so of `needed`
+  for a limit's sum, `needed_alone` for one quantity, and `factor_to_settle` for the verdict.
+- `needed_alone` lists exactly the quantities that could settle the limit by themselves.
+  `factor_to_settle` is none exactly when the verdict is settled already.
+- An uncertainty of 0 meets any advice, so it never says "under 0". It may say "at most 0".
+
+Plans, which suppose the same:
+- A plan has only methods from your list, and costs their total. Following it settles what was
+  asked, just as its conclusion says.
 - If any set of the methods would settle what was asked, there's a plan, and it costs no more.
 - Planning is refused exactly when a cost or an uncertainty is negative, two methods share a name, or
   the target isn't on the scale.
-- A scale is refused exactly when two grades share a name, and an assessment exactly when a limit
-  names a quantity that's unmeasured or inconsistent.
-- Adding, subtracting, multiplying, dividing and comparing numbers are exact, and so are an
-  interval's center and uncertainty.
-- The figure in the rounded text of a number or of advice has the places asked for. It's exact if it
-  fits in them, and is always less than one unit of its last place from the exact one.
-- A number's rounded text is the nearest figure, or the even one of two. It has a minus sign exactly
-  when the number is negative.
-- Rounded advice, as it reads, allows no uncertainty or factor that the exact advice doesn't, and an
-  exact value still meets it.
+
+The rounded text of a number or of advice:
+- Its figure has the places asked for. It's exact if it fits in them, and is always less than one
+  unit of its last place from the exact one.
+- A number goes to the nearest figure, or the even one of two. It has a minus sign exactly when the
+  number is negative.
+- Rounded advice allows nothing that the exact advice doesn't, and an uncertainty of 0 still meets it.
 - Rounding is refused exactly when the places aren't from 0 to 100.
 
 Rounding can't change a standing, a verdict or a plan, since the compiler lets `rounded_text` only
 read its arguments, and it returns only text.
 
 The proofs stop in three places:
-- **The solver is checked at run time.** It proposes values that meet some limits, a reason why none
-  can, or the least factor at which some can. Proved code checks its evidence on every call, and
-  panics if that's wrong. So a slip in the solver can't give a wrong answer, but no proof says that
-  a call won't panic, or that it ends.
-- **They start from Numbers, and end at the values that are returned.** The only text that they
-  cover is that of a rounded number or of rounded advice, and there they read just its digits,
-  point, sign and "under" or "at most". They also assume the claims of Stet's `big` and std.
-- **Some need values that only code can build.** That a range's ends are reached, that a borderline
-  limit could go either way, that the cautious verdict is itself a possible outcome, and that no
-  larger factor would do are proved in proved.stet, for runs in which that code returns. A test runs
-  it on drawn cases, and the package never does.
+- **The solver is checked on every call.** The solver is the code that searches for values that meet
+  several limits at once, and it isn't proved. Proved code checks each of its answers, and panics at
+  a wrong one. So a slip there can't give you a wrong answer, but no proof says that a call won't
+  panic, or that it ends.
+- **They trust Stet's own libraries,** `big` and std, to do as they claim.
+- **Four facts are proved by code that builds an example,** and so only where that code returns. They
+  are that a range's ends can be reached, that a borderline limit could go either way, that the
+  cautious verdict is itself a possible outcome, and that no larger factor would do. That code is
+  called from proved.stet. A test runs it on random cases, and the package never does.
 
 These are only tested:
-- That the solver ends, and that its evidence passes. It's tried on small whole numbers, and on up
-  to ten quantities with decimals, fractions and sizes from 1e-20 to 1e21, where ties, examples and
-  conflicts are planted. The scripts in test/ run far larger scales, and limit their time.
-- Reading numbers, `==` on them, `to_float`, and all else that's printed. That includes how a
-  rounded figure is spelled, such as the one 0 before its point, when rounded advice says "under",
-  and a rounded borderline limit's wording and which numbers it rounds.
+- That the solver ends, and that its answers pass the check. It's tried on small whole numbers, and
+  on up to ten quantities with decimals, fractions and sizes from 1e-20 to 1e21, including ties and
+  cases with known answers. The scripts in test/ run far larger scales, and limit their time.
+- Reading a number from text, `==` on numbers, and `to_float`.
+- That `Method(name, cost)` and `measuring` store what you give them. The rules on plans start from
+  the methods as they're stored.
+- All text that the rules above don't cover. That includes a borderline limit's whole line, with its
+  rounded margin and "give or take", how a figure is spelled, and when rounded advice says "under".
 - The order of the names from `grades` and `outcomes`, the order of `inconsistencies`, which failure
   is reported and its details, a limit's name, and the defaults of arguments.
 - Which of several equally cheap plans wins, that a plan lists each method once and in order, the
