@@ -37,6 +37,9 @@ method is a clear bargain, so that a great many plans cost nearly the same", whi
 | 80 or 100 | 0.99 | last | 0.005 s |
 | 30 | 5, against 15 for gauges | last | 295 s |
 
+The costs needn't tie. With 80 plates, gauges that cost 1.00, 1.01 and so on, and the machine first
+on the list for 1.5, I also stopped it after 480 s.
+
 ### For the owner to decide
 I saw each of these. They look deliberate, or could fairly be wanted, but could hurt a user.
 1. **Should planning have a time limit, or cope with equal gauges?** With just 20 of those plates and
