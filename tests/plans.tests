@@ -118,3 +118,20 @@ test "bad methods and targets are refused by name, even if the matter is settled
   expect planned(settled, gauges, target: "good") fails UnknownGrade { name: "good" }
   expect planned(settled, "a 1: w -1", target: "good") fails BadMethod { name: "a", .. }
 }
+
+test "a method that names a quantity twice gives the finer uncertainty, in either order" {
+  piece = assessed([("pass", "x <= 10")], "x 9.93 10.03")
+  expect planned(piece, each("a 1: x 0.01, x 0.04", "a 1: x 0.04, x 0.01"))
+    == "[a] for 1: gets pass"
+
+  coarse = methods_of(each("a 1: x 0.03, x 0.04", "a 1: x 0.04, x 0.03"))
+  expect piece.plan(coarse) is :no_plan([left]) and "{left}".ends_with("give or take 0.03")
+}
+
+test "a negative uncertainty is refused, even if its quantity is named again" {
+  piece = assessed([("pass", "x <= 10")], "x 9.93 10.03")
+  expect planned(piece, each("a 1: x -1, x 0.01", "a 1: x 0.01, x -1")) fails BadMethod {
+    name: "a",
+    flaw: :negative_uncertainty("x"),
+  }
+}
