@@ -11,6 +11,19 @@ pub fn Method.new(name: Str, take cost: Number) -> Method { Method { name, cost 
 
 // Sets the uncertainty that the method gives for a quantity.
 pub fn Method.measuring(take self, quantity: Str, take uncertainty: Number) -> Method {
+  // Every uncertainty counts, both to a plan and to a refusal, so their order can't matter.
+  claim every present: Readings {
+    every values: Values {
+      result.allows(values, present)
+        == ((old self).allows(values, present)
+          and is_near_center(values, quantity, old uncertainty, present))
+    }
+  }
+
+  claim result.has_no_negatives()
+    == ((old self).has_no_negatives() and whole(0).at_most((old uncertainty).value()))
+  claim result.name == old @name and result.cost == old @cost
+
   @uncertainties[quantity] = uncertainty
   self
 }
