@@ -31,6 +31,7 @@
 15. A figure that's shown is less than one unit of its last place from the exact one.
 16. Rounding changes no standing, verdict or plan.
 17. Rounded advice allows no uncertainty that the exact advice doesn't, and an exact value meets it.
+18. The order in which a method gives its uncertainties never changes a plan.
 
 ## Other rules
 - A grade holds wherever its limits do, even if a better one holds too. The best grade that holds is
@@ -56,7 +57,8 @@
 - If no plan would do, the answer has every borderline limit that all of the methods would leave,
   even one that has no bearing on the target.
 - A method's quantities that the scale doesn't name are ignored, even if they're unmeasured or
-  inconsistent. But a negative uncertainty is refused for those too.
+  inconsistent. But a negative uncertainty is refused for those too, and even if its quantity is
+  named again.
 - A negative cost or uncertainty, a repeated method name and an unknown target are refused even if the
   matter is settled. The first bad method on the list is reported, and only then a bad target.
 - No call has a time limit, and the sizes in README.md are enough. The 10 s for planning a heat with

@@ -49,7 +49,7 @@ builds it.
 | `Interval(low, high)`, `Interval.around(center, uncertainty)`, `Interval.exactly(value)` | A reading, which includes both ends. A backward one fails with `EmptyInterval`. |
 | `readings.add(quantity, interval)` | Narrows a quantity to what all its readings share. If that's nothing, it fails with `Inconsistent`, and the quantity stays inconsistent. |
 | `readings.discard(quantity)` | Forgets all readings of one quantity, so that you can measure it afresh. Only this clears an inconsistency. |
-| `Method(name, cost).measuring(quantity, uncertainty)` | A way to measure, for planning. Repeat `measuring` for each quantity that its one cost covers. |
+| `Method(name, cost).measuring(quantity, uncertainty)` | A way to measure, for planning. Repeat `measuring` for each quantity that its one cost covers. If you name a quantity twice, the finer uncertainty counts. |
 
 ## What you get
 
@@ -280,6 +280,7 @@ Plans, which suppose the same:
 - If any set of the methods would settle what was asked, there's a plan, and it costs no more.
 - Planning is refused exactly when a cost or an uncertainty is negative, two methods share a name, or
   the target isn't on the scale.
+- Those rules count every uncertainty that you give to `measuring`, in whatever order.
 
 The rounded text of a number or of advice:
 - Its figure has the places asked for. It's exact if it fits in them, and is always less than one
@@ -308,8 +309,7 @@ These are only tested:
   on up to ten quantities with decimals, fractions and sizes from 1e-20 to 1e21, including ties and
   cases with known answers. The scripts in test/ run far larger scales, and limit their time.
 - Reading a number from text, `==` on numbers, and `to_float`.
-- That `Method(name, cost)` and `measuring` store what you give them. The rules on plans start from
-  the methods as they're stored.
+- That `Method(name, cost)` stores what you give it, and measures nothing yet.
 - All text that the rules above don't cover. That includes a borderline limit's whole line, with its
   rounded margin and "give or take", how a figure is spelled, and when rounded advice says "under".
 - The order of the names from `grades` and `outcomes`, the order of `inconsistencies`, which failure

@@ -1,5 +1,5 @@
 // The ways that a lab can measure, and the readings that they'd give.
-import ./fraction { Fraction, whole }
+import ./fraction { Fraction, over_one_bottom, whole }
 import ./interval { Interval }
 import ./number { Number }
 import ./readings { Readings, Values }
@@ -9,7 +9,8 @@ pub data Method { name: Text, cost: Number, uncertainties: Map<Text, Number> = M
 
 pub fn Method.new(name: Str, take cost: Number) -> Method { Method { name, cost } }
 
-// Sets the uncertainty that the method gives for a quantity.
+// Adds an uncertainty that the method gives for a quantity. Of two for one quantity, the finer
+// counts. A negative one is the lowest, so it stays for planning to refuse.
 pub fn Method.measuring(take self, quantity: Str, take uncertainty: Number) -> Method {
   // Every uncertainty counts, both to a plan and to a refusal, so their order can't matter.
   claim every present: Readings {
@@ -24,8 +25,23 @@ pub fn Method.measuring(take self, quantity: Str, take uncertainty: Number) -> M
     == ((old self).has_no_negatives() and whole(0).at_most((old uncertainty).value()))
   claim result.name == old @name and result.cost == old @cost
 
-  @uncertainties[quantity] = uncertainty
+  earlier = @uncertainties.get(quantity) else uncertainty
+  finer = earlier.min(uncertainty)
+  proof the_finer_implies_the_coarser(finer.value(), earlier.value())
+  proof the_finer_implies_the_coarser(finer.value(), uncertainty.value())
+  @uncertainties[quantity] = finer
   self
+}
+
+proof fn the_finer_implies_the_coarser(finer: Fraction, coarser: Fraction) {
+  require finer.at_most(coarser)
+  claim every value: Fraction {
+    every center: Fraction {
+      if value.is_within(finer, of: center) { value.is_within(coarser, of: center) }
+    }
+  } by {
+    over_one_bottom([value, center, finer, coarser])
+  }
 }
 
 pub data BadMethod { name: Text, flaw: MethodFlaw }
