@@ -115,6 +115,32 @@ test "advice that rounds down to zero asks for an exact value" {
   expect advice(rod("9.95 10.05"), 2) == "at most 0.00; length at most 0.00; at most 0.00"
 }
 
+fn piece(center: Number) -> Assessment {
+  reading = Interval.around(center, Number("0.05"))
+  assessed("pass", "x < 10", "x {reading.low} {reading.high}")
+}
+
+test "advice that would round down to zero gets just enough places to show a digit" {
+  near = piece(Number("9.991"))
+  expect advice(near, 2) == "under 0.009; x under 0.009; under 0.18"
+  expect advice(near, 0) == "under 0.009; x under 0.009; under 0.1"
+  expect advice(near, 4) == "under 0.0090; x under 0.0090; under 0.1800"
+  expect near.borderline()[0].rounded_text(2).ends_with("has a margin of 0.01, give or take 0.05")
+}
+
+test "small advice still rounds down, and keeps its wording" {
+  (center, expected) =
+    each(("10.0099", "at most 0.009"), ("9.984", "under 0.01"), ("10", "at most 0.00"))
+
+  expect piece(Number(center)).borderline()[0].needed.rounded_text(2) == expected
+}
+
+test "advice may show more places than a caller can ask for" {
+  needed = piece(Number("10").sub(Number("1e-150"))).borderline()[0].needed
+  expect needed.rounded_text(each(2, 100)) == "under 0.{"0".repeat(149)}1"
+  expect needed.rounded_text(101) fails BadPlaces { places: 101 }
+}
+
 test "a caller's own precision that nothing meets isn't loosened" {
   expect Precision.under(Number("0")).rounded_text(2) == "under 0.00"
   expect Precision.at_most(Number("-0.001")).rounded_text(2) == "at most -0.01"
