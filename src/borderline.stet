@@ -35,6 +35,10 @@ pub fn Precision.rounded_text(self, places: Int) -> Text fails BadPlaces {
 
   claim if succeeds and @admits(whole(0)) { allows(result, whole(0)) }
 
+  // It only asks for an exact value if nothing else would do, and it keeps its wording.
+  claim if succeeds { (value_shown(figure_in(result)) == whole(0)) == (@threshold() == whole(0)) }
+  claim if succeeds { says_under(result) == (self is :under(_)) }
+
   rounded = @rounded_down(places)
   rounded.worded(rounded.figure().rounded_text(places))
 }
