@@ -1,12 +1,7 @@
 # Notes
 
 ## Open questions
-- May advice be rounded down, where the ticket says to the nearest? At 2 places, "at most 0.016"
-  would become "at most 0.02", and measuring to 0.02 doesn't settle the matter (rule 7). So for now
-  it's "at most 0.01". The exact advice keeps that rule's "nothing less would", but a rounded figure
-  can only keep it to within a unit of its last place.
-- May "under" become "at most" where advice rounds down to zero, though the wording is to stay?
-  Nobody can measure to "under 0.00", so for now "under 0.004" at 2 places is "at most 0.00".
+None.
 
 ## Rules that must always hold
 1. A grade called certain holds for every value within the intervals.
@@ -31,6 +26,7 @@
 15. A figure that's shown is less than one unit of its last place from the exact one.
 16. Rounding changes no standing, verdict or plan.
 17. Rounded advice allows no uncertainty that the exact advice doesn't, and an exact value meets it.
+    It shows zero only when nothing but an exact value would do.
 18. The order in which a method gives its uncertainties never changes a plan.
 
 ## Other rules
@@ -75,6 +71,8 @@
   from the units, unless the caller passes a larger `max_digits`. Arithmetic has no limit.
 - A number, a margin and a "give or take" round to the nearest, with an exact half going to the even
   digit. Advice rounds down. A limit's own weights and bound are never rounded.
+- Rounded advice keeps its own "under" or "at most". If it isn't zero but would round down to zero, it
+  gets just enough more places to show its first digit that isn't 0, even past 100.
 - A rounded figure keeps its trailing zeros, has no point at 0 places, and keeps its minus sign even
   if it rounds to zero.
-- Places run from 0 to 100. Any other count is refused, with a failure that gives it.
+- A caller may ask for 0 to 100 places. Any other count is refused, with a failure that gives it.

@@ -183,8 +183,9 @@ That's demo/report.stet, and it prints:
   digit. A limit's own weights and bound aren't rounded.
 - **Advice rounds down, so that following it still settles the matter.** Above, the margin and the
   advice for the sum are both 7/600, and an uncertainty of 0.012 would leave the limit open.
-- Advice that rounds down to zero says "at most 0.000", and never "under 0.000", which nobody could
-  meet. Ask for more places to see whether a little uncertainty would do.
+- Advice shows zero only if nothing but an exact value would do. If other advice would round down to
+  zero, it gets just enough more places to show a digit that isn't 0, even past 100 places. So
+  "under 0.0097" at 2 places is "under 0.009". Advice always keeps its own "under" or "at most".
 - Trailing zeros stay, and there's no point at 0 places. A negative figure keeps its minus sign even
   if it rounds to zero, so that a margin still shows its side.
 - Places run from 0 to 100. Any other count fails with `BadPlaces`, which gives it as `places`.
@@ -283,11 +284,13 @@ Plans, which suppose the same:
 - Those rules count every uncertainty that you give to `measuring`, in whatever order.
 
 The rounded text of a number or of advice:
-- Its figure has the places asked for. It's exact if it fits in them, and is always less than one
-  unit of its last place from the exact one.
+- Its figure has the places asked for, except that advice that would round down to zero has the
+  fewest that avoid that. It's exact if it fits in them, and is always less than one unit of its last
+  place from the exact one.
 - A number goes to the nearest figure, or the even one of two. It has a minus sign exactly when the
   number is negative.
 - Rounded advice allows nothing that the exact advice doesn't, and an uncertainty of 0 still meets it.
+  It keeps its "under" or "at most", and shows zero exactly when the exact advice is zero.
 - Rounding is refused exactly when the places aren't from 0 to 100.
 
 Rounding can't change a standing, a verdict or a plan, since the compiler lets `rounded_text` only
@@ -311,7 +314,7 @@ These are only tested:
 - Reading a number from text, `==` on numbers, and `to_float`.
 - That `Method(name, cost)` stores what you give it, and measures nothing yet.
 - All text that the rules above don't cover. That includes a borderline limit's whole line, with its
-  rounded margin and "give or take", how a figure is spelled, and when rounded advice says "under".
+  rounded margin and "give or take", and how a figure is spelled.
 - The order of the names from `grades` and `outcomes`, the order of `inconsistencies`, which failure
   is reported and its details, a limit's name, and the defaults of arguments.
 - Which of several equally cheap plans wins, that a plan lists each method once and in order, the

@@ -2,7 +2,7 @@
 
 part borderline_lemmas
 
-import ./figure { is_faithful, value_shown }
+import ./figure { are_just_enough, is_faithful, places_shown, value_shown }
 import ./fraction {
   Fraction, commuting, distributing, negating_a_product, over_one_bottom, scaling_keeps_order,
   whole, zero_and_one,
@@ -21,10 +21,13 @@ pub Precision is Shown {
 }
 
 // Advice rounds down, and not to the nearest, since measuring to a larger figure wouldn't settle
-// the matter.
+// the matter. It gets more places if it would otherwise vanish.
 pub fn Precision.rounded_text(self, places: Int) -> Text fails BadPlaces {
   claim succeeds == (0 <= places <= 100)
-  claim if succeeds { is_faithful(figure_in(result), @threshold(), places) }
+  claim if succeeds { are_just_enough(places_in(result), places, @threshold()) }
+  claim if succeeds {
+    is_faithful(figure_in(result), @threshold(), places_in(result))
+  }
 
   // Whoever follows the text meets the exact advice too, and isn't asked for the impossible.
   claim if succeeds {
@@ -36,19 +39,14 @@ pub fn Precision.rounded_text(self, places: Int) -> Text fails BadPlaces {
   claim if succeeds and @admits(whole(0)) { allows(result, whole(0)) }
 
   // It only asks for an exact value if nothing else would do, and it keeps its wording.
-  claim if succeeds { (value_shown(figure_in(result)) == whole(0)) == (@threshold() == whole(0)) }
+  claim if succeeds {
+    (value_shown(figure_in(result)) == whole(0)) == (@threshold() == whole(0))
+  }
+
   claim if succeeds { says_under(result) == (self is :under(_)) }
 
-  rounded = @rounded_down(places)
-  rounded.worded(rounded.figure().rounded_text(places))
-}
-
-fn Precision.rounded_down(self, places: Int) -> Precision fails BadPlaces {
-  figure = @figure().rounded_down(places)
-
-  // Nobody can measure to "under 0.00", but an exact value is under any positive figure.
-  has_vanished = figure.sign() == 0 and @figure().sign() > 0
-  precision(figure, is_included: self is :at_most(_) or has_vanished)
+  shown = @figure().places_to_show_a_digit(places)
+  @worded(@figure().rounded_down(shown).text_to(shown))
 }
 
 fn Precision.figure(self) -> read Number {
@@ -90,6 +88,8 @@ pub spec fn says_under(advice: [u8]) -> Bool { advice.starts_with("under ") }
 pub spec fn figure_in(advice: [u8]) -> [u8] {
   advice.strip_prefix(if says_under(advice) { "under " } else { "at most " }) else []
 }
+
+pub spec fn places_in(advice: [u8]) -> Int { places_shown(figure_in(advice)) }
 
 // Each precision supposes that the readings keep their centers.
 pub data Borderline {

@@ -2,7 +2,7 @@
 
 part figure_lemmas
 
-import ./fraction { Fraction, adding_ratios, comparing_ratios, quotient }
+import ./fraction { Fraction, adding_ratios, comparing_ratios, quotient, whole }
 
 // The figure has these places, and is less than a unit of the last from the exact value. If the
 // value fits in them, it's shown exactly.
@@ -20,6 +20,17 @@ pub spec fn is_close(shown: Fraction, exact: Fraction, scale: Int) -> Bool {
   shown.below(exact.plus(unit))
     and exact.below(shown.plus(unit))
     and if exact.fits(scale) { shown == exact }
+}
+
+// The places are those asked for, or the fewest beyond them at which the value doesn't vanish.
+pub spec fn are_just_enough(places: Int, asked: Int, exact: Fraction) -> Bool {
+  not vanishes(exact, places)
+    and (places == asked or (places > asked and vanishes(exact, places - 1)))
+}
+
+// Whether a value that isn't zero would round down to zero.
+pub spec fn vanishes(exact: Fraction, places: Int) -> Bool {
+  whole(0).below(exact) and exact.below(quotient(1, Int(10).power(places)))
 }
 
 pub spec fn value_shown(figure: [u8]) -> Fraction {

@@ -6,8 +6,9 @@ part number_text, number_rounding
 import big { Integer }
 import decimal
 import ./figure {
-  adding_a_minus, adding_a_point, digits_value, has_minus, is_all_digits, is_close, is_faithful,
-  missing_by_under_a_unit, padding_digits, places_shown, reading_a_decimal, units_shown,
+  adding_a_minus, adding_a_point, are_just_enough, digits_value, has_minus, is_all_digits, is_close,
+  is_faithful, missing_by_under_a_unit, padding_digits, places_shown, reading_a_decimal,
+  units_shown, vanishes,
 }
 import ./fraction {
   Fraction, adding_ratios, canceling, comparing_ratios, multiplying_ratios, quotient, ratio_fits,

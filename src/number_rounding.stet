@@ -32,6 +32,14 @@ pub fn Number.rounded_text(self, places: Int) -> Text fails BadPlaces {
   claim if succeeds { has_minus(result) == @value().below(whole(0)) }
 
   check_places(places)
+  @text_to(places)
+}
+
+// The same, with no limit on the places.
+internal fn Number.text_to(self, places: Size) -> Text {
+  claim is_faithful(result, @value(), places) and @is_nearest(units_shown(result), places)
+  claim has_minus(result) == @value().below(whole(0))
+
   units = @units(places, :half_even)
   proof reading_a_decimal(units.magnitude.value())
   figure = with_point(units.magnitude.decimal(), places)
@@ -40,23 +48,39 @@ pub fn Number.rounded_text(self, places: Int) -> Text fails BadPlaces {
 }
 
 // Returns the largest number that fits in these places and is no more than this one.
-internal fn Number.rounded_down(self, places: Int) -> Number fails BadPlaces {
+internal fn Number.rounded_down(self, places: Size) -> Number {
   spec scale = Int(10).power(places)
-  claim succeeds == (0 <= places <= 100)
-  claim if succeeds {
-    result.value().fits(scale) and result.value().at_most(@value())
-  }
+  claim result.value().fits(scale) and result.value().at_most(@value())
+  claim is_close(result.value(), @value(), scale)
+  claim vanishes(@value(), places) or (result.value() == whole(0)) == (@value() == whole(0))
 
-  claim if succeeds { is_close(result.value(), @value(), scale) }
-  claim if succeeds and whole(0).at_most(@value()) { whole(0).at_most(result.value()) }
-
-  check_places(places)
   units = @units(places, :floor)
   proof comparing_ratios(units.value(), scale, @numerator.value(), @denominator.value())
   proof comparing_ratios(0, 1, @numerator.value(), @denominator.value())
   proof comparing_ratios(0, 1, units.value(), scale)
+  proof comparing_ratios(1, scale, @numerator.value(), @denominator.value())
+  proof adding_ratios(0, 1, 1, scale)
   proof ratio_fits(units.value(), scale)
   reduced(units, power_of_ten(places))
+}
+
+// Returns the places asked for, or more if rounding down to them would make this number vanish.
+internal fn Number.places_to_show_a_digit(self, asked: Int) -> Size fails BadPlaces {
+  claim succeeds == (0 <= asked <= 100)
+  claim if succeeds { are_just_enough(result, asked, @value()) }
+
+  check_places(asked)
+  var places: Size = asked, scaled = @numerator.mul(power_of_ten(asked))
+  while @sign() > 0 and scaled.compare(@denominator) < 0 {
+    invariant scaled.value() == @numerator.value() * Int(10).power(places)
+    invariant places == asked or (places > asked and vanishes(@value(), places - 1))
+
+    proof comparing_ratios(1, Int(10).power(places), @numerator.value(), @denominator.value())
+    (places, scaled) = (places + 1, scaled.mul_int(10))
+  }
+
+  proof comparing_ratios(1, Int(10).power(places), @numerator.value(), @denominator.value())
+  places
 }
 
 fn check_places(places: Int) fails BadPlaces {

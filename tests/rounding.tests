@@ -102,16 +102,16 @@ test "advice that fits is shown exactly" {
 }
 
 test "advice that doesn't fit is rounded down, even if the figure above is nearer" {
-  expect advice(heat(), 2) == "at most 0.01; C at most 0.00, Mn at most 0.00; at most 0.60"
+  expect advice(heat(), 2) == "at most 0.01; C at most 0.003, Mn at most 0.00; at most 0.60"
   expect advice(rod("9.96 10.008"), 2) == "under 0.01; length under 0.01; under 0.66"
   expect advice(rod("9.992 10.04"), 2) == "at most 0.01; length at most 0.01; at most 0.66"
   expect Precision.at_most(Number("7/750")).rounded_text(3) == "at most 0.009"
   expect Precision.at_most(Number("0.9996")).rounded_text(3) == "at most 0.999"
 }
 
-test "advice that rounds down to zero asks for an exact value" {
-  expect advice(rod("9.93 10.03"), 1) == "at most 0.0; length at most 0.0; under 0.4"
-  expect advice(rod("9.93 10.03"), 0) == "at most 0; length at most 0; at most 0"
+test "advice is zero only if nothing but an exact value would do" {
+  expect advice(rod("9.93 10.03"), 1) == "under 0.02; length under 0.02; under 0.4"
+  expect advice(rod("9.93 10.03"), 0) == "under 0.02; length under 0.02; under 0.4"
   expect advice(rod("9.95 10.05"), 2) == "at most 0.00; length at most 0.00; at most 0.00"
 }
 
