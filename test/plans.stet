@@ -1,12 +1,7 @@
 // Makes the plans that are required to take under 10 s each, and prints their times.
-import grading {
-  Assessment, Conclusion, Grade, Interval, Limit, Method, Number, Plan, Readings, Scale, Sum,
-}
+import grading { Assessment, Grade, Interval, Limit, Method, Number, Readings, Scale, Sum }
 import random { Rng }
-import tasks
-
-data WrongAnswer { title: Text }
-data TooSlow { title: Text }
+import ./planning/timing { check, timed }
 
 // Each element's weight in the carbon equivalent, and its reading.
 table Element | weight: Str | center: Str | uncertainty: Str {
@@ -90,33 +85,4 @@ fn evenly_priced(edit rng: Rng, breadth: Size, coarsest: Int) -> List<Method> {
   }
 
   methods
-}
-
-fn check(
-  title: Str,
-  assessment: Assessment,
-  methods: [Method],
-  names: List<Text>,
-  cost: Str,
-  conclusion: Conclusion,
-) {
-  plan = timed(title, assessment, methods)
-  is_right = plan.methods.map(method => method.name) == names
-    and plan.cost == Number(cost)
-    and plan.conclusion == conclusion
-  if not is_right { fail WrongAnswer { title } }
-}
-
-fn timed(title: Str, assessment: Assessment, methods: [Method]) -> Plan {
-  started = Clock.monotonic()
-  answer = tasks.isolated(
-    limits: tasks.Limits { cpu: :total(10s) },
-    () => assessment.plan(methods),
-  ) catch tasks.StopReport(_) {
-    fail TooSlow { title }
-  }
-
-  Console.print("{title}: {(Clock.monotonic() - started).ms()} ms")
-  :plan(plan) = answer else fail WrongAnswer { title }
-  plan
 }
