@@ -4,9 +4,11 @@
 part cheapest_lemmas
 
 import big { Integer }
+import ./estimate { estimate }
 import ./method { are_positions }
-import ./need { Need, Outlook, a_plan_meets_every_need, meets, meets_all, more_methods_never_hurt }
-import ./price { each_pick_is_paid_for, estimate, has_no_negatives, price_of, total_price }
+import ./need { Need, meets, meets_all }
+import ./outlook { Outlook, a_plan_meets_every_need, more_methods_never_hurt }
+import ./price { each_pick_is_paid_for, has_no_negatives, price_of, total_price }
 
 // `best` has the positions of the cheapest methods so far that reach the goal.
 type Progress { needs: List<Need>, best: List<Int>, best_price: Integer }

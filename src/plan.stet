@@ -11,8 +11,8 @@ import ./method {
   BadMethod, Method, are_left, are_left_by, are_positions, check_methods, cost_of, have_no_flaws,
   is_selection, picked,
 }
-import ./need { Outlook }
 import ./number { Number }
+import ./outlook { Outlook }
 import ./price { prices_of }
 import ./readings { Readings, Values }
 import ./settling { shrinking_allows_nothing_new }

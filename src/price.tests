@@ -20,9 +20,3 @@ test "of equally cheap plans, the one with the fewest methods wins" {
 test "of two that still tie, the winner has the earliest method that only one has" {
   expect wins([0, 1, 5], [0, 2, 3], methods_of("a 1; b 1; c 1; d 1; e 1; f 1"))
 }
-
-test "a method that meets several needs is paid for once" {
-  (shared, floor, surcharge) = each((9, 5, 4), (4, 4, 0))
-  found = estimate([[0, 2], [1, 2]], [2, 3, shared].map(price => Integer.from_int(price)))
-  expect found.floor.to_int() == floor and found.surcharges[2].to_int() == surcharge
-}

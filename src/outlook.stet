@@ -1,0 +1,132 @@
+// Finds what a set of methods still lacks. Any values that miss the goal have to be ruled out, so
+// every plan needs one of the methods that would do that.
+import ./goal { Goal }
+import ./method { Method, are_left_by, follow }
+import ./need { Need, meets_all }
+import ./number { Number }
+import ./readings { Readings, Values }
+
+// There's a forecast for each method. `by_cost` has their positions, with the cheapest first.
+pub type Outlook {
+  pub readonly goal: Goal,
+  pub readonly present: Readings,
+  pub readonly forecasts: List<Readings>,
+  by_cost: List<Int>,
+}
+
+// Whether all the values that the methods at these positions would leave meet the goal.
+pub spec fn Outlook.is_reached_by(self, picks: [Int]) -> Bool {
+  opaque
+  every values: Values {
+    if are_left_by(values, picks, @forecasts, @present) { @goal.holds(values) }
+  }
+}
+
+// Whether some values miss the goal, and only these methods would rule them out.
+pub spec fn Outlook.has_need(self, need: [Int]) -> Bool {
+  opaque
+  any miss: Values {
+    @present.allow(miss)
+      and not @goal.holds(miss)
+      and every at, forecast in @forecasts { forecast.allow(miss) or need.has(at) }
+  }
+}
+
+pub spec fn Outlook.is_about(self, goal: Goal, present: Readings, methods: [Method]) -> Bool {
+  identical(@goal, goal)
+    and identical(@present, present)
+    and @forecasts.size == methods.size
+    and every at, method in methods {
+      every values: Values {
+        @forecasts[at].allow(values) == method.allows(values, present)
+      }
+    }
+}
+
+pub fn Outlook.new(take goal: Goal, present: Readings, methods: [Method]) -> Outlook {
+  claim result.is_about(old goal, present, methods)
+
+  var by_cost = List.filled_by(methods.size, at => Int(at))
+  by_cost.sort_with((a, b) => methods[a].cost.compare(methods[b].cost) < 0)
+  Outlook { goal, present, forecasts: methods.map(method => method.forecast(present)), by_cost }
+}
+
+// Returns the position of each method.
+pub fn Outlook.every_method(self) -> List<Int> {
+  claim every at in 0..@forecasts.size { result.has(at) }
+
+  List.filled_by(@forecasts.size, at => Int(at))
+}
+
+// Returns the readings that the methods at these positions would leave.
+pub fn Outlook.after(self, picks: [Int]) -> Readings { follow(picks, @forecasts, @present) }
+
+// Returns a need that has none of these methods, or none if they're enough to reach the goal.
+pub fn Outlook.unmet_need(self, picks: [Int]) -> Need? {
+  claim match result {
+    some(need) => @has_need(need) and not @is_reached_by(picks)
+    none => @is_reached_by(picks)
+  }
+
+  miss = try @goal.find_miss(@after(picks))
+  @ruling_out(@hardened(miss))
+}
+
+// Moves a miss toward the centers while it's still a miss, so that only the dearer methods rule it
+// out. That makes for fewer needs, and shorter ones.
+fn Outlook.hardened(self, take miss: Values) -> Values {
+  proved require not @goal.holds(miss)
+  claim @present.allow(result) and not @goal.holds(result)
+
+  for at in @by_cost {
+    if @forecasts[at].has(miss) { continue }
+    nearer = nearest_within(@forecasts[at], copy miss)
+    if not @goal.is_met(nearer) { miss = nearer }
+  }
+
+  if not @present.has(miss) { panic("moving toward the centers stays within the readings") }
+  miss
+}
+
+fn nearest_within(readings: Readings, take values: Values) -> Values {
+  for quantity, interval in readings.intervals {
+    values[quantity] = values[quantity].max(interval.low).min(interval.high)
+  }
+
+  values
+}
+
+// Returns the methods that would rule out these values, by quantity and with the finest first. The
+// search bans those ahead of the one that it picks, so it never picks twice for one quantity.
+fn Outlook.ruling_out(self, values: Values) -> Need {
+  claim every at, forecast in @forecasts { forecast.allow(values) or result.has(at) }
+
+  var found = List<(Text, Number, Int)>()
+  for at, forecast in @forecasts {
+    invariant every earlier in 0..at {
+      @forecasts[earlier].allow(values) or any each in found { each.2 == earlier }
+    }
+
+    if forecast.has(values) { continue }
+    missed =
+      forecast.intervals.keys().filter(each => not forecast.intervals[each].has(values[each]))
+    quantity = missed.min() else panic("one of the intervals rules the values out")
+    found.push((quantity, forecast.intervals[quantity].high, at))
+  }
+
+  found.sort_with((a, b) => if a.0 == b.0 { a.1.compare(b.1) < 0 } else { a.0 < b.0 })
+  found.map(each => each.2)
+}
+
+pub proof fn more_methods_never_hurt(outlook: Outlook, fewer: [Int], more: [Int]) {
+  spec has_them_all = every at in 0..outlook.forecasts.size {
+    if fewer.has(at) { more.has(at) }
+  }
+
+  claim if has_them_all and outlook.is_reached_by(fewer) { outlook.is_reached_by(more) }
+}
+
+pub proof fn a_plan_meets_every_need(picks: [Int], needs: [Need], outlook: Outlook) {
+  require every need in needs { outlook.has_need(need) }
+  claim if outlook.is_reached_by(picks) { meets_all(picks, needs) }
+}
