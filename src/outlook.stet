@@ -3,7 +3,6 @@
 import ./goal { Goal }
 import ./method { Method, are_left_by, follow }
 import ./need { Need, meets_all }
-import ./number { Number }
 import ./readings { Readings, Values }
 
 // There's a forecast for each method. `by_cost` has their positions, with the cheapest first.
@@ -96,26 +95,11 @@ fn nearest_within(readings: Readings, take values: Values) -> Values {
   values
 }
 
-// Returns the methods that would rule out these values, by quantity and with the finest first. The
-// search bans those ahead of the one that it picks, so it never picks twice for one quantity.
+// Returns the methods that would rule out these values.
 fn Outlook.ruling_out(self, values: Values) -> Need {
   claim every at, forecast in @forecasts { forecast.allow(values) or result.has(at) }
 
-  var found = List<(Text, Number, Int)>()
-  for at, forecast in @forecasts {
-    invariant every earlier in 0..at {
-      @forecasts[earlier].allow(values) or any each in found { each.2 == earlier }
-    }
-
-    if forecast.has(values) { continue }
-    missed =
-      forecast.intervals.keys().filter(each => not forecast.intervals[each].has(values[each]))
-    quantity = missed.min() else panic("one of the intervals rules the values out")
-    found.push((quantity, forecast.intervals[quantity].high, at))
-  }
-
-  found.sort_with((a, b) => if a.0 == b.0 { a.1.compare(b.1) < 0 } else { a.0 < b.0 })
-  found.map(each => each.2)
+  @every_method().filter(at => not @forecasts[at].has(values))
 }
 
 pub proof fn more_methods_never_hurt(outlook: Outlook, fewer: [Int], more: [Int]) {

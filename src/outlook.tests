@@ -5,10 +5,10 @@ fn outlook_of(limits: Str, methods: Str) -> Outlook {
   Outlook(Goal(grades_of([limits]), 0, 0), measured("x -9 9, y -9 9"), methods_of(methods))
 }
 
-test "a need leaves out the methods that are too coarse, and has the finest first" {
+test "a need leaves out the methods that are too coarse" {
   outlook = outlook_of("x <= 2", "coarse 1: x 3; fine 2: x 2; other 1: y 0; finest 3: x 1")
-  expect outlook.unmet_need([]) == [3, 1]
-  expect outlook.unmet_need([0, 2]) == [3, 1]
+  expect outlook.unmet_need([]) == [1, 3]
+  expect outlook.unmet_need([0, 2]) == [1, 3]
   expect outlook.unmet_need([1]) is none
 }
 

@@ -1,0 +1,85 @@
+// Finds the methods with the lowest price that meet some needs, by branch and bound.
+import big { Integer }
+import ./estimate { Estimate, estimate }
+import ./need { Need, count_uses, meets_all, open_needs }
+import ./price { has_no_negatives, price_of, total_price }
+
+// Nothing that meets the needs is cheaper than what was found, or if that's none, than the budget.
+pub spec fn is_cheapest(found: List<Int>?, needs: [Need], prices: [Integer], budget: Int) -> Bool {
+  match found {
+    some(picks) =>
+      price_of(picks, prices) < budget and is_floor(price_of(picks, prices), needs, prices)
+    none => is_floor(budget, needs, prices)
+  }
+}
+
+pub spec fn is_floor(floor: Int, needs: [Need], prices: [Integer]) -> Bool {
+  opaque
+  every plan: [Int] {
+    if meets_all(plan, needs) { floor <= price_of(plan, prices) }
+  }
+}
+
+// Returns the cheapest methods that meet the needs, if their price is under the budget.
+pub fn cheapest_cover(needs: [Need], prices: [Integer], budget: Integer) -> List<Int>? {
+  proved require has_no_negatives(prices)
+  claim is_cheapest(result, needs, prices, budget.value())
+
+  estimated = try estimate(needs, prices)
+  (guess, price) = (copy estimated.guess, total_price(estimated.guess, prices))
+  if price.compare(budget) >= 0 { return undercut(budget, estimated, needs, prices) }
+  undercut(price, estimated, needs, prices) else guess
+}
+
+// The same, once there's an estimate.
+fn undercut(
+  budget: Integer,
+  take estimated: Estimate,
+  needs: [Need],
+  prices: [Integer],
+) -> List<Int>? {
+  proved require has_no_negatives(prices) and estimated.is_true_of(needs, prices)
+  claim is_cheapest(result, needs, prices, budget.value())
+
+  spare = budget.sub(estimated.floor)
+  if spare.sign() <= 0 { return none }
+
+  open = open_needs(needs, [], too_dear(estimated.surcharges, spare))
+  pick = most_shared(open, take estimated.surcharges)
+  with_and_without(pick, open, prices, budget)
+}
+
+fn too_dear(surcharges: [Integer], spare: Integer) -> List<Int> {
+  claim every at in result {
+    0 <= at < surcharges.size and surcharges[at].value() >= spare.value()
+  }
+
+  List.filled_by(surcharges.size, at => Int(at)).filter(at => surcharges[at].compare(spare) >= 0)
+}
+
+// Returns the method that the most needs could use, or the cheapest of several. An estimate is
+// only too low where a method's price is shared, so this is the one to decide on first.
+pub fn most_shared(needs: [Need], prices: [Integer]) -> Int {
+  uses = count_uses(needs, prices.size)
+  var pick = 0
+  for at, count in uses {
+    if count > uses[pick] or (count == uses[pick] and prices[at].compare(prices[pick]) < 0) {
+      pick = at
+    }
+  }
+
+  pick
+}
+
+fn with_and_without(pick: Int, needs: [Need], prices: [Integer], budget: Integer) -> List<Int>? {
+  proved require has_no_negatives(prices)
+  claim is_cheapest(result, needs, prices, budget.value())
+
+  (with_it, without_it) = (open_needs(needs, [pick], []), open_needs(needs, [], [pick]))
+
+  // allow(may-not-terminate): each level has fewer methods.
+  rest = cheapest_cover(with_it, prices, budget.sub(prices[pick]))
+    else return cheapest_cover(without_it, prices, budget)
+  picks = rest + [pick]
+  cheapest_cover(without_it, prices, total_price(picks, prices)) else picks
+}
