@@ -3,6 +3,7 @@ import big { Integer }
 import ./estimate { Estimate, estimate }
 import ./need { Need, count_uses, meets_all, open_needs }
 import ./price { has_no_negatives, price_of, total_price }
+import ./split { Split, split }
 
 // Nothing that meets the needs is cheaper than what was found, or if that's none, than the budget.
 pub spec fn is_cheapest(found: List<Int>?, needs: [Need], prices: [Integer], budget: Int) -> Bool {
@@ -46,6 +47,7 @@ fn undercut(
 
   open = open_needs(needs, [], too_dear(estimated.surcharges, spare))
   pick = most_shared(open, take estimated.surcharges)
+  if split(open, prices.size) is some(sides) { return separately(sides, open, prices, budget) }
   with_and_without(pick, open, prices, budget)
 }
 
@@ -69,6 +71,20 @@ pub fn most_shared(needs: [Need], prices: [Integer]) -> Int {
   }
 
   pick
+}
+
+fn separately(sides: Split, needs: [Need], prices: [Integer], budget: Integer) -> List<Int>? {
+  proved require has_no_negatives(prices) and sides.has_all(prices.size)
+  claim is_cheapest(result, needs, prices, budget.value())
+
+  // Each side has the needs that would be left by all of the other's methods.
+  (few, many) = (open_needs(needs, sides.larger, []), open_needs(needs, sides.smaller, []))
+  reserved = try estimate(many, prices)?.floor
+
+  // allow(may-not-terminate): each side has fewer needs.
+  first = try cheapest_cover(few, prices, budget.sub(reserved))
+  second = try cheapest_cover(many, prices, budget.sub(total_price(first, prices)))
+  first + second
 }
 
 fn with_and_without(pick: Int, needs: [Need], prices: [Integer], budget: Integer) -> List<Int>? {
