@@ -1,8 +1,24 @@
 // Times plans for stacks of parts that have a limit on their total.
 import grading { Limit, Number, Sum }
+import random { Rng }
 import ./planning/job { Job, numbered }
+import ./planning/timing { check }
+
+// A method's place on the list, its cost, and the thousandths that it leaves in the sum's
+// uncertainty.
+type Gauge { place: Int, cost: Int, left: Int }
+
+// A plan's cost, how many methods it has, and their places. So the lower of two wins.
+type Bid = (Int, Int, List<Int>)
 
 fn main() {
+  var rng = random.new(1)
+  for count in [8, 15, 30, 60] {
+    for dearest in [1, 3, 500] {
+      for is_passing in [true, false] { check_drawn(edit rng, count, dearest, is_passing) }
+    }
+  }
+
   check_a_bargain()
   plates(20, "200.6").check_in_several_orders("20 plates", numbered("gauge q", 10), "10")
 
@@ -46,4 +62,62 @@ fn stack(count: Size, bound: Str) -> Job {
 
   job.limits.push(Limit(total, :at_most, Number(bound)))
   job
+}
+
+// Draws the weights and gauges of a sum that has a limit on each side. Its center is either
+// between them or past them both.
+fn check_drawn(edit rng: Rng, count: Size, dearest: Int, is_passing: Bool) {
+  weights = List.filled_by(count, _ => [-2, -1, 1, 1, 3][rng.below(5)])
+  var job = Job {}, sum = Sum(), gauges = List.filled(count, List<Gauge>())
+  for n, weight in weights {
+    job.add_reading("q{n}", "0", "0.05")
+    sum.add("q{n}", Number.from_int(weight))
+  }
+
+  for place in 0..3 * count {
+    (n, cost, given) = (rng.below(count), rng.below(dearest) + 1, rng.below(25))
+    job.add_method("{place}", "{cost}", ["q{n}"], "{given}e-3")
+    gauges[n].push(Gauge { place, cost, left: given * weights[n].abs() })
+  }
+
+  margin = weights.sum(weight => weight.abs() * (28 + rng.below(8)))
+  job.limits = [
+    Limit(sum, if is_passing { :at_most } else { :over }, Number("{margin}e-3")),
+    Limit(
+      sum,
+      if is_passing { :over } else { :at_most },
+      Number("{if is_passing { "-" } else { "" }}{margin + 200}e-3"),
+    ),
+  ]
+
+  (cost, _, places) = lowest_bid(gauges, weights.map(weight => 50 * weight.abs()), margin)
+  title = "{count} drawn parts, with gauges for up to {dearest}"
+  names = places.map(place => "{place}")
+  check(
+    title,
+    job.assess(),
+    job.methods,
+    names,
+    "{cost}",
+    if is_passing { :grade("pass") } else { :no_grade },
+  )
+}
+
+// Fills in a table of the lowest bid that leaves the parts so far within each total uncertainty.
+fn lowest_bid(gauges: [List<Gauge>], unmeasured: [Int], margin: Int) -> Bid {
+  var within: List<Bid?> = List.filled(margin + 1, (0, 0, []))
+  for n, own in gauges {
+    within = List.filled_by(margin + 1, total => {
+      var bids = List<Bid>()
+      if within.get(total - unmeasured[n]) is some(some(bid)) { bids.push(bid) }
+      for gauge in own {
+        some(some((cost, size, places))) = within.get(total - gauge.left) else continue
+        bids.push((cost + gauge.cost, size + 1, (places + [gauge.place]).sorted()))
+      }
+
+      copy bids.min()
+    })
+  }
+
+  within[margin] else panic("the finest gauges would do")
 }
