@@ -1,10 +1,11 @@
 // Finds the set of methods with the lowest price that reaches a goal. Judging a set from its
 // readings is slow, so that's only done for the cheapest set that meets every need found so far.
 import big { Integer }
+import ./choice { meets, rest_of }
 import ./cover { cheapest_cover, most_shared }
 import ./estimate { estimate }
 import ./method { are_positions }
-import ./need { Need, meets, open_needs, rest_of }
+import ./need { Need, open_needs }
 import ./outlook { Outlook, more_methods_never_hurt }
 import ./price { has_no_negatives, price_of, total_price }
 
@@ -93,7 +94,7 @@ fn Progress.try_out(edit self, picks: [Int], outlook: Outlook, prices: [Integer]
 
   var plan = copy picks
   while outlook.unmet_need(plan) is some(need) {
-    plan += estimate(open_needs([need], plan, []), prices)?.guess
+    plan += estimate(open_needs([need], plan, []), prices)?.guess.keys()
       else panic("all of the methods together meet every need")
     @needs.push(need)
   }

@@ -27,7 +27,8 @@ pub fn cheapest_cover(needs: [Need], prices: [Integer], budget: Integer) -> List
   claim is_cheapest(result, needs, prices, budget.value())
 
   estimated = try estimate(needs, prices)
-  (guess, price) = (copy estimated.guess, total_price(estimated.guess, prices))
+  guess = estimated.guess.keys()
+  price = total_price(guess, prices)
   if price.compare(budget) >= 0 { return undercut(budget, estimated, needs, prices) }
   undercut(price, estimated, needs, prices) else guess
 }

@@ -1,10 +1,9 @@
 import random
-
-fn prices_from(costs: [Int]) -> List<Integer> { costs.map(cost => Integer.from_int(cost)) }
+import ./shorthand { integers, needs_of }
 
 test "a cover has to be under the budget" {
-  needs: List<Need> = [[0, 1], [0, 2], [1, 2]]
-  prices = prices_from([3, 4, 5])
+  needs = needs_of([[0, 1], [0, 2], [1, 2]])
+  prices = integers([3, 4, 5])
   expect cheapest_cover(needs, prices, Integer.from_int(8))?.sorted() == [0, 1]
   expect cheapest_cover(needs, prices, Integer.from_int(7)) is none
 }
@@ -19,9 +18,9 @@ test "a cover meets its needs, and costs the least of all sets that do" (seed: u
   )
   covers = sets.filter(set => choices.all(choice => choice.any(at => set.has(at))))
 
-  needs = choices.map(choice => Set.of(choice).keys())
+  needs = needs_of(choices.map(choice => Set.of(choice).keys()))
   found =
-    cheapest_cover(needs, prices_from(costs), Integer.from_int(99)) else panic("all nine would do")
+    cheapest_cover(needs, integers(costs), Integer.from_int(99)) else panic("all nine would do")
   expect covers.has(found.sorted())
   expect covers.all(cover => cover.sum(at => costs[at]) >= found.sum(at => costs[at]))
 }

@@ -1,15 +1,17 @@
 // Finds a price that no set of methods can beat, if it meets some needs.
 
-part estimate_lemmas
+part estimate_stacks, estimate_lemmas
 
 import big { Integer }
+import ./choice { Choice, is_met, meets }
 import ./method { are_positions }
-import ./need { Need, meets, meets_all }
+import ./need { Need, count_uses, meets_all }
 import ./price { has_no_negatives, price_of }
+import ./stack { Stack, Term, methods_for }
 
 // Methods that meet some needs come to at least `floor`, plus the surcharge of each. The guess
 // meets them, and is often the cheapest way to.
-pub data Estimate { floor: Integer, surcharges: List<Integer>, guess: List<Int> = [] }
+pub data Estimate { floor: Integer, surcharges: List<Integer>, guess: Set<Int> = Set() }
 
 pub spec fn Estimate.is_true_of(self, needs: [Need], prices: [Integer]) -> Bool {
   has_no_negatives(@surcharges) and every plan: [Int] {
@@ -30,33 +32,82 @@ pub fn estimate(needs: [Need], prices: [Integer]) -> Estimate? {
   }
 
   var found = Estimate { floor: Integer.from_int(0), surcharges: prices }
-
-  // A short need uses up fewer of the prices, and so leaves more for the others.
-  var shortest_first = List.filled_by(needs.size, at => Int(at))
-  shortest_first.sort_by_int(at => needs[at].size)
-  for at in shortest_first {
+  order = sharing_order(needs, prices)
+  for at in order {
     invariant found.is_true_of(needs, prices)
 
-    if needs[at].is_empty() { return none }
-    share = copy found.surcharges[cheapest_in(needs[at], found.surcharges)]
-    take_share(edit found.surcharges, needs[at], share)
+    share = try found.take_share_for(needs[at])
     found.floor = found.floor.add(share)
   }
 
-  var guess = Set<Int>()
-  for at in shortest_first {
-    if not needs[at].any(each => guess.has(each)) {
-      _ = guess.add(cheapest_in(needs[at], found.surcharges))
+  // This waits for the stacks' methods, which may meet some of the choices too.
+  for at in order {
+    if needs[at] is :one_of(choice) and not is_met(choice, found.guess) {
+      _ = found.guess.add(cheapest_in(choice, found.surcharges))
     }
   }
 
-  found.guess = guess.keys()
   found
 }
 
-fn cheapest_in(need: Need, prices: [Integer]) -> Int {
-  var lowest = need[0]
-  for at in need {
+// The shortest choices go first, since they leave the most for the others. A stack uses up its
+// methods' prices, so the stacks come last, with the dearest first.
+fn sharing_order(needs: [Need], prices: [Integer]) -> List<Int> {
+  proved require has_no_negatives(prices)
+
+  var choices = List<(Int, Int)>(), stacks = List<(Int, Integer)>()
+  has_several = needs.count(need => need is :stack(_)) > 1
+  for at, need in needs {
+    match need {
+      :one_of(choice) => choices.push((at, choice.size))
+      :stack(stack) => stacks.push(
+        (at, if has_several { price_alone(stack, prices) } else { Integer.from_int(0) })
+      )
+    }
+  }
+
+  choices.sort_by_int(each => each.1)
+  stacks.sort_with((a, b) => a.1.compare(b.1) > 0)
+  choices.map(each => each.0) + stacks.map(each => each.0)
+}
+
+// A stack that can't be met ends the estimate wherever it comes, so its price doesn't matter.
+fn price_alone(stack: Stack, take prices: List<Integer>) -> Integer {
+  proved require has_no_negatives(prices)
+
+  cheapest_way(stack, edit prices)?.price else Integer.from_int(0)
+}
+
+// Takes a need's share off the surcharges, and returns it, or none if the need can't be met.
+fn Estimate.take_share_for(edit self, need: Need) -> Integer? {
+  proved require has_no_negatives(@surcharges)
+  claim has_no_negatives(@surcharges)
+  claim every plan: [Int] {
+    if need.is_met_by(plan) {
+      result is some(share)
+        and share.value() + price_of(plan, @surcharges) <= price_of(plan, old @surcharges)
+    }
+  }
+
+  match need {
+    :one_of(choice) => {
+      if choice.is_empty() { return none }
+      share = copy @surcharges[cheapest_in(choice, @surcharges)]
+      take_share(edit @surcharges, choice, share)
+      share
+    }
+    :stack(stack) => {
+      if stack.is_met(@guess) { return Integer.from_int(0) }
+      way = try cheapest_way(stack, edit @surcharges)
+      @guess.extend(way.picks)
+      way.price
+    }
+  }
+}
+
+fn cheapest_in(choice: Choice, prices: [Integer]) -> Int {
+  var lowest = choice[0]
+  for at in choice {
     if prices[at].is_zero() { return at }
     if prices[at].compare(prices[lowest]) < 0 { lowest = at }
   }
@@ -64,20 +115,20 @@ fn cheapest_in(need: Need, prices: [Integer]) -> Int {
   lowest
 }
 
-// Takes a share off the price of each of a need's methods.
-fn take_share(edit prices: List<Integer>, need: Need, share: Integer) {
+// Takes a share off the price of each of a choice's methods.
+fn take_share(edit prices: List<Integer>, choice: Choice, share: Integer) {
   require share.sign() >= 0
   proved require has_no_negatives(prices)
   claim has_no_negatives(prices)
   claim every plan: [Int] {
-    price_of(plan, prices) + (if meets(plan, need) { share.value() } else { 0 })
+    price_of(plan, prices) + (if meets(plan, choice) { share.value() } else { 0 })
       <= price_of(plan, old prices)
   } by {
-    paying_a_share(plan, need, share.value(), old prices, prices)
+    paying_a_share(plan, choice, share.value(), old prices, prices)
   }
 
   if share.is_zero() { return }
-  for at in need {
+  for at in choice {
     prices[at] = prices[at].sub(share)
     if prices[at].negative { panic("a share is at most the least of its prices") }
   }

@@ -1,10 +1,30 @@
+import ./shorthand { integers, needs_of }
+import ./stack { Level }
+
 test "a method that meets several needs is paid for once" {
   (shared, floor, surcharge) = each((9, 5, 4), (4, 4, 0))
-  found = estimate([[0, 2], [1, 2]], [2, 3, shared].map(price => Integer.from_int(price)))
-    else panic("both can be met")
+  found =
+    estimate(needs_of([[0, 2], [1, 2]]), integers([2, 3, shared])) else panic("both can be met")
   expect found.floor.to_int() == floor and found.surcharges[2].to_int() == surcharge
 }
 
-test "there's no estimate if a need has no methods" {
-  expect estimate([[0], []], [Integer.from_int(1)]) is none
+// Each term has one level.
+fn stack_of(terms: [(Int, Choice)], room: Int) -> Need {
+  :stack(Stack {
+    terms: terms.map(((rise, ruled_out_by)) => [
+      Level { rise: Integer.from_int(rise), ruled_out_by },
+    ]),
+    room: Integer.from_int(room),
+  })
+}
+
+test "a stack's estimate is exact if each method measures one term" {
+  found = estimate([stack_of([(6, [0]), (5, [1]), (5, [2])], 6)], integers([5, 4, 4]))
+    else panic("any two would do")
+  expect found.floor.to_int() == 8 and found.guess == Set.of([1, 2])
+}
+
+test "there's no estimate if a need can't be met" {
+  expect estimate(needs_of([[0], []]), integers([1])) is none
+  expect estimate([stack_of([(1, [0]), (2, [])], 1)], integers([1])) is none
 }

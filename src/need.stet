@@ -1,18 +1,19 @@
 // What a plan has to have, in terms of its methods alone.
+import ./choice { Choice, meets, open_choice, rest_of }
+import ./stack { Stack, methods_for }
 
-// The positions of some methods, of which every plan has at least one.
-pub type Need = List<Int>
+pub type Need = one_of(Choice) | stack(Stack)
 
-pub spec fn meets(picks: [Int], need: [Int]) -> Bool {
-  any at in need { picks.has(at) }
+pub spec fn Need.is_met_by(self, plan: [Int]) -> Bool {
+  match self {
+    :one_of(choice) => meets(plan, choice)
+    :stack(stack) => stack.is_met_by(plan)
+  }
 }
 
-pub spec fn meets_all(picks: [Int], needs: [Need]) -> Bool {
-  every need in needs { meets(picks, need) }
+pub spec fn meets_all(plan: [Int], needs: [Need]) -> Bool {
+  every need in needs { need.is_met_by(plan) }
 }
-
-// What a plan has apart from these picks.
-pub spec fn rest_of(plan: [Int], picks: [Int]) -> [Int] { plan.filter(at => not picks.has(at)) }
 
 // Returns what the rest of a plan needs, if it may use the picks, and has no banned method.
 pub fn open_needs(needs: [Need], picks: [Int], banned: [Int]) -> List<Need> {
@@ -23,19 +24,30 @@ pub fn open_needs(needs: [Need], picks: [Int], banned: [Int]) -> List<Need> {
   }
 
   (picked, left_out) = (Set.of(picks), Set.of(banned))
-  needs.filter_map(need => open_need(need, picked, left_out))
+  needs.filter_map(need => need.open(picked, left_out))
 }
 
-fn open_need(need: Need, picked: Set<Int>, banned: Set<Int>) -> Need? {
-  if need.any(at => picked.has(at)) { return none }
-  need.filter(at => not banned.has(at))
+fn Need.open(self, picked: Set<Int>, banned: Set<Int>) -> Need? {
+  match self {
+    :one_of(choice) => :one_of(try open_choice(choice, picked, banned))
+    :stack(stack) => :stack(try stack.open(picked, banned))
+  }
 }
 
-// Returns how many of the needs each method could meet.
+// Visits each method that could help, and in a stack, once for each term that it would lower.
+pub fn Need.for_each_use(self, visit: fn(Int)) {
+  match self {
+    :one_of(choice) => for at in choice { visit(at) }
+    :stack(stack) => for term in stack.terms {
+      for at in methods_for(term) { visit(at) }
+    }
+  }
+}
+
 pub fn count_uses(needs: [Need], methods: Size) -> List<Int> {
   var uses = List.filled(methods, 0)
   for need in needs {
-    for at in need { uses[at] += 1 }
+    need.for_each_use(at => { uses[at] += 1 })
   }
 
   uses

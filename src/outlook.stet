@@ -1,8 +1,9 @@
 // Finds what a set of methods still lacks. Any values that miss the goal have to be ruled out, so
 // every plan needs one of the methods that would do that.
+import ./choice { Choice }
 import ./goal { Goal }
 import ./method { Method, are_left_by, follow }
-import ./need { Need, meets_all }
+import ./need { Need }
 import ./readings { Readings, Values }
 
 // There's a forecast for each method. `by_cost` has their positions, with the cheapest first.
@@ -21,13 +22,10 @@ pub spec fn Outlook.is_reached_by(self, picks: [Int]) -> Bool {
   }
 }
 
-// Whether some values miss the goal, and only these methods would rule them out.
-pub spec fn Outlook.has_need(self, need: [Int]) -> Bool {
+pub spec fn Outlook.has_need(self, need: Need) -> Bool {
   opaque
-  any miss: Values {
-    @present.allow(miss)
-      and not @goal.holds(miss)
-      and every at, forecast in @forecasts { forecast.allow(miss) or need.has(at) }
+  every plan: [Int] {
+    if @is_reached_by(plan) { need.is_met_by(plan) }
   }
 }
 
@@ -68,7 +66,7 @@ pub fn Outlook.unmet_need(self, picks: [Int]) -> Need? {
   }
 
   miss = try @goal.find_miss(@after(picks))
-  @ruling_out(@hardened(miss))
+  :one_of(@ruling_out(@hardened(miss)))
 }
 
 // Moves a miss toward the centers while it's still a miss, so that only the dearer methods rule it
@@ -96,7 +94,7 @@ fn nearest_within(readings: Readings, take values: Values) -> Values {
 }
 
 // Returns the methods that would rule out these values.
-fn Outlook.ruling_out(self, values: Values) -> Need {
+fn Outlook.ruling_out(self, values: Values) -> Choice {
   claim every at, forecast in @forecasts { forecast.allow(values) or result.has(at) }
 
   @every_method().filter(at => not @forecasts[at].has(values))
@@ -108,9 +106,4 @@ pub proof fn more_methods_never_hurt(outlook: Outlook, fewer: [Int], more: [Int]
   }
 
   claim if has_them_all and outlook.is_reached_by(fewer) { outlook.is_reached_by(more) }
-}
-
-pub proof fn a_plan_meets_every_need(picks: [Int], needs: [Need], outlook: Outlook) {
-  require every need in needs { outlook.has_need(need) }
-  claim if outlook.is_reached_by(picks) { meets_all(picks, needs) }
 }

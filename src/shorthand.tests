@@ -1,8 +1,11 @@
 // Short ways for tests to write their inputs.
+import big { Integer }
+import ./choice { Choice }
 import ./grade { Grade }
 import ./interval { Interval }
 import ./limit { Limit, Relation }
 import ./method { Method }
+import ./need { Need }
 import ./number { Number }
 import ./readings { Inconsistent, Readings }
 import ./sum { Sum }
@@ -90,3 +93,7 @@ fn method_of(text: Str) -> Method {
 
   method
 }
+
+pub fn needs_of(choices: [Choice]) -> List<Need> { choices.map(choice => Need.one_of(choice)) }
+
+pub fn integers(numbers: [Int]) -> List<Integer> { numbers.map(each => Integer.from_int(each)) }

@@ -27,9 +27,12 @@ pub fn split(needs: [Need], methods: Size) -> Split? {
 fn smaller_side(needs: [Need], methods: Size) -> List<Bool>? {
   var links = UnionFind(), firsts = List<Int>()
   for need in needs {
-    first = try need.first()
-    for at in need { _ = links.union(first, at) }
-    firsts.push(first)
+    var first: Int? = none
+    need.for_each_use(at => {
+      if first is some(other) { _ = links.union(other, at) } else { first = at }
+    })
+
+    firsts.push(try first)
   }
 
   groups = links.labels(methods)

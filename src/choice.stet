@@ -1,0 +1,19 @@
+// The simplest thing that a plan can need.
+
+// The positions of some methods, of which any one would do.
+pub type Choice = List<Int>
+
+pub spec fn meets(picks: [Int], choice: [Int]) -> Bool {
+  any at in choice { picks.has(at) }
+}
+
+// What a plan has apart from these picks.
+pub spec fn rest_of(plan: [Int], picks: [Int]) -> [Int] { plan.filter(at => not picks.has(at)) }
+
+pub fn is_met(choice: Choice, picked: Set<Int>) -> Bool { choice.any(at => picked.has(at)) }
+
+// Returns the methods that are still to choose from, or none if one has been picked.
+pub fn open_choice(choice: Choice, picked: Set<Int>, banned: Set<Int>) -> Choice? {
+  if is_met(choice, picked) { return none }
+  choice.filter(at => not banned.has(at))
+}

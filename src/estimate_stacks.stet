@@ -1,0 +1,89 @@
+// Finds the lowest price for a stack, a term at a time. Of the ways to measure the terms so far, it
+// keeps only those that no other beats on both rise and price.
+
+part of estimate
+
+type Way { rise: Integer, price: Integer, picks: List<Int> }
+
+fn Way.new() -> Way {
+  Way { rise: Integer.from_int(0), price: Integer.from_int(0), picks: [] }
+}
+
+// Returns a way to meet the stack, with a share of its methods' prices that any way has to pay, and
+// takes that share off them. It's the cheapest way if no method measures several terms.
+fn cheapest_way(stack: Stack, edit prices: List<Integer>) -> Way? {
+  proved require has_no_negatives(prices)
+  claim has_no_negatives(prices)
+  claim every plan: [Int] {
+    if stack.is_met_by(plan) {
+      result is some(way)
+        and way.price.value() + price_of(plan, prices) <= price_of(plan, old prices)
+    }
+  }
+
+  var uses = count_uses([:stack(stack)], prices.size)
+  var ways: List<Way> = [Way()], shares = List.filled(prices.size, Integer.from_int(0))
+  for term in stack.terms {
+    // What's left of a method's price is divided among the terms that it has yet to measure.
+    for at in methods_for(term) {
+      shares[at] =
+        prices[at].div_rounded(Integer.from_int(uses[at]), :floor) else panic("this term is a use")
+      uses[at] -= 1
+    }
+
+    ways = combined(ways, ways_to_measure(term, shares, edit prices), stack.room)
+  }
+
+  if ways.is_empty() { return none }
+  var cheapest = copy ways[0]
+  for way in ways {
+    if way.price.compare(cheapest.price) < 0 { cheapest = way }
+  }
+
+  cheapest
+}
+
+// Returns a way to stop at each level, and takes the term's shares off the prices.
+fn ways_to_measure(term: Term, shares: [Integer], edit prices: List<Integer>) -> List<Way> {
+  proved require has_no_negatives(prices)
+  claim has_no_negatives(prices)
+
+  var ways = List<Way>(), so_far = Way()
+  for level in term {
+    ways.push(Way { ..so_far, rise: level.rise })
+    if level.ruled_out_by.is_empty() { return unbeaten(ways) }
+
+    pick = cheapest_in(level.ruled_out_by, shares)
+    take_share(edit prices, level.ruled_out_by, shares[pick].sub(so_far.price))
+    (so_far.price, so_far.picks) = (shares[pick], [pick])
+  }
+
+  unbeaten(ways + [so_far])
+}
+
+fn combined(earlier: [Way], next: [Way], room: Integer) -> List<Way> {
+  var ways = List<Way>()
+  for one in next {
+    for other in earlier {
+      rise = one.rise.add(other.rise)
+      if rise.compare(room) > 0 { continue }
+      ways.push(Way { rise, price: one.price.add(other.price), picks: one.picks + other.picks })
+    }
+  }
+
+  unbeaten(ways)
+}
+
+fn unbeaten(take ways: List<Way>) -> List<Way> {
+  ways.sort_with((a, b) => (a.price.compare(b.price), a.rise.compare(b.rise)) < (0, 0))
+  var kept = List<Way>()
+  for way in take ways {
+    if not (kept.last() is some(last) and last.is_as_good_as(way)) { kept.push(way) }
+  }
+
+  kept
+}
+
+fn Way.is_as_good_as(self, other: Way) -> Bool {
+  @rise.compare(other.rise) <= 0 and @price.compare(other.price) <= 0
+}

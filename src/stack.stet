@@ -1,0 +1,64 @@
+// What a limit on a long sum needs of a plan. It would take a great many choices to say the same.
+import big { Integer }
+import ./choice { Choice, is_met, meets, open_choice }
+
+// A plan meets a stack if the most that it lets each term rise adds up to no more than the room.
+pub data Stack { terms: List<Term>, room: Integer }
+
+// The highest level is first, and each has only methods that the one before it has.
+pub type Term = List<Level>
+
+// A term could be this far above its center, unless the plan has one of these methods.
+pub data Level { rise: Integer, ruled_out_by: Choice }
+
+pub spec fn Stack.is_met_by(self, plan: [Int]) -> Bool { total_rise(@terms, plan) <= @room.value() }
+
+pub spec fn total_rise(terms: [Term], plan: [Int]) -> Int {
+  terms.sum(term => rise_left(term, plan))
+}
+
+// The highest level that the plan doesn't rule out, or else 0.
+pub spec fn rise_left(term: [Level], plan: [Int]) -> Int {
+  opaque
+
+  claim result >= 0
+  claim every level in term {
+    meets(plan, level.ruled_out_by) or level.rise.value() <= result
+  }
+
+  claim result == 0 or any level in term {
+    not meets(plan, level.ruled_out_by) and level.rise.value() == result
+  }
+
+  last = term.last() else return 0
+  rest = rise_left(term[..term.size - 1], plan)
+  if meets(plan, last.ruled_out_by) { rest } else { max(rest, last.rise.value()) }
+}
+
+pub fn Stack.is_met(self, picked: Set<Int>) -> Bool {
+  var total = Integer.from_int(0)
+  for term in @terms {
+    level = term.first_where(each => not is_met(each.ruled_out_by, picked)) else continue
+    total = total.add(level.rise)
+  }
+
+  total.compare(@room) <= 0
+}
+
+// Returns the levels that are still to rule out, or none if the picked methods are enough.
+pub fn Stack.open(self, picked: Set<Int>, banned: Set<Int>) -> Stack? {
+  if @is_met(picked) { return none }
+  Stack { terms: @terms.map(term => open_levels(term, picked, banned)), room: @room }
+}
+
+fn open_levels(term: Term, picked: Set<Int>, banned: Set<Int>) -> Term {
+  term.filter_map(level => Level {
+    rise: level.rise,
+    ruled_out_by: try open_choice(level.ruled_out_by, picked, banned),
+  })
+}
+
+// Returns the methods that would lower a term at all.
+pub fn methods_for(term: Term) -> [Int] {
+  if term.first() is some(level) { level.ruled_out_by } else { [] }
+}
