@@ -4,13 +4,19 @@ import big { Integer }
 import ./choice { meets, rest_of }
 import ./cover { cheapest_cover, most_shared }
 import ./estimate { estimate }
+import ./limit { Limit }
 import ./method { are_positions }
 import ./need { Need, open_needs }
 import ./outlook { Outlook, more_methods_never_hurt }
 import ./price { has_no_negatives, price_of, total_price }
 
 // `best` has the positions of the cheapest methods so far that reach the goal.
-type Progress { needs: List<Need>, best: List<Int>, best_price: Integer }
+type Progress {
+  needs: List<Need> = [],
+  tried: List<Limit> = [],
+  best: List<Int>,
+  best_price: Integer,
+}
 
 spec fn Progress.is_true_of(self, outlook: Outlook, prices: [Integer]) -> Bool {
   outlook.is_reached_by(@best)
@@ -57,9 +63,9 @@ pub fn find_cheapest(outlook: Outlook, prices: [Integer]) -> List<Int>? {
     more_methods_never_hurt(outlook, other, all)
   }
 
-  if outlook.unmet_need(all) is not none { return none }
+  if outlook.goal.find_miss(outlook.after(all)) is not none { return none }
 
-  var progress = Progress { needs: [], best: all, best_price: total_price(all, prices) }
+  var progress = Progress { best: all, best_price: total_price(all, prices) }
   progress.explore([], [], outlook, prices)
   spec best = progress.best
   picks = progress.best.sorted()
@@ -93,7 +99,7 @@ fn Progress.try_out(edit self, picks: [Int], outlook: Outlook, prices: [Integer]
   claim if result { @best_price.value() <= price_of(picks, prices) }
 
   var plan = copy picks
-  while outlook.unmet_need(plan) is some(need) {
+  while outlook.unmet_need(plan, edit @tried) is some(need) {
     plan += estimate(open_needs([need], plan, []), prices)?.guess.keys()
       else panic("all of the methods together meet every need")
     @needs.push(need)

@@ -1,5 +1,6 @@
 // What a plan has to show of all the values that it leaves.
 import ./grade { Grade, none_holds }
+import ./limit { Limit, all_hold }
 import ./readings { Readings, Values }
 import ./search { all_met, find_example }
 
@@ -50,4 +51,22 @@ pub fn Goal.find_miss(self, readings: Readings) -> Values? {
   }
 
   find_example([], @accepted, readings)
+}
+
+// Whether some values within the readings meet both the goal and these limits.
+pub fn Goal.can_be_met(self, limits: [Limit], readings: Readings) -> Bool {
+  claim result or every values: Values {
+    not (readings.allow(values) and all_hold(limits, values) and @holds(values))
+  }
+
+  @accepted.any(grade => find_example(grade.limits + limits, @better, readings) is not none)
+}
+
+// Returns the limits that a miss may have had to keep, if it was to meet the goal.
+pub fn Goal.limits_broken_by(self, miss: Values) -> List<Limit> {
+  if @better.last_where(grade => all_met(grade.limits, miss)) is some(grade) {
+    return grade.limits.map(limit => limit.negated())
+  }
+
+  @accepted.flat_map(grade => grade.limits.filter(limit => not all_met([limit], miss)))
 }

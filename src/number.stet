@@ -127,6 +127,24 @@ fn reduced(numerator: Integer, denominator: Integer) -> Number {
   Number { numerator: top, denominator: bottom }
 }
 
+pub fn common_denominator(numbers: [Number]) -> Integer {
+  claim result.value() > 0
+
+  var common = Integer.from_int(1)
+  for number in numbers {
+    common = common.mul(reduced(common, number.denominator).denominator)
+  }
+
+  common
+}
+
+// Returns the numerator that this number has over a multiple of its denominator.
+internal fn Number.numerator_over(self, common: Integer) -> Integer {
+  claim result.value() * @denominator.value() == @numerator.value() * common.value()
+
+  exact_quotient(@numerator.mul(common), @denominator)
+}
+
 // Divides a number by one of its factors.
 pub fn exact_quotient(multiple: Integer, factor: Integer) -> Integer {
   claim factor.value() != 0 and result.value() * factor.value() == multiple.value()

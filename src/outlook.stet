@@ -2,9 +2,15 @@
 // every plan needs one of the methods that would do that.
 import ./choice { Choice }
 import ./goal { Goal }
+import ./limit { Limit }
 import ./method { Method, are_left_by, follow }
 import ./need { Need }
 import ./readings { Readings, Values }
+import ./stacking { stack_for }
+
+// A shorter sum takes few choices to describe, and where sums overlap, choices give better
+// estimates.
+const shortest_stack = 5
 
 // There's a forecast for each method. `by_cost` has their positions, with the cheapest first.
 pub type Outlook {
@@ -58,15 +64,24 @@ pub fn Outlook.every_method(self) -> List<Int> {
 // Returns the readings that the methods at these positions would leave.
 pub fn Outlook.after(self, picks: [Int]) -> Readings { follow(picks, @forecasts, @present) }
 
-// Returns a need that has none of these methods, or none if they're enough to reach the goal.
-pub fn Outlook.unmet_need(self, picks: [Int]) -> Need? {
+// Returns a need that these methods don't meet, or none if they're enough to reach the goal.
+// `tried` has the limits that there's no use in trying to make into stacks again.
+pub fn Outlook.unmet_need(self, picks: [Int], edit tried: List<Limit>) -> Need? {
   claim match result {
     some(need) => @has_need(need) and not @is_reached_by(picks)
     none => @is_reached_by(picks)
   }
 
-  miss = try @goal.find_miss(@after(picks))
-  :one_of(@ruling_out(@hardened(miss)))
+  miss = @hardened(try @goal.find_miss(@after(picks)))
+
+  // The last grade that's accepted is usually the widest, so its limits are the ones to keep.
+  for limit in reverse @goal.limits_broken_by(miss) {
+    if limit.sum.weights.size < shortest_stack or tried.has(limit) { continue }
+    tried.push(limit)
+    if stack_for(limit, self) is some(stack) { return :stack(stack) }
+  }
+
+  :one_of(@ruling_out(miss))
 }
 
 // Moves a miss toward the centers while it's still a miss, so that only the dearer methods rule it

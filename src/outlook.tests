@@ -5,20 +5,25 @@ fn outlook_of(limits: Str, methods: Str) -> Outlook {
   Outlook(Goal(grades_of([limits]), 0, 0), measured("x -9 9, y -9 9"), methods_of(methods))
 }
 
+fn Outlook.first_need(self, picks: [Int]) -> Need? {
+  var tried = List<Limit>()
+  @unmet_need(picks, edit tried)
+}
+
 test "a need leaves out the methods that are too coarse" {
   outlook = outlook_of("x <= 2", "coarse 1: x 3; fine 2: x 2; other 1: y 0; finest 3: x 1")
-  expect outlook.unmet_need([]) == :one_of([1, 3])
-  expect outlook.unmet_need([0, 2]) == :one_of([1, 3])
-  expect outlook.unmet_need([1]) is none
+  expect outlook.first_need([]) == :one_of([1, 3])
+  expect outlook.first_need([0, 2]) == :one_of([1, 3])
+  expect outlook.first_need([1]) is none
 }
 
 test "a sum needs a dear method if the cheap ones aren't enough together" {
   outlook = outlook_of("x + y <= 4", "a 1: x 3; b 1: y 3; c 5: x 1")
-  expect outlook.unmet_need([]) == :one_of([2])
-  expect outlook.unmet_need([2]) == :one_of([1])
-  expect outlook.unmet_need([1, 2]) is none
+  expect outlook.first_need([]) == :one_of([2])
+  expect outlook.first_need([2]) == :one_of([1])
+  expect outlook.first_need([1, 2]) is none
 }
 
 test "a need is empty if no method would help" {
-  expect outlook_of("x < 1", "a 1: x 1").unmet_need([]) == :one_of([])
+  expect outlook_of("x < 1", "a 1: x 1").first_need([]) == :one_of([])
 }

@@ -6,7 +6,7 @@ part price_lemmas
 import big { Integer }
 import ./fraction { adding_ratios, canceling, comparing_ratios, quotient, whole }
 import ./method { Method, are_positions, cost_of, is_selection, picked }
-import ./number { Number, exact_quotient }
+import ./number { Number, common_denominator }
 
 pub spec fn price_of(picks: [Int], prices: [Integer]) -> Int {
   picks.sum(at => if prices.get(at) is some(price) { price.value() } else { 0 })
@@ -38,7 +38,7 @@ pub fn prices_of(methods: [Method]) -> List<Integer> {
   claim result.size == methods.size and has_no_negatives(result) and follow_costs(result, methods)
 
   fee = Integer.from_int(2).pow(methods.size)
-  unit = common_denominator(methods)
+  unit = common_denominator(methods.map(method => method.cost))
   step = fee.mul_int(methods.size + 1)
 
   var prices = List<Integer>()
@@ -48,7 +48,7 @@ pub fn prices_of(methods: [Method]) -> List<Integer> {
       is_price_of(price.value(), methods[earlier].cost, unit.value(), step.value(), fee.value())
     }
 
-    units = exact_quotient(method.cost.numerator.mul(unit), method.cost.denominator)
+    units = method.cost.numerator_over(unit)
     proof counting_units(method.cost, unit.value(), units.value())
     discount = fee.shr(at + 1)
     prices.push(units.mul(step).add(fee.sub(discount)))
@@ -56,18 +56,6 @@ pub fn prices_of(methods: [Method]) -> List<Integer> {
 
   proof a_step_outweighs_all_fees(prices, methods, unit.value(), step.value(), fee.value())
   prices
-}
-
-fn common_denominator(methods: [Method]) -> Integer {
-  claim result.value() > 0
-
-  var common = Integer.from_int(1)
-  for method in methods {
-    ratio = Number.from_ratio(common, method.cost.denominator) else panic("a denominator isn't 0")
-    common = common.mul(ratio.denominator)
-  }
-
-  common
 }
 
 pub fn total_price(picks: [Int], prices: [Integer]) -> Integer {

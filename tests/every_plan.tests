@@ -110,3 +110,29 @@ test "plans are the model's for decimals and fractions" (seed: u32) {
   methods = draw_methods(edit rng, costs, readings)
   expect_same_as_model(edit rng, scale, readings, methods)
 }
+
+test "plans are the model's for long sums, which grades may share or mix with tolerances" {
+  var rng = random.new(each(0..150))
+  quantities = ["a", "b", "c", "d", "e"]
+  sums = List.filled_by(
+    2,
+    _ => quantities.map(each => "{[-1, 0, 1, 1, 2][rng.below(5)]} {each}").join(" + "),
+  )
+  limits = List.filled_by(rng.below(3) + 1, _ => {
+    List
+      .filled_by(rng.below(3) + 1, _ => {
+        relation = ["<", "<=", ">=", ">"][rng.below(4)]
+        if rng.below(4) == 0 {
+          return "{quantities[rng.below(5)]} {relation} {rng.below(11) - 5}"
+        }
+
+        "{sums[rng.below(2)]} {relation} {[-1, 1][rng.below(2)] * (rng.below(16) + 10)}"
+      })
+      .join(",")
+  })
+
+  readings = measured("a -6 6, b -6 6, c -6 6, d -6 6, e -5 7")
+  costs = List.filled_by(7, _ => Number.from_int(rng.below(4)))
+  methods = draw_methods(edit rng, costs, readings)
+  expect_same_as_model(edit rng, Scale(grades_of(limits.map(each => each[..]))), readings, methods)
+}
