@@ -3,7 +3,6 @@
 import big { Integer }
 import ./choice { meets, rest_of }
 import ./cover { cheapest_cover, most_shared }
-import ./estimate { estimate }
 import ./limit { Limit }
 import ./method { are_positions }
 import ./need { Need, open_needs }
@@ -100,12 +99,23 @@ fn Progress.try_out(edit self, picks: [Int], outlook: Outlook, prices: [Integer]
 
   var plan = copy picks
   while outlook.unmet_need(plan, edit @tried) is some(need) {
-    plan += estimate(open_needs([need], plan, []), prices)?.guess.keys()
-      else panic("all of the methods together meet every need")
+    plan = topped_up(plan, need, prices)
     @needs.push(need)
   }
 
   price = total_price(plan, prices)
   if price.compare(@best_price) < 0 { (@best, @best_price) = (plan, price) }
   plan == picks
+}
+
+// Adds a need's methods to the picks, with the cheapest first, until they meet it.
+fn topped_up(picks: [Int], need: Need, prices: [Integer]) -> List<Int> {
+  var useful = List<Int>(), picked = Set.of(picks)
+  need.for_each_use(at => useful.push(at))
+  useful.sort_with((a, b) => prices[a].compare(prices[b]) < 0)
+  for at in useful {
+    if picked.add(at) and need.is_met(picked) { return picked.keys() }
+  }
+
+  panic("all of the methods together meet every need")
 }

@@ -26,7 +26,7 @@ pub fn cheapest_cover(needs: [Need], prices: [Integer], budget: Integer) -> List
   proved require has_no_negatives(prices)
   claim is_cheapest(result, needs, prices, budget.value())
 
-  estimated = try estimate(needs, prices)
+  estimated = try estimate(needs, prices, budget)
   guess = estimated.guess.keys()
   price = total_price(guess, prices)
   if price.compare(budget) >= 0 { return undercut(budget, estimated, needs, prices) }
@@ -40,7 +40,7 @@ fn undercut(
   needs: [Need],
   prices: [Integer],
 ) -> List<Int>? {
-  proved require has_no_negatives(prices) and estimated.is_true_of(needs, prices)
+  proved require has_no_negatives(prices) and estimated.is_true_of(needs, prices, budget.value())
   claim is_cheapest(result, needs, prices, budget.value())
 
   spare = budget.sub(estimated.floor)
@@ -80,7 +80,7 @@ fn separately(sides: Split, needs: [Need], prices: [Integer], budget: Integer) -
 
   // Each side has the needs that would be left by all of the other's methods.
   (few, many) = (open_needs(needs, sides.larger, []), open_needs(needs, sides.smaller, []))
-  reserved = try estimate(many, prices)?.floor
+  reserved = try estimate(many, prices, budget)?.floor
 
   // allow(may-not-terminate): each side has fewer needs.
   first = try cheapest_cover(few, prices, budget.sub(reserved))

@@ -7,15 +7,15 @@ import ./choice { Choice, is_met, meets }
 import ./method { are_positions }
 import ./need { Need, count_uses, meets_all }
 import ./price { has_no_negatives, price_of }
-import ./stack { Stack, Term, methods_for }
+import ./stack { Stack, Term, highest_rise, highest_total, methods_for }
 
 // Methods that meet some needs come to at least `floor`, plus the surcharge of each. The guess
 // meets them, and is often the cheapest way to.
 pub data Estimate { floor: Integer, surcharges: List<Integer>, guess: Set<Int> = Set() }
 
-pub spec fn Estimate.is_true_of(self, needs: [Need], prices: [Integer]) -> Bool {
+pub spec fn Estimate.is_true_of(self, needs: [Need], prices: [Integer], budget: Int) -> Bool {
   has_no_negatives(@surcharges) and every plan: [Int] {
-    if meets_all(plan, needs) {
+    if meets_all(plan, needs) and price_of(plan, prices) < budget {
       @floor.value() + price_of(plan, @surcharges) <= price_of(plan, prices)
     }
   }
@@ -23,21 +23,25 @@ pub spec fn Estimate.is_true_of(self, needs: [Need], prices: [Integer]) -> Bool 
 
 // Each need takes the same amount off the prices of all its methods, and a plan has to pay that at
 // least once. So a method that meets many needs is shared among them, and isn't counted for each.
-// Returns none if a need can't be met.
-pub fn estimate(needs: [Need], prices: [Integer]) -> Estimate? {
+// Returns none if it finds that the needs can't be met for less than the budget.
+pub fn estimate(needs: [Need], prices: [Integer], budget: Integer) -> Estimate? {
   proved require has_no_negatives(prices)
   claim match result {
-    some(found) => found.is_true_of(needs, prices)
-    none => every plan: [Int] { not meets_all(plan, needs) }
+    some(found) => found.is_true_of(needs, prices, budget.value())
+    none => every plan: [Int] {
+      not meets_all(plan, needs) or budget.value() <= price_of(plan, prices)
+    }
   }
 
   var found = Estimate { floor: Integer.from_int(0), surcharges: prices }
-  order = sharing_order(needs, prices)
+  order = sharing_order(needs, prices, budget)
   for at in order {
-    invariant found.is_true_of(needs, prices)
+    invariant found.is_true_of(needs, prices, budget.value())
 
-    share = try found.take_share_for(needs[at])
+    share = try found.take_share_for(needs[at], budget)
+    if share.is_zero() { continue }
     found.floor = found.floor.add(share)
+    if found.floor.compare(budget) >= 0 { return none }
   }
 
   // This waits for the stacks' methods, which may meet some of the choices too.
@@ -52,7 +56,7 @@ pub fn estimate(needs: [Need], prices: [Integer]) -> Estimate? {
 
 // The shortest choices go first, since they leave the most for the others. A stack uses up its
 // methods' prices, so the stacks come last, with the dearest first.
-fn sharing_order(needs: [Need], prices: [Integer]) -> List<Int> {
+fn sharing_order(needs: [Need], prices: [Integer], budget: Integer) -> List<Int> {
   proved require has_no_negatives(prices)
 
   var choices = List<(Int, Int)>(), stacks = List<(Int, Integer)>()
@@ -61,7 +65,7 @@ fn sharing_order(needs: [Need], prices: [Integer]) -> List<Int> {
     match need {
       :one_of(choice) => choices.push((at, choice.size))
       :stack(stack) => stacks.push(
-        (at, if has_several { price_alone(stack, prices) } else { Integer.from_int(0) })
+        (at, if has_several { price_alone(stack, prices, budget) } else { Integer.from_int(0) })
       )
     }
   }
@@ -71,19 +75,18 @@ fn sharing_order(needs: [Need], prices: [Integer]) -> List<Int> {
   choices.map(each => each.0) + stacks.map(each => each.0)
 }
 
-// A stack that can't be met ends the estimate wherever it comes, so its price doesn't matter.
-fn price_alone(stack: Stack, take prices: List<Integer>) -> Integer {
+fn price_alone(stack: Stack, take prices: List<Integer>, budget: Integer) -> Integer {
   proved require has_no_negatives(prices)
 
-  cheapest_way(stack, edit prices)?.price else Integer.from_int(0)
+  cheapest_way(stack, edit prices, budget)?.price else budget
 }
 
 // Takes a need's share off the surcharges, and returns it, or none if the need can't be met.
-fn Estimate.take_share_for(edit self, need: Need) -> Integer? {
+fn Estimate.take_share_for(edit self, need: Need, budget: Integer) -> Integer? {
   proved require has_no_negatives(@surcharges)
   claim has_no_negatives(@surcharges)
   claim every plan: [Int] {
-    if need.is_met_by(plan) {
+    if need.is_met_by(plan) and @floor.value() + price_of(plan, old @surcharges) < budget.value() {
       result is some(share)
         and share.value() + price_of(plan, @surcharges) <= price_of(plan, old @surcharges)
     }
@@ -98,7 +101,7 @@ fn Estimate.take_share_for(edit self, need: Need) -> Integer? {
     }
     :stack(stack) => {
       if stack.is_met(@guess) { return Integer.from_int(0) }
-      way = try cheapest_way(stack, edit @surcharges)
+      way = try cheapest_way(stack, edit @surcharges, budget.sub(@floor))
       @guess.extend(way.picks)
       way.price
     }

@@ -10,12 +10,13 @@ fn Way.new() -> Way {
 }
 
 // Returns a way to meet the stack, with a share of its methods' prices that any way has to pay, and
-// takes that share off them. It's the cheapest way if no method measures several terms.
-fn cheapest_way(stack: Stack, edit prices: List<Integer>) -> Way? {
+// takes that share off them. It's the cheapest way if no method measures several terms. It's
+// none if no way is under the budget.
+fn cheapest_way(stack: Stack, edit prices: List<Integer>, budget: Integer) -> Way? {
   proved require has_no_negatives(prices)
   claim has_no_negatives(prices)
   claim every plan: [Int] {
-    if stack.is_met_by(plan) {
+    if stack.is_met_by(plan) and price_of(plan, old prices) < budget.value() {
       result is some(way)
         and way.price.value() + price_of(plan, prices) <= price_of(plan, old prices)
     }
@@ -23,6 +24,9 @@ fn cheapest_way(stack: Stack, edit prices: List<Integer>) -> Way? {
 
   var uses = count_uses([:stack(stack)], prices.size)
   var ways: List<Way> = [Way()], shares = List.filled(prices.size, Integer.from_int(0))
+
+  // The terms so far can rise this much even if the rest go unmeasured, so less is no better.
+  var enough = stack.room.sub(highest_total(stack.terms))
   for term in stack.terms {
     // What's left of a method's price is divided among the terms that it has yet to measure.
     for at in methods_for(term) {
@@ -31,7 +35,8 @@ fn cheapest_way(stack: Stack, edit prices: List<Integer>) -> Way? {
       uses[at] -= 1
     }
 
-    ways = combined(ways, ways_to_measure(term, shares, edit prices), stack.room)
+    enough = enough.add(highest_rise(term))
+    ways = combined(ways, ways_to_measure(term, shares, edit prices), enough, stack.room, budget)
   }
 
   if ways.is_empty() { return none }
@@ -61,13 +66,23 @@ fn ways_to_measure(term: Term, shares: [Integer], edit prices: List<Integer>) ->
   unbeaten(ways + [so_far])
 }
 
-fn combined(earlier: [Way], next: [Way], room: Integer) -> List<Way> {
+fn combined(
+  earlier: [Way],
+  next: [Way],
+  enough: Integer,
+  room: Integer,
+  budget: Integer,
+) -> List<Way> {
   var ways = List<Way>()
   for one in next {
     for other in earlier {
-      rise = one.rise.add(other.rise)
-      if rise.compare(room) > 0 { continue }
-      ways.push(Way { rise, price: one.price.add(other.price), picks: one.picks + other.picks })
+      (rise, price) = (one.rise.add(other.rise), one.price.add(other.price))
+      if rise.compare(room) > 0 or price.compare(budget) >= 0 { continue }
+      ways.push(Way {
+        rise: if rise.compare(enough) < 0 { enough } else { rise },
+        price,
+        picks: one.picks + other.picks,
+      })
     }
   }
 

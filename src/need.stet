@@ -1,5 +1,5 @@
 // What a plan has to have, in terms of its methods alone.
-import ./choice { Choice, meets, open_choice, rest_of }
+import ./choice { Choice, is_met, meets, open_choice, rest_of }
 import ./stack { Stack, methods_for }
 
 pub type Need = one_of(Choice) | stack(Stack)
@@ -13,6 +13,13 @@ pub spec fn Need.is_met_by(self, plan: [Int]) -> Bool {
 
 pub spec fn meets_all(plan: [Int], needs: [Need]) -> Bool {
   every need in needs { need.is_met_by(plan) }
+}
+
+pub fn Need.is_met(self, picked: Set<Int>) -> Bool {
+  match self {
+    :one_of(choice) => is_met(choice, picked)
+    :stack(stack) => stack.is_met(picked)
+  }
 }
 
 // Returns what the rest of a plan needs, if it may use the picks, and has no banned method.

@@ -35,6 +35,21 @@ pub spec fn rise_left(term: [Level], plan: [Int]) -> Int {
   if meets(plan, last.ruled_out_by) { rest } else { max(rest, last.rise.value()) }
 }
 
+pub fn highest_total(terms: [Term]) -> Integer {
+  var total = Integer.from_int(0)
+  for term in terms { total = total.add(highest_rise(term)) }
+  total
+}
+
+pub fn highest_rise(term: Term) -> Integer {
+  var highest = Integer.from_int(0)
+  for level in term {
+    if level.rise.compare(highest) > 0 { highest = level.rise }
+  }
+
+  highest
+}
+
 pub fn Stack.is_met(self, picked: Set<Int>) -> Bool {
   var total = Integer.from_int(0)
   for term in @terms {

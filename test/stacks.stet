@@ -20,6 +20,7 @@ fn main() {
   }
 
   check_a_bargain()
+  check_few_methods_needed()
   plates(20, "200.6").check_in_several_orders("20 plates", numbered("gauge q", 10), "10")
 
   var parts = stack(10, "100.25")
@@ -42,6 +43,21 @@ fn check_a_bargain() {
   }
 
   job.check_in_several_orders("80 plates whose gauges differ", ["machine"], "1.5")
+}
+
+// Each gauge costs just what it gains, and no two sets of them gain the same, so that no set beats
+// another. It would take far too long to compare them all.
+fn check_few_methods_needed() {
+  var job = stack(40, "401.95")
+  for n in 0..40 {
+    gain = Number("0.03").add(Number("{Int(1) << n}e-14"))
+    job.add_method("gauge q{n}", "{gain}", ["q{n}"], "{Number("0.05").sub(gain)}")
+  }
+
+  job.check_in_several_orders("two gauges of 40", numbered("gauge q", 2), "0.06000000000003")
+  job.limits[0].bound = Number("401.4")
+  job.add_method("machine", "0.1", numbered("q", 40), "0.03")
+  job.check_in_several_orders("a coarse machine and 40 gauges", ["machine"], "0.1")
 }
 
 fn plates(count: Size, bound: Str) -> Job {
