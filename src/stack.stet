@@ -77,3 +77,32 @@ fn open_levels(term: Term, picked: Set<Int>, banned: Set<Int>) -> Term {
 pub fn methods_for(term: Term) -> [Int] {
   if term.first() is some(level) { level.ruled_out_by } else { [] }
 }
+
+// Adds together the terms that have the same methods at each level, so that a machine's price isn't
+// shared among terms that it can only measure together.
+pub fn merged(terms: [Term]) -> List<Term> {
+  claim every plan: [Int] { total_rise(result, plan) <= total_rise(terms, plan) }
+
+  var distinct = List<Term>()
+  for term in terms {
+    match distinct.find_where(other => are_alike(other, term)) {
+      some(at) => distinct[at] = added(distinct[at], term)
+      none => distinct.push(term)
+    }
+  }
+
+  distinct
+}
+
+fn are_alike(one: Term, other: Term) -> Bool {
+  if one.size != other.size { return false }
+  for at, level in one {
+    if level.ruled_out_by != other[at].ruled_out_by { return false }
+  }
+
+  true
+}
+
+fn added(one: Term, other: Term) -> Term {
+  List.filled_by(one.size, at => Level { ..one[at], rise: one[at].rise.add(other[at].rise) })
+}

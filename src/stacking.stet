@@ -12,7 +12,7 @@ import ./number { Number, common_denominator }
 import ./outlook { Outlook }
 import ./readings { Readings }
 import ./search { all_met }
-import ./stack { Level, Stack, Term }
+import ./stack { Level, Stack, Term, merged }
 import ./sum { Sum }
 
 // A level, before its rise is made a whole number.
@@ -37,7 +37,7 @@ pub fn stack_for(given: Limit, outlook: Outlook) -> Stack? {
   margin = limit.margin(limit.sum.evaluate(centers) catch _ { panic("each quantity has a center") })
   unit = common_denominator(rises + [margin])
   Stack {
-    terms: steps.map(term => levels_from(term, unit)),
+    terms: merged(steps.map(term => levels_from(term, unit))),
     room: margin.numerator_over(unit).sub_int(if limit.relation.is_strict { 1 } else { 0 }),
   }
 }

@@ -20,6 +20,7 @@ fn main() {
   }
 
   check_a_bargain()
+  check_blocks()
   check_few_methods_needed()
   plates(20, "200.6").check_in_several_orders("20 plates", numbered("gauge q", 10), "10")
 
@@ -43,6 +44,15 @@ fn check_a_bargain() {
   }
 
   job.check_in_several_orders("80 plates whose gauges differ", ["machine"], "1.5")
+}
+
+fn check_blocks() {
+  var job = stack(200, "2006.1")
+  for n in 0..40 {
+    job.add_method("machine {n}", "1", numbered("q", 200)[5 * n..5 * n + 5], "0.01")
+  }
+
+  job.check_in_several_orders("40 blocks of five plates", numbered("machine ", 20), "20")
 }
 
 // Each gauge costs just what it gains, and no two sets of them gain the same, so that no set beats
