@@ -73,15 +73,19 @@ pub fn Outlook.unmet_need(self, picks: [Int], edit tried: List<Limit>) -> Need? 
   }
 
   miss = @hardened(try @goal.find_miss(@after(picks)))
+  choice = @ruling_out(miss)
 
   // The last grade that's accepted is usually the widest, so its limits are the ones to keep.
   for limit in reverse @goal.limits_broken_by(miss) {
     if limit.sum.weights.size < shortest_stack or tried.has(limit) { continue }
     tried.push(limit)
-    if stack_for(limit, self) is some(stack) { return :stack(stack) }
+    stack = stack_for(limit, self) else continue
+
+    // If any one method would do, the choice says it all.
+    if not choice.all(at => stack.is_met(Set.of([at]))) { return :stack(stack) }
   }
 
-  :one_of(@ruling_out(miss))
+  :one_of(choice)
 }
 
 // Moves a miss toward the centers while it's still a miss, so that only the dearer methods rule it

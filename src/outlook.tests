@@ -27,3 +27,11 @@ test "a sum needs a dear method if the cheap ones aren't enough together" {
 test "a need is empty if no method would help" {
   expect outlook_of("x < 1", "a 1: x 1").first_need([]) == :one_of([])
 }
+
+test "a long sum is a stack, unless any one of some methods would settle it" {
+  (bound, is_stack) = each((4, false), (3, true))
+  goal = Goal(grades_of(["v + w + x + y + z <= {bound}"]), 0, 0)
+  readings = measured("v -1 1, w -1 1, x -1 1, y -1 1, z -1 1")
+  outlook = Outlook(goal, readings, methods_of("a 1: x 0; b 1: y 0; c 1: z 0"))
+  expect (outlook.first_need([]) is some(:stack(_))) == is_stack
+}
