@@ -54,16 +54,17 @@ pub fn estimate(needs: [Need], prices: [Integer], budget: Integer) -> Estimate? 
   found
 }
 
-// The shortest choices go first, since they leave the most for the others. A stack uses up its
-// methods' prices, so the stacks come last, with the dearest first.
+// The choices whose methods have the fewest uses go first, since they leave the most for the
+// others. A stack uses up its methods' prices, so the stacks come last, with the dearest first.
 fn sharing_order(needs: [Need], prices: [Integer], budget: Integer) -> List<Int> {
   proved require has_no_negatives(prices)
 
   var choices = List<(Int, Int)>(), stacks = List<(Int, Integer)>()
+  uses = count_uses(needs, prices.size)
   has_several = needs.count(need => need is :stack(_)) > 1
   for at, need in needs {
     match need {
-      :one_of(choice) => choices.push((at, choice.size))
+      :one_of(choice) => choices.push((at, choice.sum(each => uses[each])))
       :stack(stack) => stacks.push(
         (at, if has_several { price_alone(stack, prices, budget) } else { Integer.from_int(0) })
       )
