@@ -3,6 +3,7 @@ import ./grade { Grade, none_holds }
 import ./limit { Limit, all_hold }
 import ./readings { Readings, Values }
 import ./search { all_met, find_example }
+import ./sum { Sum }
 
 // Values meet a goal if they meet one of the accepted grades, and none of the better ones.
 pub type Goal { better: List<Grade>, accepted: List<Grade> }
@@ -69,4 +70,17 @@ pub fn Goal.limits_broken_by(self, miss: Values) -> List<Limit> {
   }
 
   @accepted.flat_map(grade => grade.limits.filter(limit => not all_met([limit], miss)))
+}
+
+// Whether a limit is on another sum of several quantities, which has one of this sum's.
+pub fn Goal.has_sum_overlapping(self, sum: Sum) -> Bool {
+  @better.any(grade => overlaps(grade, sum)) or @accepted.any(grade => overlaps(grade, sum))
+}
+
+fn overlaps(grade: Grade, sum: Sum) -> Bool {
+  grade.limits.any(limit => {
+    limit.sum.weights.size > 1
+      and limit.sum != sum
+      and sum.weights.any((quantity, _) => limit.sum.weights.has(quantity))
+  })
 }

@@ -8,10 +8,6 @@ import ./need { Need }
 import ./readings { Readings, Values }
 import ./stacking { stack_for }
 
-// A shorter sum takes few choices to describe, and where sums overlap, choices give better
-// estimates.
-const shortest_stack = 5
-
 // There's a forecast for each method. `by_cost` has their positions, with the cheapest first.
 pub type Outlook {
   pub readonly goal: Goal,
@@ -77,8 +73,11 @@ pub fn Outlook.unmet_need(self, picks: [Int], edit tried: List<Limit>) -> Need? 
 
   // The last grade that's accepted is usually the widest, so its limits are the ones to keep.
   for limit in reverse @goal.limits_broken_by(miss) {
-    if limit.sum.weights.size < shortest_stack or tried.has(limit) { continue }
+    if limit.sum.weights.size <= 2 or tried.has(limit) { continue }
     tried.push(limit)
+
+    // A short sum takes few choices to describe, and where sums overlap, those estimate better.
+    if limit.sum.weights.size <= 4 and @goal.has_sum_overlapping(limit.sum) { continue }
     stack = stack_for(limit, self) else continue
 
     // If any one method would do, the choice says it all.
