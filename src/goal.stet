@@ -63,12 +63,15 @@ pub fn Goal.can_be_met(self, limits: [Limit], readings: Readings) -> Bool {
   @accepted.any(grade => find_example(grade.limits + limits, @better, readings) is not none)
 }
 
+// Returns the limits of a better grade that these values meet, if there is one.
+pub fn Goal.better_limits_met(self, values: Values) -> [Limit]? {
+  grade = try @better.last_where(each => all_met(each.limits, values))
+  grade.limits
+}
+
 // Returns the limits that a miss may have had to keep, if it was to meet the goal.
 pub fn Goal.limits_broken_by(self, miss: Values) -> List<Limit> {
-  if @better.last_where(grade => all_met(grade.limits, miss)) is some(grade) {
-    return grade.limits.map(limit => limit.negated())
-  }
-
+  if @better_limits_met(miss) is some(limits) { return limits.map(limit => limit.negated()) }
   @accepted.flat_map(grade => grade.limits.filter(limit => not all_met([limit], miss)))
 }
 

@@ -78,7 +78,7 @@ pub fn Outlook.unmet_need(self, picks: [Int], edit tried: List<Limit>) -> Need? 
 
     // A short sum takes few choices to describe, and where sums overlap, those estimate better.
     if limit.sum.weights.size <= 4 and @goal.has_sum_overlapping(limit.sum) { continue }
-    stack = stack_for(limit, self) else continue
+    stack = stack_for(limit, @goal.better_limits_met(miss) else [], self) else continue
 
     // If any one method would do, the choice says it all.
     if not choice.all(at => stack.is_met(Set.of([at]))) { return :stack(stack) }

@@ -15,11 +15,14 @@ import ./search { all_met }
 import ./stack { Level, Stack, Term, merged }
 import ./sum { Sum }
 
+const hair = Number("1e-9")
+
 // A level, before its rise is made a whole number.
 type Step { rise: Number, ruled_out_by: Choice }
 
-// Returns none if a plan might reach the goal without making this limit certain.
-pub fn stack_for(given: Limit, outlook: Outlook) -> Stack? {
+// Returns none if a plan might reach the goal without making this limit certain. To rule out a
+// grade, it only has to be certain within that grade's tolerances, so pass its limits as `within`.
+pub fn stack_for(given: Limit, within: [Limit], outlook: Outlook) -> Stack? {
   claim if result is some(stack) { outlook.has_need(:stack(stack)) }
 
   // This is the same limit, written as an upper one.
@@ -27,7 +30,7 @@ pub fn stack_for(given: Limit, outlook: Outlook) -> Stack? {
   centers = outlook.present.centers()
   if not all_met([limit], centers) { return none }
 
-  slope = rising_from_centers(limit.sum, outlook.present)
+  slope = rising_from_centers(limit.sum, within, outlook.present)
   steps =
     limit.sum.weights.entry_list().map(term => steps_for(term.key, term.value, slope, outlook))
   rises = steps.flat_map(term => term.map(step => step.rise))
@@ -43,11 +46,16 @@ pub fn stack_for(given: Limit, outlook: Outlook) -> Stack? {
 }
 
 // Returns the part of each reading that's between its center and the end that raises the sum.
-fn rising_from_centers(sum: Sum, present: Readings) -> Readings {
+fn rising_from_centers(sum: Sum, within: [Limit], present: Readings) -> Readings {
   var slope = Readings()
   for quantity, interval in present.intervals {
     center = interval.center()
-    end = raising_end(interval, sum.weights.get(quantity) else Number.from_int(0))
+    var end = copy center
+    if sum.weights.get(quantity) is some(weight) and weight.sign() != 0 {
+      end = raising_end(interval, weight)
+      for limit in within { end = held_within(limit, quantity, center, end) }
+    }
+
     slope.add(quantity, Interval(center.min(end), center.max(end))) catch _ {
       panic("each quantity gets one interval, whose ends are in order")
     }
@@ -56,12 +64,20 @@ fn rising_from_centers(sum: Sum, present: Readings) -> Readings {
   slope
 }
 
+// Moves an end back, if this is a limit on its quantity alone that it breaks and the center meets.
+fn held_within(limit: Limit, quantity: Str, center: Number, take end: Number) -> Number {
+  weight = limit.sum.weights.get(quantity) else return end
+  is_crossed = limit.accepts(weight.mul(center)) and not limit.accepts(weight.mul(end))
+  if limit.sum.weights.size > 1 or not is_crossed { return end }
+
+  bound = limit.bound.div(weight) else panic("a limit that's crossed has a weight")
+
+  // Stopping short only makes the stack ask a little less, and choices make up for that.
+  if limit.relation.is_strict { bound.add(center.sub(bound).mul(hair)) } else { bound }
+}
+
 fn raising_end(interval: Interval, weight: Number) -> Number {
-  match weight.sign() {
-    0 => interval.center()
-    1 => interval.high
-    else => interval.low
-  }
+  if weight.sign() > 0 { interval.high } else { interval.low }
 }
 
 // Returns a step for the quantity as it is, and for each finer uncertainty that a method gives it.

@@ -21,6 +21,7 @@ fn main() {
 
   check_a_bargain()
   check_blocks()
+  check_a_thin_stack()
   check_few_methods_needed()
   plates(20, "200.6").check_in_several_orders("20 plates", numbered("gauge q", 10), "10")
 
@@ -53,6 +54,24 @@ fn check_blocks() {
   }
 
   job.check_in_several_orders("40 blocks of five plates", numbered("machine ", 20), "20")
+}
+
+// It can't reach its total, once ten plates are measured and the rest are within their tolerances.
+fn check_a_thin_stack() {
+  var job = plates(40, "401.3")
+  job.limits[0].relation = :at_least
+  for quantity in numbered("q", 40) {
+    job.limits.push(Limit(Sum.of(quantity), :under, Number("10.04")))
+  }
+
+  check(
+    "40 plates with tolerances",
+    job.assess(),
+    job.methods,
+    numbered("gauge q", 10),
+    "10",
+    :no_grade,
+  )
 }
 
 // Each gauge costs just what it gains, and no two sets of them gain the same, so that no set beats

@@ -64,15 +64,19 @@ pub fn Job.check_cost(self, title: Str, cost: Str) {
 }
 
 // In another order, another plan may win the tie, but it has the same cost.
-pub fn Job.check_in_several_orders(take self, title: Str, names: List<Text>, cost: Str) {
+pub fn Job.check_in_several_orders(self, title: Str, names: List<Text>, cost: Str) {
   @check(title, names, cost)
-  @limits.reverse()
-  @methods.reverse()
-  @check_cost("{title}, reversed", cost)
+  var reordered = Job {
+    readings: @readings,
+    limits: @limits.reversed(),
+    methods: @methods.reversed(),
+  }
+
+  reordered.check_cost("{title}, reversed", cost)
 
   var rng = random.new(1)
   for _ in 0..3 {
-    @shuffle(edit rng)
-    @check_cost("{title}, shuffled", cost)
+    reordered.shuffle(edit rng)
+    reordered.check_cost("{title}, shuffled", cost)
   }
 }
