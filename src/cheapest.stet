@@ -113,9 +113,11 @@ fn topped_up(picks: [Int], need: Need, prices: [Integer]) -> List<Int> {
   var useful = List<Int>(), picked = Set.of(picks)
   need.for_each_use(at => useful.push(at))
   useful.sort_with((a, b) => prices[a].compare(prices[b]) < 0)
+  useful.dedup()
   for at in useful {
-    if picked.add(at) and need.is_met(picked) { return picked.keys() }
+    if need.is_met(picked) { break }
+    _ = picked.add(at)
   }
 
-  panic("all of the methods together meet every need")
+  picked.keys()
 }

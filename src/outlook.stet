@@ -60,8 +60,8 @@ pub fn Outlook.every_method(self) -> List<Int> {
 // Returns the readings that the methods at these positions would leave.
 pub fn Outlook.after(self, picks: [Int]) -> Readings { follow(picks, @forecasts, @present) }
 
-// Returns a need that these methods don't meet, or none if they're enough to reach the goal.
-// `tried` has the limits that there's no use in trying to make into stacks again.
+// Returns a need for values that these methods leave and that miss the goal, or none if there are
+// no such values. `tried` has the limits that have had their chance to become stacks.
 pub fn Outlook.unmet_need(self, picks: [Int], edit tried: List<Limit>) -> Need? {
   claim match result {
     some(need) => @has_need(need) and not @is_reached_by(picks)

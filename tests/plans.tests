@@ -135,3 +135,12 @@ test "a negative uncertainty is refused, even if its quantity is named again" {
     flaw: :negative_uncertainty("x"),
   }
 }
+
+test "a grade that a stack only just reaches, within strict tolerances, isn't ruled out" {
+  limits = "x + y + z >= 5.999999999999, x < 2, y < 2, z < 2"
+  thin = assessed([("pass", limits)], "x -4 4, y -4 4, z -4 4")
+  expect planned(thin, "a 2: x 1; b 1: y 1") == "[b] for 1: gets no grade"
+
+  thinner = assessed([("pass", limits.replace("5.9", "3.9"))], "x -4 4, y -4 4, z -4 4")
+  expect planned(thinner, "a 1: x 1; b 1: y 1; c 1: z 1") == "[a, b, c] for 3: gets no grade"
+}
