@@ -1,13 +1,13 @@
 // Finds the set of methods with the lowest price that reaches a goal. Judging a set from its
 // readings is slow, so that's only done for the cheapest set that meets every need found so far.
 import big { Integer }
-import ./choice { meets, rest_of }
+import ./choice { meets, nothing_picked, rest_of }
 import ./cover { cheapest_cover, most_shared }
 import ./limit { Limit }
 import ./method { are_positions }
-import ./need { Need, open_needs }
+import ./need { Need, meets_all, open_needs }
 import ./outlook { Outlook, more_methods_never_hurt }
-import ./price { has_no_negatives, price_of, total_price }
+import ./price { has_no_negatives, picking_one_more, price_of, total_price }
 
 // `best` has the positions of the cheapest methods so far that reach the goal.
 type Progress {
@@ -66,6 +66,7 @@ pub fn find_cheapest(outlook: Outlook, prices: [Integer]) -> List<Int>? {
 
   var progress = Progress { best: all, best_price: total_price(all, prices) }
   progress.explore([], [], outlook, prices)
+  prove every plan: [Int] { identical(rest_of(plan, []), plan) } by { nothing_picked(plan) }
   spec best = progress.best
   picks = progress.best.sorted()
   proof more_methods_never_hurt(outlook, best, picks)
@@ -78,6 +79,10 @@ fn Progress.explore(edit self, picks: [Int], banned: [Int], outlook: Outlook, pr
   claim @is_true_of(outlook, prices) and @best_price.value() <= (old @best_price).value()
   claim is_unbeaten(@best_price, picks, banned, outlook, prices)
 
+  prove every plan: [Int] {
+    if outlook.is_reached_by(plan) { meets_all(plan, @needs) }
+  }
+
   budget = @best_price.sub(total_price(picks, prices))
   rest = cheapest_cover(open_needs(@needs, picks, banned), prices, budget) else return
   if @try_out(picks + rest, outlook, prices) { return }
@@ -87,7 +92,32 @@ fn Progress.explore(edit self, picks: [Int], banned: [Int], outlook: Outlook, pr
 
   // allow(may-not-terminate): each level picks or bans one more of the methods.
   @explore(picks + [pick], banned, outlook, prices)
+  spec with_it = @best_price
   @explore(picks, banned + [pick], outlook, prices)
+  proof a_plan_has_it_or_not(with_it, @best_price, picks, banned, pick, outlook, prices)
+}
+
+proof fn a_plan_has_it_or_not(
+  with_it: Integer,
+  price: Integer,
+  picks: [Int],
+  banned: [Int],
+  pick: Int,
+  outlook: Outlook,
+  prices: [Integer],
+) {
+  require has_no_negatives(prices) and price.value() <= with_it.value()
+  require is_unbeaten(with_it, picks + [pick], banned, outlook, prices)
+  require is_unbeaten(price, picks, banned + [pick], outlook, prices)
+  claim is_unbeaten(price, picks, banned, outlook, prices)
+
+  prove every plan: [Int] {
+    if outlook.is_reached_by(plan) and not meets(rest_of(plan, picks), banned) {
+      price.value() <= price_of(picks, prices) + price_of(rest_of(plan, picks), prices)
+    }
+  } by {
+    picking_one_more(plan, picks, pick, prices)
+  }
 }
 
 // Returns whether the picks reach the goal. If they don't, it adds methods until they do, and keeps

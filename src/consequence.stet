@@ -9,6 +9,7 @@ import ./sum { Sum }
 // Returns the sum of each limit times its multiplier, leaving out those that aren't positive.
 pub fn consequence_of(limits: [Limit], multipliers: [Number]) -> Limit {
   require multipliers.size == limits.size
+  claim result.relation.is_upper
   claim every values: Values {
     if all_hold(limits, values) { result.holds(values) }
   }

@@ -1,8 +1,15 @@
 // Finds the methods with the lowest price that meet some needs, by branch and bound.
+
+part cover_lemmas
+
 import big { Integer }
+import ./choice { nothing_picked, rest_of }
 import ./estimate { Estimate, estimate }
-import ./need { Need, count_uses, meets_all, open_needs }
-import ./price { has_no_negatives, price_of, total_price }
+import ./need { Need, are_left_of, count_uses, meets_all, open_needs }
+import ./price {
+  each_pick_is_paid_for, has_no_negatives, no_method_is_paid_for_twice, picking_one_more, price_of,
+  total_price,
+}
 import ./split { Split, split }
 
 // Nothing that meets the needs is cheaper than what was found, or if that's none, than the budget.
@@ -44,9 +51,12 @@ fn undercut(
   claim is_cheapest(result, needs, prices, budget.value())
 
   spare = budget.sub(estimated.floor)
+  proof an_estimate_is_a_floor(estimated, needs, prices, budget.value())
   if spare.sign() <= 0 { return none }
 
-  open = open_needs(needs, [], too_dear(estimated.surcharges, spare))
+  banned = too_dear(estimated.surcharges, spare)
+  open = open_needs(needs, [], banned)
+  proof banning_the_dearest(open, banned, estimated, needs, prices, budget.value())
   pick = most_shared(open, take estimated.surcharges)
   if split(open, prices.size) is some(sides) { return separately(sides, open, prices, budget) }
   with_and_without(pick, open, prices, budget)
@@ -80,7 +90,8 @@ fn separately(sides: Split, needs: [Need], prices: [Integer], budget: Integer) -
 
   // Each side has the needs that would be left by all of the other's methods.
   (few, many) = (open_needs(needs, sides.larger, []), open_needs(needs, sides.smaller, []))
-  reserved = try estimate(many, prices, budget)?.floor
+  proof a_plan_pays_for_both_sides(sides, few, many, needs, prices)
+  reserved = try floor_of(many, prices, budget)
 
   // allow(may-not-terminate): each side has fewer needs.
   first = try cheapest_cover(few, prices, budget.sub(reserved))
@@ -88,11 +99,21 @@ fn separately(sides: Split, needs: [Need], prices: [Integer], budget: Integer) -
   first + second
 }
 
+fn floor_of(needs: [Need], prices: [Integer], budget: Integer) -> Integer? {
+  proved require has_no_negatives(prices)
+  claim is_floor(min((result else budget).value(), budget.value()), needs, prices)
+
+  estimated = try estimate(needs, prices, budget)
+  proof an_estimate_is_a_floor(estimated, needs, prices, budget.value())
+  estimated.floor
+}
+
 fn with_and_without(pick: Int, needs: [Need], prices: [Integer], budget: Integer) -> List<Int>? {
   proved require has_no_negatives(prices)
   claim is_cheapest(result, needs, prices, budget.value())
 
   (with_it, without_it) = (open_needs(needs, [pick], []), open_needs(needs, [], [pick]))
+  proof a_plan_has_it_or_not(pick, with_it, without_it, needs, prices)
 
   // allow(may-not-terminate): each level has fewer methods.
   rest = cheapest_cover(with_it, prices, budget.sub(prices[pick]))

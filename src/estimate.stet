@@ -6,8 +6,11 @@ import big { Integer }
 import ./choice { Choice, is_met, meets }
 import ./method { are_positions }
 import ./need { Need, count_uses, meets_all }
-import ./price { has_no_negatives, price_of }
-import ./stack { Stack, Term, highest_rise, highest_total, methods_for }
+import ./price { each_pick_is_paid_for, has_no_negatives, price_of }
+import ./stack {
+  Stack, Term, highest_rise, highest_total, methods_for, rise_left, taking_the_next_term,
+  total_rise,
+}
 
 // Methods that meet some needs come to at least `floor`, plus the surcharge of each. The guess
 // meets them, and is often the cheapest way to.
@@ -85,7 +88,7 @@ fn price_alone(stack: Stack, take prices: List<Integer>, budget: Integer) -> Int
 // Takes a need's share off the surcharges, and returns it, or none if the need can't be met.
 fn Estimate.take_share_for(edit self, need: Need, budget: Integer) -> Integer? {
   proved require has_no_negatives(@surcharges)
-  claim has_no_negatives(@surcharges)
+  claim has_no_negatives(@surcharges) and @floor == old @floor
   claim every plan: [Int] {
     if need.is_met_by(plan) and @floor.value() + price_of(plan, old @surcharges) < budget.value() {
       result is some(share)
@@ -132,7 +135,13 @@ fn take_share(edit prices: List<Integer>, choice: Choice, share: Integer) {
   }
 
   if share.is_zero() { return }
-  for at in choice {
+  for done, at in choice {
+    invariant every each, price in old prices {
+      0
+        <= prices[each].value()
+        <= price.value() - if choice[..done].has(each) { share.value() } else { 0 }
+    }
+
     prices[at] = prices[at].sub(share)
     if prices[at].negative { panic("a share is at most the least of its prices") }
   }

@@ -10,9 +10,9 @@ proof fn paying_a_share(
   after: [Integer],
 ) {
   require share >= 0 and after.size == before.size
-  require are_positions(choice, before.size)
+  require share == 0 or are_positions(choice, before.size)
   require every at, price in before {
-    after[at].value() == price.value() - if choice.has(at) { share } else { 0 }
+    after[at].value() <= price.value() - if choice.has(at) { share } else { 0 }
   }
 
   claim price_of(picks, after) + (if meets(picks, choice) { share } else { 0 })
@@ -21,4 +21,37 @@ proof fn paying_a_share(
   if picks.size > 0 {
     paying_a_share(picks[..picks.size - 1], choice, share, before, after)
   }
+}
+
+// One of the ways leaves room for the plan's other terms, at no more than the plan has paid.
+spec fn keep_up_with(ways: [Way], plan: [Int], stack: Stack, done: Int, paid: Int) -> Bool {
+  0 <= done <= stack.terms.size
+    and offer(ways, stack.room.value() - total_rise(stack.terms[done..], plan), paid)
+}
+
+proof fn keeping_up(
+  ways: [Way],
+  earlier: [Way],
+  next: [Way],
+  plan: [Int],
+  stack: Stack,
+  done: Int,
+  paid: Int,
+  extra: Int,
+  budget: Int,
+) {
+  require 0 <= done < stack.terms.size and paid + extra < budget
+  require are_combined(
+    ways,
+    earlier,
+    next,
+    stack.room.value() - total_rise(stack.terms[done + 1..], []),
+    stack.room.value(),
+    budget,
+  )
+  require keep_up_with(earlier, plan, stack, done, paid)
+    and offer(next, rise_left(stack.terms[done], plan), extra)
+  claim keep_up_with(ways, plan, stack, done + 1, paid + extra)
+
+  taking_the_next_term(stack.terms, done, plan)
 }

@@ -9,6 +9,11 @@ fn Way.new() -> Way {
   Way { rise: Integer.from_int(0), price: Integer.from_int(0), picks: [] }
 }
 
+// Whether one of the ways has at most this rise, for at most this price.
+spec fn offer(ways: [Way], rise: Int, price: Int) -> Bool {
+  any way in ways { way.rise.value() <= rise and way.price.value() <= price }
+}
+
 // Returns a way to meet the stack, with a share of its methods' prices that any way has to pay, and
 // takes that share off them. It's the cheapest way if no method measures several terms. It's
 // none if no way is under the budget.
@@ -27,20 +32,65 @@ fn cheapest_way(stack: Stack, edit prices: List<Integer>, budget: Integer) -> Wa
 
   // The terms so far can rise this much even if the rest go unmeasured, so less is no better.
   var enough = stack.room.sub(highest_total(stack.terms))
-  for term in stack.terms {
-    // What's left of a method's price is divided among the terms that it has yet to measure.
-    for at in methods_for(term) {
-      shares[at] =
-        prices[at].div_rounded(Integer.from_int(uses[at]), :floor) else panic("this term is a use")
-      uses[at] -= 1
+  for done, term in stack.terms {
+    invariant has_no_negatives(prices)
+    invariant enough.value() == stack.room.value() - total_rise(stack.terms[done..], [])
+    invariant every plan: [Int] {
+      if stack.is_met_by(plan) and price_of(plan, old prices) < budget.value() {
+        keep_up_with(ways, plan, stack, done, price_of(plan, old prices) - price_of(plan, prices))
+      }
     }
 
+    spec (earlier, before) = (ways, prices)
+    share_out(methods_for(term), prices, edit uses, edit shares)
+    next = ways_to_measure(term, shares, edit prices)
     enough = enough.add(highest_rise(term))
-    ways = combined(ways, ways_to_measure(term, shares, edit prices), enough, stack.room, budget)
+    proof taking_the_next_term(stack.terms, done, [])
+    ways = combined(ways, next, enough, stack.room, budget)
+    prove every plan: [Int] {
+      if stack.is_met_by(plan) and price_of(plan, old prices) < budget.value() {
+        keep_up_with(
+          ways,
+          plan,
+          stack,
+          done + 1,
+          price_of(plan, old prices) - price_of(plan, prices),
+        )
+      }
+    } by {
+      each_pick_is_paid_for(plan, prices)
+      keeping_up(
+        ways,
+        earlier,
+        next,
+        plan,
+        stack,
+        done,
+        price_of(plan, old prices) - price_of(plan, before),
+        price_of(plan, before) - price_of(plan, prices),
+        budget.value(),
+      )
+    }
   }
 
-  if ways.is_empty() { return none }
-  var cheapest = copy ways[0]
+  cheapest_of(ways)
+}
+
+// Divides what's left of each method's price among the terms that it has yet to measure.
+fn share_out(methods: [Int], prices: [Integer], edit uses: List<Int>, edit shares: List<Integer>) {
+  for at in methods {
+    shares[at] =
+      prices[at].div_rounded(Integer.from_int(uses[at]), :floor) else panic("this term is a use")
+    uses[at] -= 1
+  }
+}
+
+fn cheapest_of(ways: [Way]) -> Way? {
+  claim every way in ways {
+    result is some(cheapest) and cheapest.price.value() <= way.price.value()
+  }
+
+  var cheapest = copy try ways.first()
   for way in ways {
     if way.price.compare(cheapest.price) < 0 { cheapest = way }
   }
@@ -52,9 +102,20 @@ fn cheapest_way(stack: Stack, edit prices: List<Integer>, budget: Integer) -> Wa
 fn ways_to_measure(term: Term, shares: [Integer], edit prices: List<Integer>) -> List<Way> {
   proved require has_no_negatives(prices)
   claim has_no_negatives(prices)
+  claim every plan: [Int] {
+    offer(result, rise_left(term, plan), price_of(plan, old prices) - price_of(plan, prices))
+  }
 
   var ways = List<Way>(), so_far = Way()
   for level in term {
+    invariant has_no_negatives(prices) and so_far.rise.value() == 0
+
+    // A plan has either stopped at a level, or paid for ruling out each one so far.
+    invariant every plan: [Int] {
+      offer(ways, rise_left(term, plan), price_of(plan, old prices) - price_of(plan, prices))
+        or so_far.price.value() <= price_of(plan, old prices) - price_of(plan, prices)
+    }
+
     ways.push(Way { ..so_far, rise: level.rise })
     if level.ruled_out_by.is_empty() { return unbeaten(ways) }
 
@@ -66,6 +127,23 @@ fn ways_to_measure(term: Term, shares: [Integer], edit prices: List<Integer>) ->
   unbeaten(ways + [so_far])
 }
 
+spec fn are_combined(
+  ways: [Way],
+  earlier: [Way],
+  next: [Way],
+  enough: Int,
+  room: Int,
+  budget: Int,
+) -> Bool {
+  every one in next {
+    every other in earlier {
+      (rise, price) =
+        (one.rise.value() + other.rise.value(), one.price.value() + other.price.value())
+      rise > room or price >= budget or offer(ways, max(rise, enough), price)
+    }
+  }
+}
+
 fn combined(
   earlier: [Way],
   next: [Way],
@@ -73,6 +151,8 @@ fn combined(
   room: Integer,
   budget: Integer,
 ) -> List<Way> {
+  claim are_combined(result, earlier, next, enough.value(), room.value(), budget.value())
+
   var ways = List<Way>()
   for one in next {
     for other in earlier {
@@ -90,6 +170,8 @@ fn combined(
 }
 
 fn unbeaten(take ways: List<Way>) -> List<Way> {
+  claim every way in old ways { offer(result, way.rise.value(), way.price.value()) }
+
   ways.sort_with((a, b) => (a.price.compare(b.price), a.rise.compare(b.rise)) < (0, 0))
   var kept = List<Way>()
   for way in take ways {

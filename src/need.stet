@@ -1,5 +1,5 @@
 // What a plan has to have, in terms of its methods alone.
-import ./choice { Choice, is_met, meets, open_choice, rest_of }
+import ./choice { Choice, is_choice_left, is_met, is_rest, meets, open_choice, rest_of }
 import ./stack { Stack, methods_for }
 
 pub type Need = one_of(Choice) | stack(Stack)
@@ -22,19 +22,39 @@ pub fn Need.is_met(self, picked: Set<Int>) -> Bool {
   }
 }
 
-// Returns what the rest of a plan needs, if it may use the picks, and has no banned method.
-pub fn open_needs(needs: [Need], picks: [Int], banned: [Int]) -> List<Need> {
-  claim every plan: [Int] {
+pub spec fn are_left_of(open: [Need], needs: [Need], picks: [Int], banned: [Int]) -> Bool {
+  opaque
+  every plan: [Int] {
     if meets_all(plan, needs) and not meets(rest_of(plan, picks), banned) {
-      meets_all(rest_of(plan, picks), result)
+      meets_all(rest_of(plan, picks), open)
     }
   }
+}
+
+// Returns what the rest of a plan needs, if it may use the picks, and has no banned method.
+pub fn open_needs(needs: [Need], picks: [Int], banned: [Int]) -> List<Need> {
+  claim are_left_of(result, needs, picks, banned)
 
   (picked, left_out) = (Set.of(picks), Set.of(banned))
+  prove every plan: [Int] {
+    meets(rest_of(plan, picks), banned) or is_rest(rest_of(plan, picks), plan, picked, left_out)
+  }
+
   needs.filter_map(need => need.open(picked, left_out))
 }
 
+spec fn Need.is_left_of(self, need: Need, picked: Set<Int>, banned: Set<Int>) -> Bool {
+  opaque
+  every plan: [Int] {
+    every rest: [Int] {
+      if need.is_met_by(plan) and is_rest(rest, plan, picked, banned) { @is_met_by(rest) }
+    }
+  }
+}
+
 fn Need.open(self, picked: Set<Int>, banned: Set<Int>) -> Need? {
+  claim if result is some(open) { open.is_left_of(self, picked, banned) }
+
   match self {
     :one_of(choice) => :one_of(try open_choice(choice, picked, banned))
     :stack(stack) => :stack(try stack.open(picked, banned))

@@ -141,6 +141,9 @@ pub fn common_denominator(numbers: [Number]) -> Integer {
 // Returns the numerator that this number has over a multiple of its denominator.
 internal fn Number.numerator_over(self, common: Integer) -> Integer {
   claim result.value() * @denominator.value() == @numerator.value() * common.value()
+  claim if common.value() > 0 { quotient(result.value(), common.value()) == @value() } by {
+    comparing_ratios(result.value(), common.value(), @numerator.value(), @denominator.value())
+  }
 
   exact_quotient(@numerator.mul(common), @denominator)
 }

@@ -4,6 +4,7 @@
 part price_lemmas
 
 import big { Integer }
+import ./choice { rest_of }
 import ./fraction { adding_ratios, canceling, comparing_ratios, quotient, whole }
 import ./method { Method, are_positions, cost_of, is_selection, picked }
 import ./number { Number, common_denominator }

@@ -1,6 +1,9 @@
 // What a limit on a long sum needs of a plan. It would take a great many choices to say the same.
+
+part stack_lemmas
+
 import big { Integer }
-import ./choice { Choice, is_met, meets, open_choice }
+import ./choice { Choice, is_choice_left, is_met, is_rest, meets, open_choice }
 
 // A plan meets a stack if the most that it lets each term rise adds up to no more than the room.
 pub data Stack { terms: List<Term>, room: Integer }
@@ -36,12 +39,16 @@ pub spec fn rise_left(term: [Level], plan: [Int]) -> Int {
 }
 
 pub fn highest_total(terms: [Term]) -> Integer {
+  claim result.value() == total_rise(terms, [])
+
   var total = Integer.from_int(0)
   for term in terms { total = total.add(highest_rise(term)) }
   total
 }
 
 pub fn highest_rise(term: Term) -> Integer {
+  claim result.value() == rise_left(term, [])
+
   var highest = Integer.from_int(0)
   for level in term {
     if level.rise.compare(highest) > 0 { highest = level.rise }
@@ -60,13 +67,35 @@ pub fn Stack.is_met(self, picked: Set<Int>) -> Bool {
   total.compare(@room) <= 0
 }
 
+spec fn are_levels_left(open: [Level], term: [Level], picked: Set<Int>, banned: Set<Int>) -> Bool {
+  opaque
+  every left in open {
+    any level in term {
+      left.rise == level.rise
+        and is_choice_left(left.ruled_out_by, level.ruled_out_by, picked, banned)
+    }
+  }
+}
+
 // Returns the levels that are still to rule out, or none if the picked methods are enough.
 pub fn Stack.open(self, picked: Set<Int>, banned: Set<Int>) -> Stack? {
+  claim if result is some(open) {
+    every plan: [Int] {
+      every rest: [Int] {
+        if @is_met_by(plan) and is_rest(rest, plan, picked, banned) { open.is_met_by(rest) }
+      }
+    }
+  }
+
   if @is_met(picked) { return none }
-  Stack { terms: @terms.map(term => open_levels(term, picked, banned)), room: @room }
+  terms = @terms.map(term => open_levels(term, picked, banned))
+  proof open_terms_rise_no_more(terms, @terms, picked, banned)
+  Stack { terms, room: @room }
 }
 
 fn open_levels(term: Term, picked: Set<Int>, banned: Set<Int>) -> Term {
+  claim are_levels_left(result, term, picked, banned)
+
   term.filter_map(level => Level {
     rise: level.rise,
     ruled_out_by: try open_choice(level.ruled_out_by, picked, banned),
@@ -84,7 +113,11 @@ pub fn merged(terms: [Term]) -> List<Term> {
   claim every plan: [Int] { total_rise(result, plan) <= total_rise(terms, plan) }
 
   var distinct = List<Term>()
-  for term in terms {
+  for done, term in terms {
+    invariant every plan: [Int] {
+      total_rise(distinct, plan) <= total_rise(terms[..done], plan)
+    }
+
     match distinct.find_where(other => are_alike(other, term)) {
       some(at) => distinct[at] = added(distinct[at], term)
       none => distinct.push(term)
@@ -104,5 +137,10 @@ fn are_alike(one: Term, other: Term) -> Bool {
 }
 
 fn added(one: Term, other: Term) -> Term {
+  proved require are_alike(one, other)
+  claim every plan: [Int] {
+    rise_left(result, plan) <= rise_left(one, plan) + rise_left(other, plan)
+  }
+
   List.filled_by(one.size, at => Level { ..one[at], rise: one[at].rise.add(other[at].rise) })
 }

@@ -1,0 +1,52 @@
+// Why a plan that meets a stack still does once it's been narrowed or merged.
+
+part of stack
+
+proof fn open_terms_rise_no_more(open: [Term], terms: [Term], picked: Set<Int>, banned: Set<Int>) {
+  require open.size == terms.size
+  require every at, term in terms { are_levels_left(open[at], term, picked, banned) }
+  claim every plan: [Int] {
+    every rest: [Int] {
+      if is_rest(rest, plan, picked, banned) { total_rise(open, rest) <= total_rise(terms, plan) }
+    }
+  } by {
+    prove every at, term in terms { rise_left(open[at], rest) <= rise_left(term, plan) } by {
+      an_open_term_rises_no_more(open[at], term, plan, rest, picked, banned)
+    }
+
+    comparing_totals(open, rest, terms, plan)
+  }
+}
+
+proof fn an_open_term_rises_no_more(
+  open: [Level],
+  term: [Level],
+  plan: [Int],
+  rest: [Int],
+  picked: Set<Int>,
+  banned: Set<Int>,
+) {
+  require are_levels_left(open, term, picked, banned) and is_rest(rest, plan, picked, banned)
+  claim rise_left(open, rest) <= rise_left(term, plan)
+}
+
+proof fn comparing_totals(lower: [Term], rest: [Int], higher: [Term], plan: [Int]) {
+  require lower.size == higher.size
+  require every at, term in higher { rise_left(lower[at], rest) <= rise_left(term, plan) }
+  claim total_rise(lower, rest) <= total_rise(higher, plan)
+
+  if lower.size > 0 {
+    comparing_totals(lower[..lower.size - 1], rest, higher[..lower.size - 1], plan)
+  }
+}
+
+pub proof fn taking_the_next_term(terms: [Term], done: Int, plan: [Int]) {
+  require 0 <= done < terms.size
+  claim total_rise(terms[done..], plan)
+    == rise_left(terms[done], plan) + total_rise(terms[done + 1..], plan)
+  claim 0 <= total_rise(terms[done + 1..], plan) <= total_rise(terms[done + 1..], [])
+
+  prove identical(terms[done..], [terms[done]] + terms[done + 1..])
+
+  comparing_totals(terms[done + 1..], plan, terms[done + 1..], [])
+}
