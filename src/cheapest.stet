@@ -58,15 +58,12 @@ pub fn find_cheapest(outlook: Outlook, prices: [Integer]) -> List<Int>? {
   // If any set of the methods would do, then so would all of them.
   prove every other: [Int] {
     if outlook.is_reached_by(other) { outlook.is_reached_by(all) }
-  } by {
-    more_methods_never_hurt(outlook, other, all)
   }
 
   if outlook.goal.find_miss(outlook.after(all)) is not none { return none }
 
   var progress = Progress { best: all, best_price: total_price(all, prices) }
   progress.explore([], [], outlook, prices)
-  prove every plan: [Int] { identical(rest_of(plan, []), plan) } by { nothing_picked(plan) }
   spec best = progress.best
   picks = progress.best.sorted()
   proof more_methods_never_hurt(outlook, best, picks)

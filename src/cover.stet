@@ -104,7 +104,6 @@ fn floor_of(needs: [Need], prices: [Integer], budget: Integer) -> Integer? {
   claim is_floor(min((result else budget).value(), budget.value()), needs, prices)
 
   estimated = try estimate(needs, prices, budget)
-  proof an_estimate_is_a_floor(estimated, needs, prices, budget.value())
   estimated.floor
 }
 

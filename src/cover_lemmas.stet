@@ -10,10 +10,6 @@ proof fn an_estimate_is_a_floor(
 ) {
   require estimated.is_true_of(needs, prices, budget)
   claim is_floor(min(estimated.floor.value(), budget), needs, prices)
-
-  prove every plan: [Int] { price_of(plan, estimated.surcharges) >= 0 } by {
-    each_pick_is_paid_for(plan, estimated.surcharges)
-  }
 }
 
 proof fn banning_the_dearest(
@@ -38,7 +34,6 @@ proof fn banning_the_dearest(
     if meets_all(plan, needs) and price_of(plan, prices) < budget { meets_all(plan, open) }
   } by {
     each_pick_is_paid_for(plan, estimated.surcharges)
-    nothing_picked(plan)
   }
 }
 
@@ -59,6 +54,8 @@ proof fn a_plan_has_it_or_not(
     }
   } by {
     nothing_picked(plan)
+
+    // A plan that has the pick pays for it, on top of the rest.
     picking_one_more(plan, [], pick, prices)
   }
 }
@@ -81,7 +78,7 @@ proof fn a_plan_pays_for_both_sides(
           <= price_of(plan, prices) - price_of(rest_of(plan, sides.smaller), prices)
     }
   } by {
-    each_pick_is_paid_for(rest_of(plan, sides.larger), prices)
+    // This is all that the split has to get right. A poor one would only leave needs unmet.
     no_method_is_paid_for_twice(plan, sides.smaller, sides.larger, prices)
   }
 }

@@ -135,13 +135,7 @@ fn take_share(edit prices: List<Integer>, choice: Choice, share: Integer) {
   }
 
   if share.is_zero() { return }
-  for done, at in choice {
-    invariant every each, price in old prices {
-      0
-        <= prices[each].value()
-        <= price.value() - if choice[..done].has(each) { share.value() } else { 0 }
-    }
-
+  for at in choice {
     prices[at] = prices[at].sub(share)
     if prices[at].negative { panic("a share is at most the least of its prices") }
   }

@@ -33,7 +33,6 @@ fn cheapest_way(stack: Stack, edit prices: List<Integer>, budget: Integer) -> Wa
   // The terms so far can rise this much even if the rest go unmeasured, so less is no better.
   var enough = stack.room.sub(highest_total(stack.terms))
   for done, term in stack.terms {
-    invariant has_no_negatives(prices)
     invariant enough.value() == stack.room.value() - total_rise(stack.terms[done..], [])
     invariant every plan: [Int] {
       if stack.is_met_by(plan) and price_of(plan, old prices) < budget.value() {
@@ -58,7 +57,6 @@ fn cheapest_way(stack: Stack, edit prices: List<Integer>, budget: Integer) -> Wa
         )
       }
     } by {
-      each_pick_is_paid_for(plan, prices)
       keeping_up(
         ways,
         earlier,
@@ -108,8 +106,6 @@ fn ways_to_measure(term: Term, shares: [Integer], edit prices: List<Integer>) ->
 
   var ways = List<Way>(), so_far = Way()
   for level in term {
-    invariant has_no_negatives(prices) and so_far.rise.value() == 0
-
     // A plan has either stopped at a level, or paid for ruling out each one so far.
     invariant every plan: [Int] {
       offer(ways, rise_left(term, plan), price_of(plan, old prices) - price_of(plan, prices))

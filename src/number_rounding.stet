@@ -58,8 +58,6 @@ internal fn Number.rounded_down(self, places: Size) -> Number {
   proof comparing_ratios(units.value(), scale, @numerator.value(), @denominator.value())
   proof comparing_ratios(0, 1, @numerator.value(), @denominator.value())
   proof comparing_ratios(0, 1, units.value(), scale)
-  proof comparing_ratios(1, scale, @numerator.value(), @denominator.value())
-  proof adding_ratios(0, 1, 1, scale)
   proof ratio_fits(units.value(), scale)
   reduced(units, power_of_ten(places))
 }

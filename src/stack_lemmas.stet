@@ -13,8 +13,6 @@ proof fn open_terms_rise_no_more(open: [Term], terms: [Term], picked: Set<Int>, 
     prove every at, term in terms { rise_left(open[at], rest) <= rise_left(term, plan) } by {
       an_open_term_rises_no_more(open[at], term, plan, rest, picked, banned)
     }
-
-    comparing_totals(open, rest, terms, plan)
   }
 }
 
@@ -30,16 +28,6 @@ proof fn an_open_term_rises_no_more(
   claim rise_left(open, rest) <= rise_left(term, plan)
 }
 
-proof fn comparing_totals(lower: [Term], rest: [Int], higher: [Term], plan: [Int]) {
-  require lower.size == higher.size
-  require every at, term in higher { rise_left(lower[at], rest) <= rise_left(term, plan) }
-  claim total_rise(lower, rest) <= total_rise(higher, plan)
-
-  if lower.size > 0 {
-    comparing_totals(lower[..lower.size - 1], rest, higher[..lower.size - 1], plan)
-  }
-}
-
 pub proof fn taking_the_next_term(terms: [Term], done: Int, plan: [Int]) {
   require 0 <= done < terms.size
   claim total_rise(terms[done..], plan)
@@ -47,6 +35,4 @@ pub proof fn taking_the_next_term(terms: [Term], done: Int, plan: [Int]) {
   claim 0 <= total_rise(terms[done + 1..], plan) <= total_rise(terms[done + 1..], [])
 
   prove identical(terms[done..], [terms[done]] + terms[done + 1..])
-
-  comparing_totals(terms[done + 1..], plan, terms[done + 1..], [])
 }

@@ -171,7 +171,6 @@ proof fn climbing(climb: Climb, done: Int, plan: [Int]) {
   if done == 0 {
     canceling(0, 1, climb.unit)
     over_one_bottom([climb.limit.sum.at(climb.centers)])
-    prove climb.has_got_to(climb.centers, 0, plan)
   } else {
     climbing(climb, done - 1, plan)
     prove every before: Values {
@@ -190,8 +189,6 @@ proof fn raising_a_term(climb: Climb, before: Values, at: Int, plan: [Int]) {
   claim any values: Values { climb.has_got_to(values, at + 1, plan) }
 
   (entry, rise) = (climb.limit.sum.weights.entry_list()[at], rise_left(climb.terms[at], plan))
-  prove total_rise(climb.terms[..at + 1], plan) == total_rise(climb.terms[..at], plan) + rise
-  prove if rise == 0 { climb.has_got_to(before, at + 1, plan) }
   prove every level in climb.terms[at] {
     every end: Number {
       if level.rise.value() == rise
@@ -244,8 +241,6 @@ proof fn adding_units(start: Fraction, a: Int, b: Int, unit: Int) {
   require unit > 0
   claim start.plus(quotient(a, unit)).plus(quotient(b, unit)) == start.plus(quotient(a + b, unit))
 
-  adding_ratios(a, unit, b, unit)
-  canceling(a + b, unit, unit)
   over_one_bottom([start, quotient(a, unit), quotient(b, unit)])
 }
 
@@ -262,10 +257,6 @@ proof fn a_move_is_left(
   require is_open_unless(ruled_out_by, quantity, end, climb.slope, climb.outlook)
     and not meets(plan, ruled_out_by)
   claim climb.leaves(after, plan)
-
-  prove every readings: Readings {
-    if readings.allow(before) and permits(readings, quantity, end) { readings.allow(after) }
-  }
 }
 
 proof fn moving_one_term(terms: [MapEntry<Text, Number>], at: Int, before: Values, after: Values) {
