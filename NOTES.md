@@ -57,8 +57,10 @@ None.
   named again.
 - A negative cost or uncertainty, a repeated method name and an unknown target are refused even if the
   matter is settled. The first bad method on the list is reported, and only then a bad target.
-- No call has a time limit, and the sizes in README.md are enough. The 10 s for planning a heat with
-  any 20 methods doesn't cover uncertainties with thousands of digits.
+- No call has a time limit, and the sizes in README.md are enough. These plans take under 10 s, in
+  any order of their limits and methods: a heat with any 20 methods, a stack of 100 plates, dozens of
+  small, separate choices, and 100 tolerances with 40 machines. A harder search may take longer, and
+  so may uncertainties with thousands of digits.
 - Readings that only touch are consistent, and leave the one value that they share.
 - Quantities vary independently within their intervals. One that's named twice has one value.
 - Every quantity that a limit names needs a reading, even if its weight is 0 or the verdict doesn't

@@ -51,6 +51,9 @@ builds it.
 | `readings.discard(quantity)` | Forgets all readings of one quantity, so that you can measure it afresh. Only this clears an inconsistency. |
 | `Method(name, cost).measuring(quantity, uncertainty)` | A way to measure, for planning. Repeat `measuring` for each quantity that its one cost covers. If you name a quantity twice, the finer uncertainty counts. |
 
+**Names must match exactly.** A reading of "X" is ignored by a scale that names only "x", and so is a
+method's uncertainty for "X".
+
 ## What you get
 
 | Call | What it returns |
@@ -131,7 +134,8 @@ plan again once you have them.**
 - `:plan(plan)` has the `methods` in the order of your list, their `cost`, and a `conclusion`. That's
   `:grade(name)` or `:no_grade`, or with a target, `:earns_target` or `:misses_target`. If the matter
   is settled already, the plan is empty and costs 0.
-- `:no_plan(left)` has the limits that would still be borderline after using every method.
+- `:no_plan(left)` has the limits that would still be borderline after using every method. It
+  lists all of them, even one that has no bearing on the target.
 - Of equally cheap plans, the one with the fewest methods wins, and then the one with the earliest
   listed method that only one of them has.
 - A negative cost or uncertainty, or a repeated name, fails with `BadMethod`. A target that isn't on
@@ -181,6 +185,8 @@ That's demo/report.stet, and it prints:
 
 - A number, a margin and a "give or take" round to the nearest, with an exact half going to the even
   digit. A limit's own weights and bound aren't rounded.
+- **A borderline limit is open, even if its rounded figures make it look settled.** A margin of 0.016,
+  give or take 0.024, prints at 2 places as "0.02, give or take 0.02".
 - **Advice rounds down, so that following it still settles the matter.** Above, the margin and the
   advice for the sum are both 7/600, and an uncertainty of 0.012 would leave the limit open.
 - Advice shows zero only if nothing but an exact value would do. If other advice would round down to
@@ -192,7 +198,8 @@ That's demo/report.stet, and it prints:
 
 ## How large a scale can be
 
-These are rough times for an optimized build. Limits that the readings decide cost very little.
+**No call has a time limit.** These are rough times for an optimized build. Limits that the readings
+decide cost very little.
 
 | Open limits | `assess` | `factor_to_settle` |
 |-|-|-|
@@ -216,6 +223,10 @@ long, and it's exponential at worst too. It takes 0.01 s for the two grades that
 tolerances, 1.5 s for 1,000 open bins, and 60 to 90 s for those 18 grades. Each call of `verdict` or
 `rank` searches afresh, so keep the answer. No other call pays for it.
 
+The grades' open limits multiply that time, so **the cautious verdict can take minutes with just five
+grades,** if two cover every value between them, and three worse ones each have 50 open tolerances of
+their own.
+
 Discarding an inconsistent quantity visits the other inconsistent ones, to keep them in order. It
 takes 6 s to discard 20,000 that have all clashed.
 
@@ -224,19 +235,39 @@ A plan is always the cheapest, however long that takes to find.
 | Limits and methods | `plan` |
 |-|-|
 | A carbon equivalent of seven elements, with the hardest 20 methods that we found | 0.03 s |
-| The same, if each uncertainty has 1,000 digits, or 5,000 | 2 to 5 s, or 25 to 80 s |
+| The same, if each uncertainty has 1,000 digits, or 5,000 | 0.1 s, or 1 s |
 | 100 tolerances, each with three gauges of its own, and one machine for them all | 0.05 s |
-| The same, with 40 more machines that each measure ten of the quantities | 0.4 s |
-| 1,000 tolerances, with their 3,000 gauges and one machine | 4 s |
-| One tolerance, with 50,000 methods | 1 s, and 800 MB |
-| A sum of 14, 16 or 18 quantities, each with a method that costs just what it gains | 0.3 s, 2 s or 30 s |
-| 10 or 20 limits, each on a sum of its own two quantities, with three gauges for each quantity | 0.2 s, or over 100 s |
+| The same, with 40 more machines that each measure ten of the quantities | Mostly under 0.7 s, and 5 s for the hardest of 200 lists |
+| The same, with 60, 80 or 100 machines that each measure ten at random | 0.5 s, 1 s or 10 s |
+| 1,000 tolerances, with their 3,000 gauges and one machine | 3 to 6 s |
+| One tolerance, with 50,000 methods | 1.5 s, and 700 MB |
+| 20 or 300 holes, each with three tolerances and a gauge for each pair of them | 0.01 s or 3 s |
+| 100 limits, each on a sum of its own two quantities, with three gauges for each quantity | 0.3 s |
+| A sum of 100 or 1,000 plates that are all alike, with a gauge for each | 0.01 s or 0.5 s |
+| A sum of 100 or 300 parts, with three gauges each, whose costs and uncertainties all differ | 0.2 s or 4 s |
+| A sum of 70 plates, with a gauge for each, and 20 machines that each measure ten at random | Up to 0.5 s |
+| A sum of 20, 24 or 26 quantities, each with a method that costs just what it gains | 0.2 s, 2 s or 6 s, and up to 800 MB |
 
-At worst, the time is exponential in the number of methods that a plan could need. The search is slow
-when many quantities can make up for each other, as in a long sum or in many short ones, and no
-method is a clear bargain, so that a great many plans cost nearly the same. It also judges the grades
-again for each promising set of methods. That can take as long as `assess`, or with a target, as long
-as the cautious verdict. Its memory grows at least with the square of the number of methods.
+The order of the limits and methods matters little. Limits that share no useful method are planned
+separately, so their choices don't multiply. But at worst, the time is exponential in the number of
+methods that a plan could need. These are the slow kinds that we know of, and each takes minutes if
+it's a little larger:
+- **Many machines that overlap and cost about the same.** The hardest lists above overlap in a regular
+  pattern. A sum of 40 plates, with a gauge for each pair of neighbors, can take over 10 s.
+- **Long sums that share quantities.** With three gauges each, a limit on 20 parts and another on
+  eight of them take up to 4 s, as do ten limits on the same ten parts. With 30 and 15 parts, we gave
+  up after 40 s. An upper and a lower limit on one sum are quick.
+- **A sum whose sets of gauges reach a great many different totals,** as in the table's last row. The
+  memory grows with the time. We gave up on 1,000 plates whose gauges all differ, after 40 s.
+- **Ruling out a grade by a long sum, when the centers miss another of its limits too.** With three
+  gauges each, two such sums of seven parts take 1.5 s, and two of eight take 13 s. It can be as slow
+  if the grade has a second open sum of the same parts.
+- **A target that can be earned in many ways.** One that forgives any one of 20 tolerances takes 1 s,
+  and any one of 100 takes minutes at least.
+
+The search also judges the grades again for each promising set of methods. That can take as long as
+`assess`, or with a target or a long sum, as long as `outcomes`. Its memory grows at least with the
+square of the number of methods.
 
 ## What's proved, checked and tested
 
@@ -318,7 +349,8 @@ These are only tested:
 - The order of the names from `grades` and `outcomes`, the order of `inconsistencies`, which failure
   is reported and its details, a limit's name, and the defaults of arguments.
 - Which of several equally cheap plans wins, that a plan lists each method once and in order, the
-  limits that are given when no plan would do, and that the search for a plan ends.
+  limits that are given when no plan would do, and that the search for a plan ends without a panic.
+  The scripts in test/ time it on drawn stacks, machines and separate choices.
 - That a quantity whose weight is 0 still needs readings that are consistent.
 
 The tests also compare the standings, verdicts and outcomes with an independent model, and check the
