@@ -62,6 +62,7 @@ spec fn permits(readings: Readings, quantity: Str, value: Number) -> Bool {
 // Returns none if a plan might reach the goal without making this limit certain. To rule out a
 // grade, it only has to be certain within that grade's tolerances, so pass its limits as `within`.
 pub fn stack_for(given: Limit, within: [Limit], outlook: Outlook) -> Stack? {
+  require given.has_readings(outlook.present)
   claim if result is some(stack) { outlook.has_need(:stack(stack)) }
 
   // This is the same limit, written as an upper one.

@@ -6,6 +6,7 @@ const gauges = "a 1: x 3; b 1: x 0.5, y 1; c 1: x 3, y 20"
 // The goal is to meet the grade's limits, or at rank 1, to miss them.
 fn stacked(limit: Str, grade: Str, rank: Size) -> Text {
   (goal, readings) = (Goal(grades_of([grade]), rank, rank), measured("x -4 4, y -4 4, z -4 4"))
+  grades_of([grade])[0].check_measured(readings)
   stack = stack_for(
     limit_of(limit),
     if rank == 1 { limits_of(grade) } else { [] },
