@@ -256,12 +256,13 @@ it's a little larger:
   pattern. A sum of 40 plates, with a gauge for each pair of neighbors, can take over 10 s.
 - **Long sums that share quantities.** With three gauges each, a limit on 20 parts and another on
   eight of them take up to 4 s, as do ten limits on the same ten parts. With 30 and 15 parts, we gave
-  up after 40 s. An upper and a lower limit on one sum are quick.
+  up after 40 s. An upper and a lower limit on the same sum don't count as two.
 - **A sum whose sets of gauges reach a great many different totals,** as in the table's last row. The
   memory grows with the time. We gave up on 1,000 plates whose gauges all differ, after 40 s.
 - **Ruling out a grade by a long sum, when the centers miss another of its limits too.** With three
   gauges each, two such sums of seven parts take 1.5 s, and two of eight take 13 s. It can be as slow
-  if the grade has a second open sum of the same parts.
+  if the grade has a second open sum of the same parts, or allows the sum a range that's narrower
+  than one part's uncertainty.
 - **A target that can be earned in many ways.** One that forgives any one of 20 tolerances takes 1 s,
   and any one of 100 takes minutes at least.
 
