@@ -1,5 +1,6 @@
 // Short ways for tests to write their inputs.
 import big { Integer }
+import ./assessment { Assessment }
 import ./choice { Choice }
 import ./grade { Grade }
 import ./interval { Interval }
@@ -8,11 +9,13 @@ import ./method { Method }
 import ./need { Need }
 import ./number { Number }
 import ./readings { Inconsistent, Readings }
+import ./scale { Scale }
 import ./sum { Sum }
 
 pub fn between(low: Str, high: Str) -> Interval { Interval(Number(low), Number(high)) }
 
-// Reads a text such as "x 0 1, y 2.5 3", which gives each quantity's ends.
+// Reads a text such as "x 0 1, y 2.5 ± 0.1". Each reading has its ends, or its center and its
+// uncertainty.
 pub fn measured(text: Str) -> Readings {
   readings = measured_despite_clashes(text)
   expect readings.inconsistencies.is_empty()
@@ -23,8 +26,13 @@ pub fn measured(text: Str) -> Readings {
 pub fn measured_despite_clashes(text: Str) -> Readings {
   var readings = Readings()
   for reading in text.split(',') {
-    [quantity, low, high] = reading.words().list() else panic("a reading has three words")
-    readings.add(quantity, between(low, high)) catch Inconsistent(_) {}
+    (name, interval) = match reading.words().list() {
+      [quantity, low, high] => (quantity, between(low, high))
+      [quantity, center, "±", half] => (quantity, Interval.around(Number(center), Number(half)))
+      else => panic("a reading has two ends, or a center and an uncertainty")
+    }
+
+    readings.add(name, interval) catch Inconsistent(_) {}
   }
 
   readings
@@ -74,6 +82,15 @@ pub fn grades_of(limits: [Str]) -> List<Grade> {
     name: "{Char(u8(65 + at))}",
     limits: limits_of(limits[at]),
   })
+}
+
+// Each grade is a name and its limits.
+pub fn named_scale(grades: [(Str, Str)]) -> Scale {
+  Scale(grades.map(((name, limits)) => Grade { name, limits: limits_of(limits) }))
+}
+
+pub fn assessed(grades: [(Str, Str)], readings: Str) -> Assessment {
+  named_scale(grades).assess(measured(readings))
 }
 
 // Reads a text such as "a 5: x 0.1, y 0.2; b 0", which gives names, costs and uncertainties.

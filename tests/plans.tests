@@ -1,11 +1,6 @@
 // Worked cases of planning, through the names that a user sees.
-import grading { Assessment, BadMethod, Grade, Method, Number, PlanAnswer, Scale, UnknownGrade }
-import ../src/shorthand { limits_of, measured_despite_clashes, methods_of }
-
-fn assessed(grades: [(Str, Str)], readings: Str) -> Assessment {
-  scale = Scale(grades.map(((name, limits)) => Grade { name, limits: limits_of(limits) }))
-  scale.assess(measured_despite_clashes(readings))
-}
+import grading { Assessment, BadMethod, Number, UnknownGrade }
+import ../src/shorthand { assessed, measured_despite_clashes, methods_of, named_scale }
 
 fn planned(assessment: Assessment, methods: Str, target: Str? = none) -> Text {
   :plan(plan) = assessment.plan(methods_of(methods), target) else return "no plan"
@@ -91,7 +86,8 @@ test "of plans that tie, the one with the earliest method wins" {
 }
 
 test "quantities that the scale doesn't name are ignored, and the plan has the whole method" {
-  pair = assessed([("pass", "x + y <= 1.1")], "x -1 1, y -1 1, z 0 1, z 2 3")
+  readings = measured_despite_clashes("x -1 1, y -1 1, z 0 1, z 2 3")
+  pair = named_scale([("pass", "x + y <= 1.1")]).assess(readings)
   methods = "a 0.1: x 0.1, z 0.1, w 0.1; b 0.2: y 0.1; c 0.2: x 0.1; d 0.1: y 0.1; idle 0"
   expect planned(pair, methods) == "[a] for 0.1: gets pass"
   expect pair.plan(methods_of(methods)) is :plan(plan) and plan.methods == methods_of(methods)[..1]

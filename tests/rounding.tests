@@ -1,8 +1,8 @@
 // Figures that are rounded for a report, through the names that a user sees.
-import grading { Assessment, BadPlaces, Grade, Interval, Number, Precision, Scale }
+import grading { Assessment, BadPlaces, Interval, Number, Precision }
 import random
 import ../src/drawn { draw_number, draw_readings, draw_scale, draw_values }
-import ../src/shorthand { limits_of, measured, methods_of }
+import ../src/shorthand { assessed, methods_of }
 
 type Places = Int where 0 <= it <= 100
 
@@ -54,14 +54,11 @@ test "a figure that fits is exact, and a half goes to the even one" (units: i32,
   expect Number(tie.rounded_text(places)) == even
 }
 
-fn assessed(name: Str, limits: Str, readings: Str) -> Assessment {
-  Scale([Grade { name, limits: limits_of(limits) }]).assess(measured(readings))
-}
+fn rod(reading: Str) -> Assessment { assessed([("fine", "length < 10")], "length {reading}") }
 
-fn rod(ends: Str) -> Assessment { assessed("fine", "length < 10", "length {ends}") }
-
-fn heat() -> Assessment {
-  assessed("weldable", "C + 1/6 Mn <= 0.405", "C 0.16 0.18, Mn 1.31 1.39")
+// A weight of 1/6 makes figures that no count of places would show exactly.
+fn alloy() -> Assessment {
+  assessed([("weldable", "C + 1/6 Mn <= 0.405")], "C 0.16 0.18, Mn 1.31 1.39")
 }
 
 test "a borderline limit's margin is rounded, and still shows its side" {
@@ -77,14 +74,14 @@ test "a borderline limit's margin is rounded, and still shows its side" {
 }
 
 test "a limit's weights and bound aren't rounded, and nor is its plain text" {
-  borderline = heat().borderline()[0]
+  borderline = alloy().borderline()[0]
   expect borderline.rounded_text(2)
     == "weldable: C + 1/6 * Mn <= 0.405 has a margin of 0.01, give or take 0.02"
   expect "{borderline}" == "weldable: C + 1/6 * Mn <= 0.405 has a margin of 0.01, give or take 1/60"
 }
 
 test "a limit that no plan would settle can be rounded too" {
-  :no_plan([left]) = heat().plan(methods_of("titration 25: Mn 0.01")) else panic("one is left")
+  :no_plan([left]) = alloy().plan(methods_of("titration 25: Mn 0.01")) else panic("one is left")
   expect left.rounded_text(3).ends_with("has a margin of 0.010, give or take 0.012")
 }
 
@@ -102,7 +99,7 @@ test "advice that fits is shown exactly" {
 }
 
 test "advice that doesn't fit is rounded down, even if the figure above is nearer" {
-  expect advice(heat(), 2) == "at most 0.01; C at most 0.003, Mn at most 0.00; at most 0.60"
+  expect advice(alloy(), 2) == "at most 0.01; C at most 0.003, Mn at most 0.00; at most 0.60"
   expect advice(rod("9.96 10.008"), 2) == "under 0.01; length under 0.01; under 0.66"
   expect advice(rod("9.992 10.04"), 2) == "at most 0.01; length at most 0.01; at most 0.66"
   expect Precision.at_most(Number("7/750")).rounded_text(3) == "at most 0.009"
@@ -115,16 +112,11 @@ test "advice is zero only if nothing but an exact value would do" {
   expect advice(rod("9.95 10.05"), 2) == "at most 0.00; length at most 0.00; at most 0.00"
 }
 
-fn piece(center: Number) -> Assessment {
-  reading = Interval.around(center, Number("0.05"))
-  assessed("pass", "x < 10", "x {reading.low} {reading.high}")
-}
-
 test "advice that would round down to zero gets just enough places to show a digit" {
-  near = piece(Number("9.991"))
-  expect advice(near, 2) == "under 0.009; x under 0.009; under 0.18"
-  expect advice(near, 0) == "under 0.009; x under 0.009; under 0.1"
-  expect advice(near, 4) == "under 0.0090; x under 0.0090; under 0.1800"
+  near = rod("9.991 ± 0.05")
+  expect advice(near, 2) == "under 0.009; length under 0.009; under 0.18"
+  expect advice(near, 0) == "under 0.009; length under 0.009; under 0.1"
+  expect advice(near, 4) == "under 0.0090; length under 0.0090; under 0.1800"
   expect near.borderline()[0].rounded_text(2).ends_with("has a margin of 0.01, give or take 0.05")
 }
 
@@ -132,11 +124,11 @@ test "small advice still rounds down, and keeps its wording" {
   (center, expected) =
     each(("10.0099", "at most 0.009"), ("9.984", "under 0.01"), ("10", "at most 0.00"))
 
-  expect piece(Number(center)).borderline()[0].needed.rounded_text(2) == expected
+  expect rod("{center} ± 0.05").borderline()[0].needed.rounded_text(2) == expected
 }
 
 test "advice may show more places than a caller can ask for" {
-  needed = piece(Number("10").sub(Number("1e-150"))).borderline()[0].needed
+  needed = rod("9.{"9".repeat(150)} ± 0.05").borderline()[0].needed
   expect needed.rounded_text(each(2, 100)) == "under 0.{"0".repeat(149)}1"
   expect needed.rounded_text(101) fails BadPlaces { places: 101 }
 }
@@ -180,7 +172,7 @@ test "measuring as rounded advice says settles the matter" (seed: u32) {
 
 test "a count of places outside 0 to 100 is refused, and the failure gives it" {
   count = each(-1, 101, Int.min_value(), Int.max_value())
-  (third, borderline) = (Number("1/3"), heat().borderline()[0])
+  (third, borderline) = (Number("1/3"), alloy().borderline()[0])
   expect refusal(() => third.rounded_text(count)) == BadPlaces { places: count }
   expect refusal(() => borderline.rounded_text(count)) == BadPlaces { places: count }
   expect refusal(() => borderline.needed.rounded_text(count)) == BadPlaces { places: count }
