@@ -38,6 +38,11 @@ expect Number("1 / 25.4") == ratio(5, 127)
 expect Number("-0.0") == ratio(0, 1)
 expect Number("1/4").to_float() == 0.25
 
+test "a number that's too large for a float has none, and one that's too small is 0" {
+  expect Number(each("1e400", "-1e400")).to_float() is none
+  expect Number("1e-400").to_float() == 0.0
+}
+
 test "what isn't a number is refused" {
   text = each("", " ", "ten", "1,5", "1/0", "1/", "/2", "1/2/3", "inf", "NaN", "1e")
   expect Number(text) fails :malformed(_)

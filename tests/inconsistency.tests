@@ -1,8 +1,10 @@
 // What a caller gets who catches a failed reading and carries on.
 import grading { Inconsistent, Number, Readings, Scale, Unmeasured }
-import ../src/shorthand { between, grades_of, limit_of, measured, measured_despite_clashes }
+import ../src/shorthand {
+  between, grades_of, limit_of, measured, measured_despite_clashes, named_scale,
+}
 
-fn pass() -> Scale { Scale(grades_of(["x < 10"])) }
+fn pass() -> Scale { named_scale([("pass", "x < 10")]) }
 
 fn with_y_inconsistent() -> Readings { measured_despite_clashes("x 9 9.5, y 1 3, y 2 5, y 4 6") }
 
@@ -23,6 +25,20 @@ test "readings that disagree neither pass nor fail a part, in either order" {
   expect readings.add("x", between("9.85", "9.86")) fails Inconsistent(problem) and problem == clash
 }
 
+test "an assessment keeps its readings, so a later clash doesn't change it" {
+  var readings = measured("x 9.8 9.9")
+  earlier = pass().assess(readings)
+  expect readings.add("x", between("10.2", "10.3")) fails Inconsistent { quantity: "x", .. }
+
+  expect earlier.verdict(:cautious) == "pass"
+  expect earlier.readings.intervals["x"] == between("9.8", "9.9")
+  expect pass().assess(readings) fails Inconsistent { quantity: "x", .. }
+}
+
+test "a reading whose name differs in case is of another quantity, so it doesn't clash" {
+  expect pass().assess(measured("x 9.8 9.9, X 10.2 10.3")).grades(:certain) == ["pass"]
+}
+
 test "after a discard, a part can be measured afresh" {
   var readings = measured_despite_clashes("x 9.8 9.9, x 10.2 10.3, x 9.85 9.86")
   readings.discard("x")
@@ -31,14 +47,14 @@ test "after a discard, a part can be measured afresh" {
 
   readings.add("x", between("9.8", "9.9"))
   readings.add("x", between("9.9", "10.3"))
-  expect pass().assess(readings).grades(:certain) == ["A"]
+  expect pass().assess(readings).grades(:certain) == ["pass"]
 }
 
 test "an inconsistent quantity that no limit names stops nothing" {
   readings = with_y_inconsistent()
   expect readings.inconsistencies.values() == [clash_of_y()]
-  expect pass().assess(readings).grades(:certain) == ["A"]
-  expect pass().outcomes(readings).grades == ["A"]
+  expect pass().assess(readings).grades(:certain) == ["pass"]
+  expect pass().outcomes(readings).grades == ["pass"]
 
   open = Scale(grades_of(["x < 9.1", "x >= 9.1"])).assess(readings)
   expect open.verdict() == "B" and open.borderline().size == 2

@@ -7,6 +7,12 @@ fn planned(assessment: Assessment, methods: Str, target: Str? = none) -> Text {
   "[{plan.methods.map(method => method.name).join(", ")}] for {plan.cost}: {plan.conclusion}"
 }
 
+// The limits that are left, if no plan would do.
+fn left_open(assessment: Assessment, methods: Str, target: Str? = none) -> List<Text>? {
+  :no_plan(left) = assessment.plan(methods_of(methods), target) else return none
+  left.map(borderline => "{borderline}")
+}
+
 fn heat() -> Assessment {
   cev = "C + 1/6 Mn + 1/5 Cr + 1/5 Mo + 1/5 V + 1/15 Ni + 1/15 Cu"
   assessed(
@@ -33,6 +39,19 @@ test "if no plan would do, the answer has the limits that every method would lea
   expect left.grade == "weldable" and left.margin == Number("7/750")
   expect left.range.uncertainty() == Number("0.011")
   expect heat().plan([]) == :no_plan(heat().borderline())
+}
+
+test "the limits that are left include those that have no bearing on the target" {
+  piece = assessed([("A", "y <= 1, x <= 10"), ("B", "x <= 10")], "x 9.98 ± 0.05, y 0.9 ± 0.5")
+  expect left_open(piece, "", target: "B") == [
+    "A: y <= 1 has a margin of 0.1, give or take 0.5",
+    "A: x <= 10 has a margin of 0.02, give or take 0.05",
+    "B: x <= 10 has a margin of 0.02, give or take 0.05",
+  ]
+}
+
+test "a scale with no grades needs no methods" {
+  expect planned(assessed([], "x 9.98 ± 0.05"), "a 1: x 0.01") == "[] for 0: gets no grade"
 }
 
 test "a target that's decided already needs no methods" {
@@ -93,6 +112,18 @@ test "quantities that the scale doesn't name are ignored, and the plan has the w
   expect pair.plan(methods_of(methods)) is :plan(plan) and plan.methods == methods_of(methods)[..1]
 }
 
+test "a method's quantity has to match the scale's exactly" {
+  piece = assessed([("pass", "x <= 10")], "x 9.98 ± 0.05")
+  expect left_open(piece, "a 1: X 0.01")
+    == ["pass: x <= 10 has a margin of 0.02, give or take 0.05"]
+}
+
+test "a target has to match a grade's name exactly" {
+  piece = assessed([("pass", "x < 10")], "x 9.8 9.9")
+  expect piece.plan([], target: "Pass") fails UnknownGrade(problem)
+    and "{problem}" == "no grade is named Pass"
+}
+
 test "bad methods and targets are refused by name, even if the matter is settled" {
   settled = assessed([("pass", "x < 10")], "x 8.95 9.05")
   expect planned(settled, gauges) == "[] for 0: gets pass"
@@ -139,4 +170,31 @@ test "a grade that a stack only just reaches, within strict tolerances, isn't ru
 
   thinner = assessed([("pass", limits.replace("5.9", "3.9"))], "x -4 4, y -4 4, z -4 4")
   expect planned(thinner, "a 1: x 1; b 1: y 1; c 1: z 1") == "[a, b, c] for 3: gets no grade"
+}
+
+fn five_parts(center_of_a: Str) -> Assessment {
+  total = "a + b + c + d + e"
+  assessed(
+    [
+      ("tight", "{total} >= 49.9, {total} <= 50.1"),
+      ("loose", "{total} >= 49.8, {total} <= 50.2"),
+      ("scrap", ""),
+    ],
+    "a {center_of_a} ± 0.05, b 10 ± 0.05, c 10 ± 0.05, d 10 ± 0.05, e 10 ± 0.05",
+  )
+}
+
+const five_gauges = "a 1: a 0.01; b 2: b 0.01; c 3: c 0.01; d 4: d 0.01; e 5: e 0.01"
+
+test "a total with nested bands takes fewer gauges for the wider one" {
+  parts = five_parts("10")
+  expect planned(parts, five_gauges) == "[a, b, c, d] for 10: gets tight"
+  expect planned(parts, five_gauges, target: "loose") == "[a, b] for 3: earns the target"
+}
+
+test "a total that no gauges would settle may still earn the wider band" {
+  parts = five_parts("10.14")
+  expect left_open(parts, five_gauges)
+    == ["tight: a + b + c + d + e <= 50.1 has a margin of -0.04, give or take 0.05"]
+  expect planned(parts, five_gauges, target: "loose") == "[a, b, c, d, e] for 15: earns the target"
 }

@@ -93,6 +93,13 @@ fn advice(assessment: Assessment, places: Int) -> Text {
   "{borderline.needed.rounded_text(places)}; {alone.join(", ")}; {factor.rounded_text(places)}"
 }
 
+test "a limit is open even if its rounded figures look settled, and the advice shows that" {
+  part = assessed([("pass", "x <= 10")], "x 9.984 ± 0.024")
+  expect part.grades(:possible) == ["pass"]
+  expect part.borderline()[0].rounded_text(2).ends_with("has a margin of 0.02, give or take 0.02")
+  expect advice(part, 2) == "at most 0.01; x at most 0.01; at most 0.66"
+}
+
 test "advice that fits is shown exactly" {
   expect advice(rod("9.93 10.03"), 3) == "under 0.020; length under 0.020; under 0.400"
   expect advice(rod("9.97 10.07"), 3) == "at most 0.020; length at most 0.020; at most 0.400"
