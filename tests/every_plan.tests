@@ -1,9 +1,12 @@
 // Compares plans with a slow model that tries every set of the methods. It narrows the readings
 // itself, and judges each set by its possible outcomes.
-import grading { Conclusion, Interval, Method, Number, Plan, PlanAnswer, Readings, Scale }
+import grading {
+  Conclusion, Grade, Interval, Limit, Method, Number, Plan, PlanAnswer, Readings, Relation, Scale,
+  Sum,
+}
 import random { Rng }
 import ../src/drawn { draw_number, draw_readings, draw_scale, draw_values }
-import ../src/shorthand { grades_of, measured }
+import ../src/shorthand { measured }
 
 fn model_answer(scale: Scale, readings: Readings, methods: [Method], target: Int?) -> PlanAnswer {
   var best: Plan? = none
@@ -66,14 +69,17 @@ fn expect_same_as_model(edit rng: Rng, scale: Scale, readings: Readings, methods
     == model_answer(scale, readings, methods, target)
 }
 
+fn draw_one_of<T: Copy>(edit rng: Rng, choices: [T]) -> T { choices[rng.below(choices.size)] }
+
 // Each uncertainty is a few sixths of the present one, and may be 0 or coarser than that.
 fn draw_methods(edit rng: Rng, costs: [Number], readings: Readings) -> List<Method> {
   var methods = List<Method>()
   for at, cost in costs {
     var method = Method("m{at}", cost)
     for _ in 0..=rng.below(2) {
-      quantity = readings.intervals.keys()[rng.below(readings.intervals.size)]
-      share = Number("{[0, 1, 1, 2, 2, 3, 4, 7][rng.below(8)]}/6")
+      quantity = draw_one_of(edit rng, readings.intervals.keys())
+      sixths = draw_one_of(edit rng, [0, 1, 1, 2, 2, 3, 4, 7])
+      share = Number("{sixths}/6")
       method = method.measuring(quantity, readings.intervals[quantity].uncertainty().mul(share))
     }
 
@@ -83,22 +89,37 @@ fn draw_methods(edit rng: Rng, costs: [Number], readings: Readings) -> List<Meth
   methods
 }
 
-fn draw_small_limit(edit rng: Rng) -> Text {
-  sum = ["x", "y", "z"].map(quantity => "{rng.below(3) - 1} {quantity}").join(" + ")
-  "{sum} {["<", "<=", ">=", ">"][rng.below(4)]} {rng.below(15) - 7}"
+// The costs are small whole numbers, so they often tie.
+fn draw_costs(edit rng: Rng, count: Size, most: Size) -> List<Number> {
+  List.filled_by(count, _ => Number.from_int(rng.below(most + 1)))
+}
+
+fn draw_sum(edit rng: Rng, quantities: [Text], weights: [Int]) -> Sum {
+  var sum = Sum()
+  for quantity in quantities {
+    sum.add(quantity, Number.from_int(draw_one_of(edit rng, weights)))
+  }
+
+  sum
+}
+
+fn draw_short_limit(edit rng: Rng) -> Limit {
+  sum = draw_sum(edit rng, ["x", "y", "z"], [-1, 0, 1])
+  relation = draw_one_of(edit rng, Relation.all)
+  Limit(sum, relation, Number.from_int(rng.below(15) - 7))
 }
 
 test "plans are the model's where costs tie and ranges end on bounds" {
   var rng = random.new(each(0..200))
-  limits = List.filled_by(3, _ => {
-    List.filled_by(rng.below(2) + 1, _ => draw_small_limit(edit rng)).join(",")
+  grades = List.filled_by(3, at => Grade {
+    name: "{at}",
+    limits: List.filled_by(rng.below(2) + 1, _ => draw_short_limit(edit rng)),
   })
 
-  (scale, readings) =
-    (Scale(grades_of(limits.map(each => each[..]))), measured("x -6 6, y -6 6, z -5 7"))
-  costs = List.filled_by(6, _ => Number.from_int(rng.below(3)))
+  readings = measured("x -6 6, y -6 6, z -5 7")
+  costs = draw_costs(edit rng, 6, most: 2)
   methods = draw_methods(edit rng, costs, readings)
-  expect_same_as_model(edit rng, scale, readings, methods)
+  expect_same_as_model(edit rng, Scale(grades), readings, methods)
 }
 
 test "plans are the model's for decimals and fractions" (seed: u32) {
@@ -111,28 +132,30 @@ test "plans are the model's for decimals and fractions" (seed: u32) {
   expect_same_as_model(edit rng, scale, readings, methods)
 }
 
+// One in four is a tolerance on one quantity. The rest bound one of the sums, 10 to 25 from zero.
+fn draw_long_limit(edit rng: Rng, quantities: [Text], sums: [Sum]) -> Limit {
+  relation = draw_one_of(edit rng, Relation.all)
+  if rng.below(4) == 0 {
+    quantity = draw_one_of(edit rng, quantities)
+    return Limit(Sum.of(quantity), relation, Number.from_int(rng.below(11) - 5))
+  }
+
+  sum = draw_one_of(edit rng, sums)
+  side = draw_one_of(edit rng, [-1, 1])
+  Limit(sum, relation, Number.from_int(side * (rng.below(16) + 10)))
+}
+
 test "plans are the model's for long sums, which grades may share or mix with tolerances" {
   var rng = random.new(each(0..150))
-  quantities = ["a", "b", "c", "d", "e"]
-  sums = List.filled_by(
-    2,
-    _ => quantities.map(each => "{[-1, 0, 1, 1, 2][rng.below(5)]} {each}").join(" + "),
-  )
-  limits = List.filled_by(rng.below(3) + 1, _ => {
-    List
-      .filled_by(rng.below(3) + 1, _ => {
-        relation = ["<", "<=", ">=", ">"][rng.below(4)]
-        if rng.below(4) == 0 {
-          return "{quantities[rng.below(5)]} {relation} {rng.below(11) - 5}"
-        }
-
-        "{sums[rng.below(2)]} {relation} {[-1, 1][rng.below(2)] * (rng.below(16) + 10)}"
-      })
-      .join(",")
+  readings = measured("a -6 6, b -6 6, c -6 6, d -6 6, e -5 7")
+  quantities = readings.intervals.keys()
+  sums = List.filled_by(2, _ => draw_sum(edit rng, quantities, [-1, 0, 1, 1, 2]))
+  grades = List.filled_by(rng.below(3) + 1, at => Grade {
+    name: "{at}",
+    limits: List.filled_by(rng.below(3) + 1, _ => draw_long_limit(edit rng, quantities, sums)),
   })
 
-  readings = measured("a -6 6, b -6 6, c -6 6, d -6 6, e -5 7")
-  costs = List.filled_by(7, _ => Number.from_int(rng.below(4)))
+  costs = draw_costs(edit rng, 7, most: 3)
   methods = draw_methods(edit rng, costs, readings)
-  expect_same_as_model(edit rng, Scale(grades_of(limits.map(each => each[..]))), readings, methods)
+  expect_same_as_model(edit rng, Scale(grades), readings, methods)
 }
