@@ -1,4 +1,4 @@
-import ./shorthand { SmallLimit, SmallReadings, limit_of, measured }
+import ./shorthand { limit_of, measured }
 
 fn needed_for(limit: Str, readings: Str) -> Text {
   "{describe("A", limit_of(limit), measured(readings)).needed}"
@@ -27,36 +27,4 @@ test "a quantity is suggested only if it could settle the limit alone" {
   expect borderline.needed == :at_most(Number("1"))
   expect borderline.needed_alone.keys() == ["y"]
   expect borderline.needed_alone["y"] == :at_most(Number("0.45"))
-}
-
-fn settles(limit: Limit, readings: Readings, quantity: Str, uncertainty: Number) -> Bool {
-  var changed = Readings()
-  for name, interval in readings.intervals {
-    changed.add(
-      name,
-      if name == quantity { Interval.around(interval.center(), uncertainty) } else { interval },
-    )
-  }
-
-  limit.standing(changed) != :possible
-}
-
-test "what's asked of one quantity is just enough" (drawn: SmallLimit, ends: SmallReadings) {
-  (limit, readings, hair) = (drawn.build(), ends.build(), Number("1e-9"))
-  if limit.standing(readings) != :possible { return }
-
-  borderline = describe("A", limit, readings)
-  for quantity in ["x", "y", "z"] {
-    match borderline.needed_alone.get(quantity) {
-      some(:at_most(threshold)) => {
-        expect settles(limit, readings, quantity, threshold)
-        expect not settles(limit, readings, quantity, threshold.add(hair))
-      }
-      some(:under(threshold)) => {
-        expect settles(limit, readings, quantity, threshold.sub(hair))
-        expect not settles(limit, readings, quantity, threshold)
-      }
-      none => expect not settles(limit, readings, quantity, Number("0"))
-    }
-  }
 }

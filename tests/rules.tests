@@ -62,6 +62,10 @@ test "the rules hold at ties, zeros and empty lists" (grades: Grades, readings: 
   expect_rules(grades.map(limits => copy limits[..]), readings)
 }
 
+test "the advice for a limit on its own is just enough" (limit: SmallLimit, ends: SmallReadings) {
+  expect_true_advice(scale_of([[limit]]), ends.build())
+}
+
 // Generated values lean toward 0, so few of those cases leave several grades open.
 test "the rules hold on scales that are mostly undecided" {
   var rng = random.new(each(0..300)), grades = List<List<SmallLimit>>()
