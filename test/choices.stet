@@ -1,7 +1,7 @@
 // Times plans that are made of many small, separate choices.
 import grading { Limit, Number, Sum }
 import random { Rng }
-import ./planning/job { Job, numbered }
+import ./support/job { Job, numbered }
 
 fn main() {
   var rng = random.new(1)

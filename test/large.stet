@@ -1,10 +1,8 @@
 // Assesses scales that are far larger than one that's written by hand, and prints each one's time.
 import grading { Grade, Interval, Limit, Number, Readings, Scale, Sum }
 import random
-import tasks
-
-data WrongAnswer { scale: Text }
-data TooSlow { scale: Text }
+import ./support/timing { check_answer, timed }
+import ./support/undecided { check_undecided }
 
 fn main() {
   one_long_sum(10_000)
@@ -92,16 +90,8 @@ fn bins_and_scrap(count: Size) {
   var readings = Readings()
   readings.add("x", Interval(Number("0.5"), Number("{count - 1}.5")))
 
-  started = Clock.monotonic()
-  verdict = tasks.isolated(
-    limits: tasks.Limits { cpu: :total(10s) },
-    () => scale.assess(readings).verdict(:cautious),
-  ) catch tasks.StopReport(_) {
-    fail TooSlow { scale: title }
-  }
-
-  Console.print("{title}: cautious {(Clock.monotonic() - started).ms()} ms")
-  if verdict != "b{count - 1}" { fail WrongAnswer { scale: title } }
+  verdict = timed(title, 10s, () => scale.assess(readings).verdict(:cautious))
+  check_answer(title, verdict == "b{count - 1}")
 }
 
 fn many_nested_grades(count: Size) {
@@ -141,33 +131,8 @@ fn around_zero(count: Size) -> Readings {
   readings
 }
 
-// The limit is about ten times what the slowest scale needs.
-fn run(title: Str, grades: List<Grade>, readings: Readings) {
-  tasks.isolated(
-    limits: tasks.Limits { cpu: :total(60s) },
-    () => check(title, grades, readings),
-  ) catch tasks.StopReport(_) {
-    fail TooSlow { scale: title }
-  }
-}
-
 // Every grade here could go either way, and so could each of its limits.
-fn check(title: Str, grades: List<Grade>, readings: Readings) {
-  (scale, started) = (Scale(grades), Clock.monotonic())
-  assessment = scale.assess(readings)
-  assessed = Clock.monotonic()
-  (borderline, factor) = (assessment.borderline(), assessment.factor_to_settle())
-  advised = Clock.monotonic()
-  outcomes = scale.outcomes(readings)
-  times =
-    [assessed - started, advised - assessed, Clock.monotonic() - advised].map(time => time.ms())
-  Console.print("{title}: assess {times[0]} ms, precision {times[1]} ms, outcomes {times[2]} ms")
-
-  is_right = assessment.grades(:possible).size == grades.size
-    and borderline.size == grades.sum(grade => grade.limits.size)
-    and factor is not none
-    and outcomes.grades.size == grades.size
-    and outcomes.may_miss_all
-    and assessment.verdict(:cautious) is none
-  if not is_right { fail WrongAnswer { scale: title } }
+fn run(title: Str, grades: List<Grade>, readings: Readings) {
+  borderline = check_undecided(title, Scale(grades), readings)
+  check_answer(title, borderline == grades.sum(grade => grade.limits.size))
 }

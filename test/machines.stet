@@ -1,6 +1,6 @@
 // Times plans for 100 tolerances, with 40 machines that overlap unevenly.
 import random { Rng }
-import ./planning/job { Job, numbered }
+import ./support/job { Job, numbered }
 
 type Machine { cost: Int, quantities: List<Int> }
 

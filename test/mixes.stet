@@ -2,7 +2,7 @@
 // part's true values are planted, so that the answers can be checked too.
 import grading { Grade, Interval, Limit, Number, Readings, Scale, Sum, Values }
 import random { Rng }
-import tasks
+import ./support/undecided { check_undecided }
 
 // What a limit is on: each quantity, its difference from the one before or from the first, the
 // total of each ten in a row, or the total of them all. Each kind has to cope with this many
@@ -15,9 +15,6 @@ table Kind     | quantities: Size {
   total        | 10_000
 }
 
-data WrongAnswer { scale: Text }
-data TooSlow { scale: Text }
-
 fn main() {
   var rng = random.new(1)
   run_each_pair(edit rng)
@@ -29,7 +26,11 @@ fn run_each_pair(edit rng: Rng) {
     for second in Kind.all[at..] {
       truth = draw_truth(edit rng, min(first.quantities, second.quantities))
       limits = tolerances(edit rng, first, truth) + tolerances(edit rng, second, truth)
-      run("{first} and {second}", Scale([Grade { name: "pass", limits }]), measure(edit rng, truth))
+      _ = check_undecided(
+        "{first} and {second}",
+        Scale([Grade { name: "pass", limits }]),
+        measure(edit rng, truth),
+      )
     }
   }
 }
@@ -51,7 +52,7 @@ fn run_overlapping_grades(edit rng: Rng) {
         Grade { name: "fine", limits: limits + [copy finish] },
         Grade { name: "pass", limits: copy common },
       ]
-      run("{kind}, and {title} in a better grade", Scale(grades), readings)
+      _ = check_undecided("{kind}, and {title} in a better grade", Scale(grades), readings)
     }
   }
 }
@@ -109,29 +110,3 @@ fn total(from: Int, count: Size) -> Sum {
 }
 
 fn thousandths(n: Int) -> Number { Number("{n}e-3") }
-
-// The limit is about ten times what the slowest scale needs.
-fn run(title: Str, scale: Scale, readings: Readings) {
-  started = Clock.monotonic()
-  tasks.isolated(
-    limits: tasks.Limits { cpu: :total(60s) },
-    () => check(title, scale, readings),
-  ) catch tasks.StopReport(_) {
-    fail TooSlow { scale: title }
-  }
-
-  Console.print("{title}: {(Clock.monotonic() - started).ms()} ms")
-}
-
-// Each grade could be the outcome, and so could none.
-fn check(title: Str, scale: Scale, readings: Readings) {
-  assessment = scale.assess(readings)
-  outcomes = scale.outcomes(readings)
-  is_right = assessment.grades(:possible).size == scale.grades.size
-    and not assessment.borderline().is_empty()
-    and assessment.factor_to_settle() is not none
-    and outcomes.grades.size == scale.grades.size
-    and outcomes.may_miss_all
-    and assessment.verdict(:cautious) is none
-  if not is_right { fail WrongAnswer { scale: title } }
-}

@@ -1,7 +1,7 @@
 // Makes the plans that are required to take under 10 s each, and prints their times.
 import grading { Assessment, Grade, Interval, Limit, Method, Number, Readings, Scale, Sum }
 import random { Rng }
-import ./planning/timing { check, timed }
+import ./support/job { Job, numbered, timed_plan }
 
 // Each element's weight in the carbon equivalent, and its reading.
 table Element | weight: Str | center: Str | uncertainty: Str {
@@ -15,41 +15,28 @@ table Element | weight: Str | center: Str | uncertainty: Str {
 }
 
 fn main() {
-  fine = List.filled_by(100, n => "fine {n}")
-  check("the fine gauges", part("9.98"), gauges("250"), fine, "200", :grade("pass"))
-  check("the machine", part("9.98"), gauges("200"), ["machine"], "200", :grade("pass"))
-  check("one gauge", part("10.02"), gauges("250"), ["finest 40"], "3", :no_grade)
+  with_machine("250").check("the fine gauges", numbered("fine q", 100), "200")
+  with_machine("200").check("the machine", ["machine"], "200")
+
+  var oversize = with_machine("250")
+  oversize.readings.discard("q40")
+  oversize.add_reading("q40", "10.02", "0.05")
+  oversize.check("one gauge", ["finest q40"], "3", :no_grade)
 
   var rng = random.new(1)
   for breadth in 1..=7 {
     for coarsest in [60, 90] {
       methods = evenly_priced(edit rng, breadth, coarsest)
-      _ = timed("20 methods of {breadth} elements, to {coarsest}%", heat(), methods)
+      _ = timed_plan("20 methods of {breadth} elements, to {coarsest}%", heat(), methods)
     }
   }
 }
 
-fn part(center_of_q40: Str) -> Assessment {
-  var readings = Readings(), limits = List<Limit>()
-  for n in 0..100 {
-    center = Number(if n == 40 { center_of_q40 } else { "9.98" })
-    readings.add("q{n}", Interval.around(center, Number("0.05")))
-    limits.push(Limit(Sum.of("q{n}"), :at_most, Number("10")))
-  }
-
-  Scale([Grade { name: "pass", limits }]).assess(readings)
-}
-
-fn gauges(machine_cost: Str) -> List<Method> {
-  var methods = List<Method>(), machine = Method("machine", Number(machine_cost))
-  for n in 0..100 {
-    methods.push(Method("coarse {n}", Number("1")).measuring("q{n}", Number("0.03")))
-    methods.push(Method("fine {n}", Number("2")).measuring("q{n}", Number("0.02")))
-    methods.push(Method("finest {n}", Number("3")).measuring("q{n}", Number("0.01")))
-    machine = machine.measuring("q{n}", Number("0.01"))
-  }
-
-  methods + [machine]
+// Has 100 tolerances, and a machine that measures them all.
+fn with_machine(cost: Str) -> Job {
+  var job = Job.of_tolerances(100)
+  job.add_method("machine", cost, numbered("q", 100), "0.01")
+  job
 }
 
 fn heat() -> Assessment {

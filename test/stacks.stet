@@ -1,8 +1,7 @@
 // Times plans for stacks of parts that have a limit on their total.
 import grading { Limit, Number, Sum }
 import random { Rng }
-import ./planning/job { Job, numbered }
-import ./planning/timing { check }
+import ./support/job { Job, numbered }
 
 // A method's place on the list, its cost, and the thousandths that it leaves in the sum's
 // uncertainty.
@@ -64,14 +63,7 @@ fn check_a_thin_stack() {
     job.limits.push(Limit(Sum.of(quantity), :under, Number("10.04")))
   }
 
-  check(
-    "40 plates with tolerances",
-    job.assess(),
-    job.methods,
-    numbered("gauge q", 10),
-    "10",
-    :no_grade,
-  )
+  job.check("40 plates with tolerances", numbered("gauge q", 10), "10", :no_grade)
 }
 
 // Each gauge costs just what it gains, and no two sets of them gain the same, so that no set beats
@@ -138,14 +130,7 @@ fn check_drawn(edit rng: Rng, count: Size, dearest: Int, is_passing: Bool) {
   (cost, _, places) = lowest_bid(gauges, weights.map(weight => 50 * weight.abs()), margin)
   title = "{count} drawn parts, with gauges for up to {dearest}"
   names = places.map(place => "{place}")
-  check(
-    title,
-    job.assess(),
-    job.methods,
-    names,
-    "{cost}",
-    if is_passing { :grade("pass") } else { :no_grade },
-  )
+  job.check(title, names, "{cost}", if is_passing { :grade("pass") } else { :no_grade })
 }
 
 // Fills in a table of the lowest bid that leaves the parts so far within each total uncertainty.

@@ -1,7 +1,9 @@
-// Builds a part that has one grade to pass, and the methods that could show that it does.
-import grading { Assessment, Grade, Interval, Limit, Method, Number, Readings, Scale, Sum }
+// Builds a part that has one grade to pass, and the methods that could show whether it does.
+import grading {
+  Assessment, Conclusion, Grade, Interval, Limit, Method, Number, Plan, Readings, Scale, Sum,
+}
 import random { Rng }
-import ./timing { WrongAnswer, timed }
+import ./timing { WrongAnswer, check_answer, timed }
 
 pub data Job {
   readings: Readings = Readings(),
@@ -55,12 +57,22 @@ pub fn Job.assess(self) -> Assessment {
   Scale([Grade { name: "pass", limits: @limits }]).assess(@readings)
 }
 
-pub fn Job.check(self, title: Str, names: List<Text>, cost: Str) {
-  timing.check(title, @assess(), @methods, names, cost, :grade("pass"))
+pub fn Job.check(
+  self,
+  title: Str,
+  names: List<Text>,
+  cost: Str,
+  conclusion: Conclusion = :grade("pass"),
+) {
+  plan = timed_plan(title, @assess(), @methods)
+  is_right = plan.methods.map(method => method.name) == names
+    and plan.cost == Number(cost)
+    and plan.conclusion == conclusion
+  check_answer(title, is_right)
 }
 
 pub fn Job.check_cost(self, title: Str, cost: Str) {
-  if timed(title, @assess(), @methods).cost != Number(cost) { fail WrongAnswer { title } }
+  check_answer(title, timed_plan(title, @assess(), @methods).cost == Number(cost))
 }
 
 // In another order, another plan may win the tie, but it has the same cost.
@@ -79,4 +91,10 @@ pub fn Job.check_in_several_orders(self, title: Str, names: List<Text>, cost: St
     reordered.shuffle(edit rng)
     reordered.check_cost("{title}, shuffled", cost)
   }
+}
+
+// There has to be a plan, within the 10 s that's required.
+pub fn timed_plan(title: Str, assessment: Assessment, methods: [Method]) -> Plan {
+  :plan(plan) = timed(title, 10s, () => assessment.plan(methods)) else fail WrongAnswer { title }
+  plan
 }
