@@ -1,6 +1,6 @@
 // Linear equations with whole coefficients, which are the rows of the simplex method.
 import big { Integer, Nat }
-import ./number { Number, exact_quotient }
+import ./number { Number, common_denominator, exact_quotient }
 
 // Says that the sum of each unknown times its coefficient is 0. Unknowns are numbered, and those
 // whose coefficient is 0 are left out.
@@ -8,16 +8,9 @@ pub type Equation { pub readonly coefficients: Map<Int, Integer> }
 
 // Multiplies through by whatever makes the coefficients whole.
 pub fn Equation.new(terms: [(Int, Number)]) -> Equation {
-  var scale = Integer.from_int(1), equation = Equation { coefficients: Map() }
-  for (_, number) in terms {
-    common = scale.magnitude.gcd(number.denominator.magnitude).to_integer()
-    scale = scale.mul(exact_quotient(number.denominator, common))
-  }
-
-  for (unknown, number) in terms {
-    equation.set(unknown, number.numerator.mul(exact_quotient(scale, number.denominator)))
-  }
-
+  scale = common_denominator(terms.map(((_, number)) => number))
+  var equation = Equation { coefficients: Map() }
+  for (unknown, number) in terms { equation.set(unknown, number.numerator_over(scale)) }
   equation
 }
 

@@ -127,12 +127,15 @@ fn reduced(numerator: Integer, denominator: Integer) -> Number {
   Number { numerator: top, denominator: bottom }
 }
 
+// Returns the least common multiple of the numbers' denominators.
 pub fn common_denominator(numbers: [Number]) -> Integer {
   claim result.value() > 0
 
   var common = Integer.from_int(1)
   for number in numbers {
-    common = common.mul(reduced(common, number.denominator).denominator)
+    // Only the factors that it doesn't have already are multiplied in.
+    overlap = common.magnitude.gcd(number.denominator.magnitude).to_integer()
+    common = common.mul(exact_quotient(number.denominator, overlap))
   }
 
   common
@@ -145,7 +148,7 @@ internal fn Number.numerator_over(self, common: Integer) -> Integer {
     comparing_ratios(result.value(), common.value(), @numerator.value(), @denominator.value())
   }
 
-  exact_quotient(@numerator.mul(common), @denominator)
+  @numerator.mul(exact_quotient(common, @denominator))
 }
 
 // Divides a number by one of its factors.

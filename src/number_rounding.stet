@@ -98,16 +98,3 @@ fn Number.units(self, places: Size, rounding: Round) -> Integer {
   proof missing_by_under_a_unit(units.value(), scale, @numerator.value(), @denominator.value())
   units
 }
-
-fn with_point(digits: Str, places: Size) -> Text {
-  proved require is_all_digits(digits)
-  claim digits_value(result) == digits_value(digits)
-  claim places_shown(result) == places and not has_minus(result)
-
-  if places == 0 { return digits }
-  padded = digits.pad_start(places + 1, '0')
-  proof padding_digits(digits, places + 1)
-  point = padded.size - places
-  proof adding_a_point(padded, point)
-  "{padded[..point]}.{padded[point..]}"
-}

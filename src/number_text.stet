@@ -43,12 +43,29 @@ pub Number is Shown {
     if not scaled.remainder.is_zero() { return "{@numerator}/{@denominator}" }
 
     sign = if @numerator.negative { "-" } else { "" }
-    digits = "{scaled.quotient}".pad_start(places + 1, '0')
-    point = digits.size - places
-    last_nonzero = digits.bytes.find_last_where(digit => digit != '0') else return "0"
-    if last_nonzero < point { return "{sign}{digits[..point]}" }
-    "{sign}{digits[..point]}.{digits[point..last_nonzero + 1]}"
+    proof reading_a_decimal(scaled.quotient.magnitude.value())
+    "{sign}{without_trailing_zeros(with_point(scaled.quotient.magnitude.decimal(), places))}"
   }
+}
+
+// Puts a point before the last few digits, with zeros in front if there are too few.
+fn with_point(digits: Str, places: Size) -> Text {
+  proved require is_all_digits(digits)
+  claim digits_value(result) == digits_value(digits)
+  claim places_shown(result) == places and not has_minus(result)
+
+  if places == 0 { return digits }
+  padded = digits.pad_start(places + 1, '0')
+  proof padding_digits(digits, places + 1)
+  point = padded.size - places
+  proof adding_a_point(padded, point)
+  "{padded[..point]}.{padded[point..]}"
+}
+
+// The figure has to have a point, which goes too if only zeros follow it.
+fn without_trailing_zeros(figure: Str) -> Str {
+  last = figure.bytes.find_last_where(byte => byte != '0') else panic("the figure has a point")
+  figure[..last + 1].trim_suffix(".")
 }
 
 // Returns the nearest float, for display, or none if the number is too large for one.
