@@ -18,6 +18,7 @@ import ./src/method
 import ./src/number
 import ./src/outcomes
 import ./src/plan
+import ./src/precision
 import ./src/readings
 import ./src/scale
 import ./src/sum
@@ -46,7 +47,7 @@ pub type Standing = limit.Standing
 pub type Policy = assessment.Policy
 pub type Outcomes = outcomes.Outcomes
 pub type Borderline = borderline.Borderline
-pub type Precision = borderline.Precision
+pub type Precision = precision.Precision
 
 pub type Method = method.Method
 pub type BadMethod = method.BadMethod

@@ -2,13 +2,14 @@
 
 part assessment_lemmas
 
-import ./borderline { Borderline, Precision }
+import ./borderline { Borderline }
 import ./fraction { Fraction, whole, zero_and_one }
 import ./grade { Grade }
 import ./limit { Limit, Standing }
 import ./method { BadMethod, Method }
 import ./number { Number }
 import ./plan { PlanAnswer, UnknownGrade, cheapest_plan, is_valid_request }
+import ./precision { Precision, precision_up_to }
 import ./readings {
   Inconsistent, Readings, Unmeasured, Values, a_factor_of_one_changes_nothing,
   a_larger_factor_allows_more, what_a_scaling_allows,
@@ -243,7 +244,7 @@ pub fn Assessment.factor_to_settle(self) -> Precision? {
   if @is_settled() { return none }
 
   factor = @settling_factor()
-  needed = borderline.precision(factor, is_included: @is_settled_at(factor))
+  needed = precision_up_to(factor, is_included: @is_settled_at(factor))
   proof asking_for_just_enough(self, needed)
   needed
 }
