@@ -14,10 +14,10 @@ import ./src/fraction
 import ./src/grade
 import ./src/interval
 import ./src/limit
-import ./src/method
 import ./src/number
 import ./src/outcomes
-import ./src/plan
+import ./src/planning/method
+import ./src/planning/plan
 import ./src/precision
 import ./src/readings
 import ./src/scale

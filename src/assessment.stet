@@ -7,9 +7,9 @@ import ./borderline { Borderline }
 import ./fraction { Fraction, whole, zero_and_one }
 import ./grade { Grade }
 import ./limit { Limit, Standing }
-import ./method { BadMethod, Method }
 import ./number { Number }
-import ./plan { PlanAnswer, UnknownGrade, cheapest_plan, is_valid_request }
+import ./planning/method { BadMethod, Method }
+import ./planning/plan { PlanAnswer, UnknownGrade, cheapest_plan, is_valid_request }
 import ./precision { Precision, precision_up_to }
 import ./readings {
   Inconsistent, Readings, Unmeasured, Values, a_factor_of_one_changes_nothing,

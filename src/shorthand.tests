@@ -1,13 +1,13 @@
 // Short ways for tests to write their inputs.
 import big { Integer }
 import ./assessment { Assessment }
-import ./choice { Choice }
 import ./grade { Grade }
 import ./interval { Interval }
 import ./limit { Limit, Relation }
-import ./method { Method }
-import ./need { Need }
 import ./number { Number }
+import ./planning/choice { Choice }
+import ./planning/method { Method }
+import ./planning/need { Need }
 import ./readings { Inconsistent, Readings }
 import ./scale { Scale }
 import ./sum { Sum }

@@ -1,5 +1,5 @@
 import random
-import ./shorthand { integers, needs_of }
+import ../shorthand { integers, needs_of }
 
 test "a cover has to be under the budget" {
   needs = needs_of([[0, 1], [0, 2], [1, 2]])

@@ -4,10 +4,10 @@
 part price_lemmas
 
 import big { Integer }
+import ../fraction { adding_ratios, canceling, comparing_ratios, quotient, whole }
+import ../number { Number, common_denominator }
 import ./choice { rest_of }
-import ./fraction { adding_ratios, canceling, comparing_ratios, quotient, whole }
 import ./method { Method, are_positions, cost_of, is_selection, picked }
-import ./number { Number, common_denominator }
 
 pub spec fn price_of(picks: [Int], prices: [Integer]) -> Int {
   picks.sum(at => if prices.get(at) is some(price) { price.value() } else { 0 })

@@ -7,21 +7,21 @@
 part stacking_lemmas
 
 import big { Integer }
-import ./choice { Choice, meets }
-import ./consequence { consequence_of }
-import ./fraction {
+import ../consequence { consequence_of }
+import ../fraction {
   Fraction, adding_keeps_order, adding_ratios, canceling, comparing_ratios, distributing,
   negating_a_product, over_one_bottom, quotient,
 }
-import ./interval { Interval }
-import ./limit { Limit }
+import ../interval { Interval }
+import ../limit { Limit }
+import ../number { Number, common_denominator }
+import ../readings { Readings, Values }
+import ../search { all_met }
+import ../sum { Sum, total, value_of }
+import ./choice { Choice, meets }
 import ./method { are_left_by }
-import ./number { Number, common_denominator }
 import ./outlook { Outlook }
-import ./readings { Readings, Values }
-import ./search { all_met }
 import ./stack { Level, Stack, Term, merged, rise_left, total_rise }
-import ./sum { Sum, total, value_of }
 
 const hair = Number("1e-9")
 

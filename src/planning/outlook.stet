@@ -1,11 +1,11 @@
 // Finds what a set of methods still lacks. Any values that miss the goal have to be ruled out, so
 // every plan needs one of the methods that would do that.
+import ../limit { Limit }
+import ../readings { Readings, Values }
 import ./choice { Choice }
 import ./goal { Goal }
-import ./limit { Limit }
 import ./method { Method, are_left_by, follow }
 import ./need { Need }
-import ./readings { Readings, Values }
 import ./stacking { stack_for }
 
 // There's a forecast for each method. `by_cost` has their positions, with the cheapest first.

@@ -1,6 +1,6 @@
+import ../shorthand { grades_of, measured, methods_of }
 import ./goal { Goal }
 import ./price { prices_of }
-import ./shorthand { grades_of, measured, methods_of }
 
 fn cheapest(limits: Str, listed: Str) -> List<Int>? {
   (grades, methods) = (grades_of([limits]), methods_of(listed))

@@ -1,4 +1,4 @@
-import ./shorthand { methods_of }
+import ../shorthand { methods_of }
 
 fn wins(winner: [Int], loser: [Int], methods: [Method]) -> Bool {
   require (winner + loser).all(at => 0 <= at < methods.size)

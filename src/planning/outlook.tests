@@ -1,4 +1,4 @@
-import ./shorthand { grades_of, measured, methods_of }
+import ../shorthand { grades_of, measured, methods_of }
 
 // The goal is to meet these limits.
 fn outlook_of(limits: Str, methods: Str) -> Outlook {

@@ -1,9 +1,9 @@
 // Finds the set of methods with the lowest price that reaches a goal. Judging a set from its
 // readings is slow, so that's only done for the cheapest set that meets every need found so far.
 import big { Integer }
+import ../limit { Limit }
 import ./choice { meets, nothing_picked, rest_of }
 import ./cover { cheapest_cover, most_shared }
-import ./limit { Limit }
 import ./method { are_positions }
 import ./need { Need, meets_all, open_needs }
 import ./outlook { Outlook, more_methods_never_hurt }

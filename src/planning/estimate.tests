@@ -1,4 +1,4 @@
-import ./shorthand { integers, needs_of }
+import ../shorthand { integers, needs_of }
 import ./stack { Level }
 
 fn estimated(needs: [Need], prices: [Int], budget: Int = 99) -> Estimate? {

@@ -1,4 +1,4 @@
-import ./shorthand { needs_of }
+import ../shorthand { needs_of }
 
 test "needs that share a method stay together, even by way of another need" {
   expect split(needs_of([[0, 1], [2, 3], [1, 2]]), 5) is none

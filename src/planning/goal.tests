@@ -1,4 +1,4 @@
-import ./shorthand { grades_of, measured }
+import ../shorthand { grades_of, measured }
 
 fn goal_of(best: Size, worst: Size) -> Goal {
   Goal(grades_of(["s >= 50", "s >= 40, s < 50"]), best, worst)

@@ -1,5 +1,5 @@
+import ../shorthand { grades_of, limit_of, limits_of, measured, methods_of }
 import ./goal { Goal }
-import ./shorthand { grades_of, limit_of, limits_of, measured, methods_of }
 
 const gauges = "a 1: x 3; b 1: x 0.5, y 1; c 1: x 3, y 20"
 

@@ -1,9 +1,9 @@
 // What a plan has to show of all the values that it leaves.
-import ./grade { Grade, none_holds }
-import ./limit { Limit, all_hold }
-import ./readings { Readings, Values }
-import ./search { all_met, find_example }
-import ./sum { Sum }
+import ../grade { Grade, none_holds }
+import ../limit { Limit, all_hold }
+import ../readings { Readings, Values }
+import ../search { all_met, find_example }
+import ../sum { Sum }
 
 // Values meet a goal if they meet one of the accepted grades, and none of the better ones.
 pub type Goal { better: List<Grade>, accepted: List<Grade> }

@@ -1,8 +1,8 @@
 // The ways that a lab can measure, and the readings that they'd give.
-import ./fraction { Fraction, over_one_bottom, whole }
-import ./interval { Interval }
-import ./number { Number }
-import ./readings { Readings, Values }
+import ../fraction { Fraction, over_one_bottom, whole }
+import ../interval { Interval }
+import ../number { Number }
+import ../readings { Readings, Values }
 
 // For its one cost, a method measures each of these quantities to that uncertainty.
 pub data Method { name: Text, cost: Number, uncertainties: Map<Text, Number> = Map() }

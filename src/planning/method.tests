@@ -1,4 +1,4 @@
-import ./shorthand { between, measured, measured_despite_clashes, methods_of }
+import ../shorthand { between, measured, measured_despite_clashes, methods_of }
 
 fn after_all(methods: Str, present: Readings) -> Readings {
   forecasts = methods_of(methods).map(method => method.forecast(present))

@@ -2,20 +2,20 @@
 
 part plan_lemmas
 
-import ./assessment { Assessment }
-import ./borderline { Borderline }
+import ../assessment { Assessment }
+import ../borderline { Borderline }
+import ../fraction { Fraction, over_one_bottom, whole, zero_and_one }
+import ../number { Number }
+import ../readings { Readings, Values }
+import ../settling { shrinking_allows_nothing_new }
 import ./cheapest { find_cheapest }
-import ./fraction { Fraction, over_one_bottom, whole, zero_and_one }
 import ./goal { Goal }
 import ./method {
   BadMethod, Method, are_left, are_left_by, are_positions, check_methods, cost_of, have_no_flaws,
   is_selection, picked,
 }
-import ./number { Number }
 import ./outlook { Outlook }
 import ./price { prices_of }
-import ./readings { Readings, Values }
-import ./settling { shrinking_allows_nothing_new }
 
 // If no plan would do, this has the limits that would still be borderline after every method.
 pub type PlanAnswer = plan(Plan) | no_plan(List<Borderline>)
