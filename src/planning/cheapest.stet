@@ -1,18 +1,18 @@
 // Finds the set of methods with the lowest price that reaches a goal. Judging a set from its
 // readings is slow, so that's only done for the cheapest set that meets every need found so far.
 import big { Integer }
-import ../limit { Limit }
 import ./choice { meets, nothing_picked, rest_of }
 import ./cover { cheapest_cover, most_shared }
 import ./method { are_positions }
 import ./need { Need, meets_all, open_needs }
+import ./need_finder { NeedFinder }
 import ./outlook { Outlook, more_methods_never_hurt }
 import ./price { has_no_negatives, picking_one_more, price_of, total_price }
 
 // `best` has the positions of the cheapest methods so far that reach the goal.
 type Progress {
   needs: List<Need> = [],
-  tried: List<Limit> = [],
+  finder: NeedFinder = NeedFinder(),
   best: List<Int>,
   best_price: Integer,
 }
@@ -125,7 +125,7 @@ fn Progress.try_out(edit self, picks: [Int], outlook: Outlook, prices: [Integer]
   claim if result { @best_price.value() <= price_of(picks, prices) }
 
   var plan = copy picks
-  while outlook.unmet_need(plan, edit @tried) is some(need) {
+  while @finder.unmet_need(plan, outlook) is some(need) {
     plan = topped_up(plan, need, prices)
     @needs.push(need)
   }

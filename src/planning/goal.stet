@@ -3,10 +3,9 @@ import ../grade { Grade, none_holds }
 import ../limit { Limit, all_hold }
 import ../readings { Readings, Values }
 import ../search { all_met, find_example }
-import ../sum { Sum }
 
 // Values meet a goal if they meet one of the accepted grades, and none of the better ones.
-pub type Goal { better: List<Grade>, accepted: List<Grade> }
+pub type Goal { pub readonly better: List<Grade>, pub readonly accepted: List<Grade> }
 
 pub spec fn Goal.holds(self, values: Values) -> Bool {
   opaque
@@ -61,29 +60,4 @@ pub fn Goal.can_be_met(self, limits: [Limit], readings: Readings) -> Bool {
   }
 
   @accepted.any(grade => find_example(grade.limits + limits, @better, readings) is not none)
-}
-
-// Returns the limits of a better grade that these values meet, if there is one.
-pub fn Goal.better_limits_met(self, values: Values) -> [Limit]? {
-  grade = try @better.last_where(each => all_met(each.limits, values))
-  grade.limits
-}
-
-// Returns the limits that a miss may have had to keep, if it was to meet the goal.
-pub fn Goal.limits_broken_by(self, miss: Values) -> List<Limit> {
-  if @better_limits_met(miss) is some(limits) { return limits.map(limit => limit.negated()) }
-  @accepted.flat_map(grade => grade.limits.filter(limit => not all_met([limit], miss)))
-}
-
-// Whether a limit is on another sum of several quantities, which has one of this sum's.
-pub fn Goal.has_sum_overlapping(self, sum: Sum) -> Bool {
-  @better.any(grade => overlaps(grade, sum)) or @accepted.any(grade => overlaps(grade, sum))
-}
-
-fn overlaps(grade: Grade, sum: Sum) -> Bool {
-  grade.limits.any(limit => {
-    limit.sum.weights.size > 1
-      and limit.sum != sum
-      and sum.weights.any((quantity, _) => limit.sum.weights.has(quantity))
-  })
 }

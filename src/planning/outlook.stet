@@ -1,12 +1,9 @@
-// Finds what a set of methods still lacks. Any values that miss the goal have to be ruled out, so
-// every plan needs one of the methods that would do that.
-import ../limit { Limit }
+// What any picks among the methods would leave of the readings, and whether that reaches the goal.
 import ../readings { Readings, Values }
 import ./choice { Choice }
 import ./goal { Goal }
 import ./method { Method, are_left_by, follow }
 import ./need { Need }
-import ./stacking { stack_for }
 
 // There's a forecast for each method. `by_cost` has their positions, with the cheapest first.
 pub type Outlook {
@@ -60,31 +57,12 @@ pub fn Outlook.every_method(self) -> List<Int> {
 // Returns the readings that the methods at these positions would leave.
 pub fn Outlook.after(self, picks: [Int]) -> Readings { follow(picks, @forecasts, @present) }
 
-// Returns a need for values that these methods leave and that miss the goal, or none if there are
-// no such values. `tried` has the limits that have had their chance to become stacks.
-pub fn Outlook.unmet_need(self, picks: [Int], edit tried: List<Limit>) -> Need? {
-  claim match result {
-    some(need) => @has_need(need) and not @is_reached_by(picks)
-    none => @is_reached_by(picks)
-  }
+// Returns values that miss the goal and are hard to rule out, or none if the picks reach the goal.
+pub fn Outlook.hard_miss(self, picks: [Int]) -> Values? {
+  claim (result is none) == @is_reached_by(picks)
+  claim if result is some(miss) { @present.allow(miss) and not @goal.holds(miss) }
 
-  miss = @hardened(try @goal.find_miss(@after(picks)))
-  choice = @ruling_out(miss)
-
-  // The last grade that's accepted is usually the widest, so its limits are the ones to keep.
-  for limit in reverse @goal.limits_broken_by(miss) {
-    if limit.sum.weights.size <= 2 or tried.has(limit) { continue }
-    tried.push(limit)
-
-    // A short sum takes few choices to describe, and where sums overlap, those estimate better.
-    if limit.sum.weights.size <= 4 and @goal.has_sum_overlapping(limit.sum) { continue }
-    stack = stack_for(limit, @goal.better_limits_met(miss) else [], self) else continue
-
-    // If any one method would do, the choice says it all.
-    if not choice.all(at => stack.is_met(Set.of([at]))) { return :stack(stack) }
-  }
-
-  :one_of(choice)
+  @hardened(try @goal.find_miss(@after(picks)))
 }
 
 // Moves a miss toward the centers while it's still a miss, so that only the dearer methods rule it
@@ -112,7 +90,7 @@ fn nearest_within(readings: Readings, take values: Values) -> Values {
 }
 
 // Returns the methods that would rule out these values.
-fn Outlook.ruling_out(self, values: Values) -> Choice {
+pub fn Outlook.ruling_out(self, values: Values) -> Choice {
   claim every at, forecast in @forecasts { forecast.allow(values) or result.has(at) }
 
   @every_method().filter(at => not @forecasts[at].has(values))

@@ -6,8 +6,8 @@ fn outlook_of(limits: Str, methods: Str) -> Outlook {
 }
 
 fn Outlook.first_need(self, picks: [Int]) -> Need? {
-  var tried = List<Limit>()
-  @unmet_need(picks, edit tried)
+  var finder = NeedFinder()
+  finder.unmet_need(picks, self)
 }
 
 test "a need leaves out the methods that are too coarse" {
@@ -34,4 +34,21 @@ test "a long sum is a stack, unless any one of some methods would settle it" {
   readings = measured("v -1 1, w -1 1, x -1 1, y -1 1, z -1 1")
   outlook = Outlook(goal, readings, methods_of("a 1: x 0; b 1: y 0; c 1: z 0"))
   expect (outlook.first_need([]) is some(:stack(_))) == is_stack
+}
+
+test "a sum of three is a stack, unless another sum overlaps it" {
+  (other, is_stack) = each(("z <= 9", true), ("v + w <= 9", true), ("w + x <= 9", false))
+  goal = Goal(grades_of(["x + y + z <= 1, {other}"]), 0, 0)
+  readings = measured("v -1 1, w -1 1, x -1 1, y -1 1, z -1 1")
+  outlook = Outlook(goal, readings, methods_of("a 1: x 0; b 1: y 0; c 1: z 0"))
+  expect (outlook.first_need([]) is some(:stack(_))) == is_stack
+}
+
+test "a limit only has one chance to become a stack" {
+  goal = Goal(grades_of(["x + y + z <= 1"]), 0, 0)
+  readings = measured("x -1 1, y -1 1, z -1 1")
+  outlook = Outlook(goal, readings, methods_of("a 1: x 0; b 1: y 0; c 1: z 0"))
+  var finder = NeedFinder()
+  expect finder.unmet_need([], outlook) is some(:stack(_))
+  expect finder.unmet_need([], outlook) is some(:one_of(_))
 }
