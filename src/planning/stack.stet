@@ -1,4 +1,4 @@
-// What a limit on a long sum needs of a plan. It would take a great many choices to say the same.
+// What a limit on a sum needs of a plan. It could take a great many choices to say the same.
 
 part stack_lemmas
 
@@ -9,10 +9,12 @@ import ./choice { Choice, is_choice_left, is_met, is_rest, meets, open_choice }
 pub data Stack { terms: List<Term>, room: Integer }
 
 // The highest level is first, and each has only methods that the one before it has.
-pub type Term = List<Level>
+pub type Term = List<Level<Integer>>
 
-// A term could be this far above its center, unless the plan has one of these methods.
-pub data Level { rise: Integer, ruled_out_by: Choice }
+// A term could be this far above its center, unless the plan has one of these methods. A
+// stack's rises are whole numbers, which are much quicker to add than the exact ones they came
+// from.
+pub data Level<Rise> { rise: Rise, ruled_out_by: Choice }
 
 pub spec fn Stack.is_met_by(self, plan: [Int]) -> Bool { total_rise(@terms, plan) <= @room.value() }
 
@@ -21,7 +23,7 @@ pub spec fn total_rise(terms: [Term], plan: [Int]) -> Int {
 }
 
 // The highest level that the plan doesn't rule out, or else 0.
-pub spec fn rise_left(term: [Level], plan: [Int]) -> Int {
+pub spec fn rise_left(term: [Level<Integer>], plan: [Int]) -> Int {
   opaque
 
   claim result >= 0
@@ -67,7 +69,12 @@ pub fn Stack.is_met(self, picked: Set<Int>) -> Bool {
   total.compare(@room) <= 0
 }
 
-spec fn are_levels_left(open: [Level], term: [Level], picked: Set<Int>, banned: Set<Int>) -> Bool {
+spec fn are_levels_left(
+  open: [Level<Integer>],
+  term: [Level<Integer>],
+  picked: Set<Int>,
+  banned: Set<Int>,
+) -> Bool {
   opaque
   every left in open {
     any level in term {

@@ -17,8 +17,8 @@ proof fn open_terms_rise_no_more(open: [Term], terms: [Term], picked: Set<Int>, 
 }
 
 proof fn an_open_term_rises_no_more(
-  open: [Level],
-  term: [Level],
+  open: [Level<Integer>],
+  term: [Level<Integer>],
   plan: [Int],
   rest: [Int],
   picked: Set<Int>,

@@ -19,102 +19,118 @@ import ../readings { Readings, Values }
 import ../search { all_met }
 import ../sum { Sum, total, value_of }
 import ./choice { Choice, meets }
+import ./goal { Goal }
 import ./method { are_left_by }
 import ./outlook { Outlook }
 import ./stack { Level, Stack, Term, merged, rise_left, total_rise }
 
-const hair = Number("1e-9")
+// A term can't reach a strict tolerance, so it stops short by this share of the way there. Any
+// share would be sound, since the stack then asks a little less, and choices make up for that. This
+// one seldom leaves them anything to do, and adds only nine digits to the stack's numbers.
+const shortfall = Number("1e-9")
 
-// A level, before its rise is made a whole number. `end` is the quantity's value there.
-type Step { end: Number, rise: Number, ruled_out_by: Choice }
-
-spec fn Step.is_true_of(
-  self,
-  quantity: Str,
-  weight: Number,
-  slope: Readings,
-  outlook: Outlook,
-) -> Bool {
-  @rise.value() == weight.value().times(@end.value().minus(outlook.present.midpoint(quantity)))
-    and is_open_unless(@ruled_out_by, quantity, @end, slope, outlook)
-}
-
-// Nothing but these methods would rule out this value of the quantity.
-spec fn is_open_unless(
-  methods: [Int],
-  quantity: Str,
-  value: Number,
-  slope: Readings,
-  outlook: Outlook,
-) -> Bool {
-  opaque
-  permits(slope, quantity, value)
-    and permits(outlook.present, quantity, value)
-    and every at, forecast in outlook.forecasts {
-      methods.has(at) or permits(forecast, quantity, value)
-    }
-}
-
-spec fn permits(readings: Readings, quantity: Str, value: Number) -> Bool {
-  if readings.intervals.get(quantity) is some(interval) { interval.contains(value.value()) }
+// The way from the centers, which meet an upper limit, toward its bound.
+type Slope {
+  limit: Limit,
+  centers: Values,
+  // The part of each reading that's between its center and the end that raises the sum.
+  readings: Readings,
+  // The levels of each of the sum's terms, with their exact rises.
+  terms: List<List<Level<Number>>>,
+  // The most that any one term can rise.
+  stride: Number,
 }
 
 // Returns none if a plan might reach the goal without making this limit certain. To rule out a
 // grade, it only has to be certain within that grade's tolerances, so pass its limits as `within`.
-pub fn stack_for(given: Limit, within: [Limit], outlook: Outlook) -> Stack? {
-  require given.has_readings(outlook.present)
+pub fn stack_for(limit: Limit, within: [Limit], outlook: Outlook) -> Stack? {
+  require limit.has_readings(outlook.present)
   claim if result is some(stack) { outlook.has_need(:stack(stack)) }
 
-  // This is the same limit, written as an upper one.
-  limit = consequence_of([given], [Number.from_int(1)])
-  centers = outlook.present.centers()
-  if not all_met([limit], centers) { return none }
+  as_upper = consequence_of([limit], [Number.from_int(1)])
+  slope = try slope_toward(as_upper, within, outlook)
+  if slope.may_be_crossed(outlook.goal) { return none }
+  slope.to_stack()
+}
 
-  slope = rising_from_centers(limit.sum, within, outlook.present)
-  check_centers(centers, slope, outlook)
-  entries = limit.sum.weights.entry_list()
-  steps = entries.map(entry => steps_for(entry.key, entry.value, slope, outlook))
-  rises = all_rises(steps)
-  stride = largest(rises)
-  within_a_stride = Limit(limit.sum, :at_most, limit.bound.add(stride))
-  if outlook.goal.can_be_met([limit.negated(), within_a_stride], slope) { return none }
+// Whether some values that are past the bound, by at most a stride, meet the goal.
+fn Slope.may_be_crossed(self, goal: Goal) -> Bool {
+  claim result or @has_no_way_across(goal)
 
-  margin = limit.margin(limit.sum.evaluate(centers) catch _ { panic("each quantity has a center") })
-  unit = common_denominator(rises + [margin])
-  (terms, units) = (steps.map(term => levels_from(term, unit)), margin.numerator_over(unit))
+  within_a_stride = Limit(@limit.sum, :at_most, @limit.bound.add(@stride))
+  goal.can_be_met([@limit.negated(), within_a_stride], @readings)
+}
+
+// Counts the rises and the margin in a unit that makes them all whole.
+fn Slope.to_stack(self) -> Stack {
+  claim every outlook: Outlook {
+    if @is_true_of(outlook) and @has_no_way_across(outlook.goal) {
+      outlook.has_need(:stack(result))
+    }
+  }
+
+  start = @limit.sum.evaluate(@centers) catch _ { panic("each quantity has a center") }
+  margin = @limit.margin(start)
+  unit = common_denominator(all_rises(@terms) + [margin])
+  (terms, units) = (@terms.map(term => counted_in(unit, term)), margin.numerator_over(unit))
   stack = Stack {
     terms: merged(terms),
-    room: units.sub_int(if limit.relation.is_strict { 1 } else { 0 }),
+    room: units.sub_int(if @limit.relation.is_strict { 1 } else { 0 }),
   }
 
-  spec climb = Climb {
-    outlook,
-    limit,
-    centers,
-    slope,
-    stride: stride.value(),
-    unit: unit.value(),
-    terms,
+  prove every outlook: Outlook {
+    if @is_true_of(outlook) and @has_no_way_across(outlook.goal) { outlook.has_need(:stack(stack)) }
+  } by {
+    climb = Climb { outlook, slope: self, unit: unit.value(), terms }
+    a_slope_makes_a_climb(climb)
+    every_plan_has_room(climb, stack, units.value())
   }
 
-  proof steps_make_a_climb(climb, steps)
-  proof every_plan_has_room(climb, stack, units.value())
   stack
 }
 
-fn check_centers(centers: Values, slope: Readings, outlook: Outlook) {
-  claim slope.allow(centers) and outlook.present.allow(centers)
+fn all_rises(terms: [List<Level<Number>>]) -> List<Number> {
+  terms.flat_map(term => term.map(level => level.rise))
+}
+
+fn counted_in(unit: Integer, term: [Level<Number>]) -> Term {
+  proved require unit.value() > 0
+  claim is_counted_from(result, term, unit.value())
+
+  term.map(level => Level {
+    rise: level.rise.numerator_over(unit),
+    ruled_out_by: level.ruled_out_by,
+  })
+}
+
+// Returns none if the centers miss the limit.
+fn slope_toward(take limit: Limit, within: [Limit], outlook: Outlook) -> Slope? {
+  proved require limit.relation.is_upper
+  claim if result is some(slope) { slope.is_true_of(outlook) }
+
+  centers = outlook.present.centers()
+  if not all_met([limit], centers) { return none }
+
+  readings = rising_from_centers(limit.sum, within, outlook.present)
+  check_centers(centers, readings, outlook)
+  entries = limit.sum.weights.entry_list()
+  terms = entries.map(entry => levels_for(entry.key, entry.value, readings, outlook))
+  stride = largest_rise(terms)
+  Slope { limit, centers, readings, terms, stride }
+}
+
+fn check_centers(centers: Values, rising: Readings, outlook: Outlook) {
+  claim rising.allow(centers) and outlook.present.allow(centers)
   claim every forecast in outlook.forecasts { forecast.allow(centers) }
 
-  are_allowed = slope.has(centers)
+  are_allowed = rising.has(centers)
     and outlook.present.has(centers)
     and outlook.forecasts.all(each => each.has(centers))
   if not are_allowed { panic("nothing rules out the centers") }
 }
 
-// Returns the part of each reading that's between its center and the end that raises the sum.
 fn rising_from_centers(sum: Sum, within: [Limit], present: Readings) -> Readings {
-  var slope = Readings()
+  var rising = Readings()
   for quantity, interval in present.intervals {
     center = interval.center()
     var end = copy center
@@ -123,12 +139,12 @@ fn rising_from_centers(sum: Sum, within: [Limit], present: Readings) -> Readings
       for limit in within { end = held_within(limit, quantity, center, end) }
     }
 
-    slope.add(quantity, Interval(center.min(end), center.max(end))) catch _ {
+    rising.add(quantity, Interval(center.min(end), center.max(end))) catch _ {
       panic("each quantity gets one interval, whose ends are in order")
     }
   }
 
-  slope
+  rising
 }
 
 // Moves an end back, if this is a limit on its quantity alone that it breaks and the center meets.
@@ -138,21 +154,24 @@ fn held_within(limit: Limit, quantity: Str, center: Number, take end: Number) ->
   if limit.sum.weights.size > 1 or not is_crossed { return end }
 
   bound = limit.bound.div(weight) else panic("a limit that's crossed has a weight")
-
-  // Stopping short only makes the stack ask a little less, and choices make up for that.
-  if limit.relation.is_strict { bound.add(center.sub(bound).mul(hair)) } else { bound }
+  if limit.relation.is_strict { bound.add(center.sub(bound).mul(shortfall)) } else { bound }
 }
 
 fn raising_end(interval: Interval, weight: Number) -> Number {
   if weight.sign() > 0 { interval.high } else { interval.low }
 }
 
-// Returns a step for the quantity as it is, and for each finer uncertainty that a method gives it.
-fn steps_for(quantity: Str, weight: Number, slope: Readings, outlook: Outlook) -> List<Step> {
+// Returns a level for the quantity as it is, and for each finer uncertainty that a method gives it.
+fn levels_for(
+  quantity: Str,
+  weight: Number,
+  rising: Readings,
+  outlook: Outlook,
+) -> List<Level<Number>> {
   claim outlook.present.intervals.has(quantity)
-  claim every step in result { step.is_true_of(quantity, weight, slope, outlook) }
+  claim are_levels_of(result, quantity, weight, rising, outlook)
 
-  (reach, present) = (slope.intervals[quantity], outlook.present.intervals[quantity])
+  (reach, present) = (rising.intervals[quantity], outlook.present.intervals[quantity])
   narrowed =
     outlook.forecasts.filter_map(each => reach.intersection(try each.intervals.get(quantity)))
   var ends = ([reach] + narrowed).map(interval => raising_end(interval, weight))
@@ -162,14 +181,20 @@ fn steps_for(quantity: Str, weight: Number, slope: Readings, outlook: Outlook) -
     panic("the slope is within the readings")
   }
 
-  ends.map(end => Step {
-    end,
+  levels = ends.map(end => Level {
     rise: weight.mul(end.sub(present.center())),
-    ruled_out_by: ruling_out(quantity, end, outlook),
+    ruled_out_by: methods_too_fine_for(quantity, end, outlook),
   })
+
+  prove every at, level in levels {
+    is_level_at(ends[at], level, quantity, weight, rising, outlook)
+  }
+
+  levels
 }
 
-fn ruling_out(quantity: Str, value: Number, outlook: Outlook) -> Choice {
+// Returns the methods that would leave this value of the quantity outside its reading.
+fn methods_too_fine_for(quantity: Str, value: Number, outlook: Outlook) -> Choice {
   claim every at, forecast in outlook.forecasts {
     result.has(at) or permits(forecast, quantity, value)
   }
@@ -179,37 +204,15 @@ fn ruling_out(quantity: Str, value: Number, outlook: Outlook) -> Choice {
   })
 }
 
-fn all_rises(terms: [List<Step>]) -> List<Number> {
+fn largest_rise(terms: [List<Level<Number>>]) -> Number {
   claim every term in terms {
-    every step in term { result.has(step.rise) }
+    every level in term { level.rise.value().at_most(result.value()) }
   }
-
-  var rises = List<Number>()
-  for term in terms {
-    for step in term { rises.push(step.rise) }
-  }
-
-  rises
-}
-
-fn largest(rises: [Number]) -> Number {
-  claim every rise in rises { rise.value().at_most(result.value()) }
 
   var most = Number.from_int(0)
-  for rise in rises { most = most.max(rise) }
-  most
-}
-
-spec fn are_levels_from(term: [Level], steps: [Step], unit: Int) -> Bool {
-  unit > 0 and term.size == steps.size and every at, level in term {
-    level.ruled_out_by == steps[at].ruled_out_by
-      and quotient(level.rise.value(), unit) == steps[at].rise.value()
+  for term in terms {
+    for level in term { most = most.max(level.rise) }
   }
-}
 
-fn levels_from(steps: [Step], unit: Integer) -> Term {
-  proved require unit.value() > 0
-  claim are_levels_from(result, steps, unit.value())
-
-  steps.map(step => Level { rise: step.rise.numerator_over(unit), ruled_out_by: step.ruled_out_by })
+  most
 }

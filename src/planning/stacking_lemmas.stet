@@ -2,58 +2,131 @@
 
 part of stacking
 
-// All that's known once the terms have been built.
-spec data Climb {
-  outlook: Outlook,
-  limit: Limit,
-  centers: Values,
-  slope: Readings,
-  stride: Fraction,
-  unit: Int,
-  terms: List<Term>,
-}
-
-spec fn Climb.is_sound(self) -> Bool {
-  @unit > 0
-    and @limit.relation.is_upper
-    and @terms.size == @limit.sum.weights.size
-    and (every at, entry in @limit.sum.weights.entry_list() {
-      @centers.has(entry.key) and @has_levels(@terms[at], entry.key, entry.value)
+spec fn Slope.is_true_of(self, outlook: Outlook) -> Bool {
+  opaque
+  entries = @limit.sum.weights.entry_list()
+  @limit.relation.is_upper
+    and @limit.holds(@centers)
+    and @readings.allow(@centers)
+    and outlook.present.allow(@centers)
+    and (every forecast in outlook.forecasts { forecast.allow(@centers) })
+    and (every quantity, interval in outlook.present.intervals {
+      @centers.get(quantity) is some(center) and center.value() == interval.midpoint()
     })
-    and @has_no_way_across()
+    and @terms.size == entries.size
+    and (every at, entry in entries {
+      outlook.present.intervals.has(entry.key)
+        and are_levels_of(@terms[at], entry.key, entry.value, @readings, outlook)
+    })
+    and every term in @terms {
+      every level in term { level.rise.value().at_most(@stride.value()) }
+    }
 }
 
-spec fn Climb.has_no_way_across(self) -> Bool {
+spec fn Slope.has_no_way_across(self, goal: Goal) -> Bool {
   opaque
   every values: Values {
-    if @slope.allow(values)
-        and @outlook.goal.holds(values)
-        and @limit.sum.at(values).at_most(@limit.bound.value().plus(@stride)) {
+    if @readings.allow(values)
+        and goal.holds(values)
+        and @limit.sum.at(values).at_most(@limit.bound.value().plus(@stride.value())) {
       @limit.holds(values)
     }
   }
 }
 
-spec fn Climb.has_levels(self, term: [Level], quantity: Str, weight: Number) -> Bool {
+spec fn are_levels_of(
+  term: [Level<Number>],
+  quantity: Str,
+  weight: Number,
+  rising: Readings,
+  outlook: Outlook,
+) -> Bool {
+  opaque
+  every level in term {
+    any end: Number { is_level_at(end, level, quantity, weight, rising, outlook) }
+  }
+}
+
+// The quantity is at this level if it has the value `end`.
+spec fn is_level_at(
+  end: Number,
+  level: Level<Number>,
+  quantity: Str,
+  weight: Number,
+  rising: Readings,
+  outlook: Outlook,
+) -> Bool {
+  opaque
+  level.rise.value() == weight.value().times(end.value().minus(outlook.present.midpoint(quantity)))
+    and is_open_unless(level.ruled_out_by, quantity, end, rising, outlook)
+}
+
+// Nothing but these methods would rule out this value of the quantity.
+spec fn is_open_unless(
+  methods: [Int],
+  quantity: Str,
+  value: Number,
+  rising: Readings,
+  outlook: Outlook,
+) -> Bool {
+  opaque
+  permits(rising, quantity, value)
+    and permits(outlook.present, quantity, value)
+    and every at, forecast in outlook.forecasts {
+      methods.has(at) or permits(forecast, quantity, value)
+    }
+}
+
+spec fn permits(readings: Readings, quantity: Str, value: Number) -> Bool {
+  if readings.intervals.get(quantity) is some(interval) { interval.contains(value.value()) }
+}
+
+spec fn is_counted_from(term: [Level<Integer>], exact: [Level<Number>], unit: Int) -> Bool {
+  unit > 0 and term.size == exact.size and every at, level in term {
+    level.ruled_out_by == exact[at].ruled_out_by
+      and quotient(level.rise.value(), unit) == exact[at].rise.value()
+  }
+}
+
+// All that's known once a slope's terms have been counted in whole units.
+spec data Climb { outlook: Outlook, slope: Slope, unit: Int, terms: List<Term> }
+
+spec fn Climb.is_sound(self) -> Bool {
+  @unit > 0
+    and @slope.limit.relation.is_upper
+    and @terms.size == @slope.limit.sum.weights.size
+    and (every at, entry in @slope.limit.sum.weights.entry_list() {
+      @slope.centers.has(entry.key) and @has_levels(@terms[at], entry.key, entry.value)
+    })
+    and @slope.has_no_way_across(@outlook.goal)
+}
+
+spec fn Climb.has_levels(self, term: [Level<Integer>], quantity: Str, weight: Number) -> Bool {
   opaque
   every level in term {
     any end: Number { @has_level(level, quantity, weight, end) }
   }
 }
 
-// The quantity is at this level if it has the value `end`.
-spec fn Climb.has_level(self, level: Level, quantity: Str, weight: Number, end: Number) -> Bool {
+// As `is_level_at`, for a rise that's in whole units and within a stride.
+spec fn Climb.has_level(
+  self,
+  level: Level<Integer>,
+  quantity: Str,
+  weight: Number,
+  end: Number,
+) -> Bool {
   opaque
-  rise = weight.value().times(end.value().minus(value_of(quantity, @centers)))
+  rise = weight.value().times(end.value().minus(value_of(quantity, @slope.centers)))
   @unit > 0
     and rise == quotient(level.rise.value(), @unit)
-    and rise.at_most(@stride)
-    and is_open_unless(level.ruled_out_by, quantity, end, @slope, @outlook)
+    and rise.at_most(@slope.stride.value())
+    and is_open_unless(level.ruled_out_by, quantity, end, @slope.readings, @outlook)
 }
 
 spec fn Climb.leaves(self, values: Values, plan: [Int]) -> Bool {
   opaque
-  are_left_by(values, plan, @outlook.forecasts, @outlook.present) and @slope.allow(values)
+  are_left_by(values, plan, @outlook.forecasts, @outlook.present) and @slope.readings.allow(values)
 }
 
 // The first terms have risen as far as the plan lets them, and the limit still holds.
@@ -62,70 +135,59 @@ spec fn Climb.has_got_to(self, values: Values, done: Int, plan: [Int]) -> Bool {
   @unit > 0
     and 0 <= done <= @terms.size
     and @leaves(values, plan)
-    and @limit.holds(values)
-    and @limit.sum.at(values)
-      == @limit.sum.at(@centers).plus(quotient(total_rise(@terms[..done], plan), @unit))
-    and every at, entry in @limit.sum.weights.entry_list() {
-      at < done or values.get(entry.key) == @centers.get(entry.key)
+    and @slope.limit.holds(values)
+    and @slope.limit.sum.at(values)
+      == @slope.limit.sum.at(@slope.centers).plus(quotient(total_rise(@terms[..done], plan), @unit))
+    and every at, entry in @slope.limit.sum.weights.entry_list() {
+      at < done or values.get(entry.key) == @slope.centers.get(entry.key)
     }
 }
 
-proof fn steps_make_a_climb(climb: Climb, steps: [List<Step>]) {
-  spec (entries, present) = (climb.limit.sum.weights.entry_list(), climb.outlook.present)
+proof fn a_slope_makes_a_climb(climb: Climb) {
+  spec (slope, entries) = (climb.slope, climb.slope.limit.sum.weights.entry_list())
 
-  require climb.unit > 0 and climb.limit.relation.is_upper and climb.has_no_way_across()
-  require steps.size == entries.size and climb.terms.size == entries.size
-  require every quantity, interval in present.intervals {
-    climb.centers.get(quantity) is some(center) and center.value() == interval.midpoint()
-  }
-
-  require every entry in entries { present.intervals.has(entry.key) }
-  require every at, entry in entries {
-    every step in steps[at] {
-      step.is_true_of(entry.key, entry.value, climb.slope, climb.outlook)
-    }
-  }
-
-  require every term in steps {
-    every step in term { step.rise.value().at_most(climb.stride) }
-  }
-
-  require every at, term in climb.terms { are_levels_from(term, steps[at], climb.unit) }
+  require slope.is_true_of(climb.outlook) and slope.has_no_way_across(climb.outlook.goal)
+  require climb.unit > 0 and climb.terms.size == slope.terms.size
+  require every at, term in climb.terms { is_counted_from(term, slope.terms[at], climb.unit) }
 
   claim climb.is_sound()
 
   prove every at, entry in entries {
     climb.has_levels(climb.terms[at], entry.key, entry.value)
   } by {
-    steps_make_levels(climb, climb.terms[at], steps[at], entry.key, entry.value)
+    counting_keeps_the_levels(climb, climb.terms[at], slope.terms[at], entry.key, entry.value)
   }
 }
 
-proof fn steps_make_levels(
+proof fn counting_keeps_the_levels(
   climb: Climb,
-  term: [Level],
-  steps: [Step],
+  term: [Level<Integer>],
+  exact: [Level<Number>],
   quantity: Text,
   weight: Number,
 ) {
-  require climb.unit > 0 and are_levels_from(term, steps, climb.unit)
-  require value_of(quantity, climb.centers) == climb.outlook.present.midpoint(quantity)
-  require every step in steps {
-    step.is_true_of(quantity, weight, climb.slope, climb.outlook)
-      and step.rise.value().at_most(climb.stride)
-  }
+  require is_counted_from(term, exact, climb.unit)
+  require value_of(quantity, climb.slope.centers) == climb.outlook.present.midpoint(quantity)
+  require are_levels_of(exact, quantity, weight, climb.slope.readings, climb.outlook)
+  require every level in exact { level.rise.value().at_most(climb.slope.stride.value()) }
 
   claim climb.has_levels(term, quantity, weight)
 
-  prove every at, level in term { climb.has_level(level, quantity, weight, steps[at].end) }
+  prove every at, level in term {
+    every end: Number {
+      if is_level_at(end, exact[at], quantity, weight, climb.slope.readings, climb.outlook) {
+        climb.has_level(level, quantity, weight, end)
+      }
+    }
+  }
 }
 
 proof fn every_plan_has_room(climb: Climb, stack: Stack, margin: Int) {
-  require climb.is_sound() and climb.limit.holds(climb.centers)
-  require every plan: [Int] { climb.leaves(climb.centers, plan) }
-  require climb.limit.bound.value().minus(climb.limit.sum.at(climb.centers))
+  require climb.is_sound() and climb.slope.limit.holds(climb.slope.centers)
+  require every plan: [Int] { climb.leaves(climb.slope.centers, plan) }
+  require climb.slope.limit.bound.value().minus(climb.slope.limit.sum.at(climb.slope.centers))
     == quotient(margin, climb.unit)
-  require stack.room.value() == margin - if climb.limit.relation.is_strict { 1 } else { 0 }
+  require stack.room.value() == margin - if climb.slope.limit.relation.is_strict { 1 } else { 0 }
   require every plan: [Int] {
     total_rise(stack.terms, plan) <= total_rise(climb.terms, plan)
   }
@@ -135,8 +197,8 @@ proof fn every_plan_has_room(climb: Climb, stack: Stack, margin: Int) {
   } by {
     climbing(climb, climb.terms.size, plan)
     staying_within_the_margin(
-      climb.limit,
-      climb.limit.sum.at(climb.centers),
+      climb.slope.limit,
+      climb.slope.limit.sum.at(climb.slope.centers),
       total_rise(climb.terms, plan),
       margin,
       climb.unit,
@@ -164,13 +226,13 @@ proof fn staying_within_the_margin(
 
 proof fn climbing(climb: Climb, done: Int, plan: [Int]) {
   require climb.is_sound() and climb.outlook.is_reached_by(plan) and 0 <= done <= climb.terms.size
-  require climb.leaves(climb.centers, plan) and climb.limit.holds(climb.centers)
+  require climb.leaves(climb.slope.centers, plan) and climb.slope.limit.holds(climb.slope.centers)
   decreases done
   claim any values: Values { climb.has_got_to(values, done, plan) }
 
   if done == 0 {
     canceling(0, 1, climb.unit)
-    over_one_bottom([climb.limit.sum.at(climb.centers)])
+    over_one_bottom([climb.slope.limit.sum.at(climb.slope.centers)])
   } else {
     climbing(climb, done - 1, plan)
     prove every before: Values {
@@ -188,7 +250,7 @@ proof fn raising_a_term(climb: Climb, before: Values, at: Int, plan: [Int]) {
   require climb.has_got_to(before, at, plan)
   claim any values: Values { climb.has_got_to(values, at + 1, plan) }
 
-  (entry, rise) = (climb.limit.sum.weights.entry_list()[at], rise_left(climb.terms[at], plan))
+  (entry, rise) = (climb.slope.limit.sum.weights.entry_list()[at], rise_left(climb.terms[at], plan))
   prove every level in climb.terms[at] {
     every end: Number {
       if level.rise.value() == rise
@@ -206,13 +268,13 @@ proof fn raising_to_a_level(
   climb: Climb,
   before: Values,
   at: Int,
-  level: Level,
+  level: Level<Integer>,
   end: Number,
   plan: [Int],
 ) {
   require climb.is_sound() and climb.outlook.is_reached_by(plan) and 0 <= at < climb.terms.size
 
-  spec entries = climb.limit.sum.weights.entry_list()
+  spec entries = climb.slope.limit.sum.weights.entry_list()
 
   require climb.has_got_to(before, at, plan)
     and climb.has_level(level, entries[at].key, entries[at].value, end)
@@ -224,16 +286,26 @@ proof fn raising_to_a_level(
   (so_far, rise) = (total_rise(climb.terms[..at], plan), quotient(level.rise.value(), climb.unit))
   after = with_value(before, entries[at].key, end)
   a_move_is_left(climb, before, after, entries[at].key, end, level.ruled_out_by, plan)
-  prove climb.limit.sum.at(after) == climb.limit.sum.at(before).plus(rise) by {
+  prove climb.slope.limit.sum.at(after) == climb.slope.limit.sum.at(before).plus(rise) by {
     moving_one_term(entries, at, before, after)
   }
 
-  prove climb.limit.holds(after) by {
-    adding_keeps_order(climb.limit.sum.at(before), climb.limit.bound.value(), rise, climb.stride)
+  prove climb.slope.limit.holds(after) by {
+    adding_keeps_order(
+      climb.slope.limit.sum.at(before),
+      climb.slope.limit.bound.value(),
+      rise,
+      climb.slope.stride.value(),
+    )
   }
 
   prove total_rise(climb.terms[..at + 1], plan) == so_far + level.rise.value()
-  adding_units(climb.limit.sum.at(climb.centers), so_far, level.rise.value(), climb.unit)
+  adding_units(
+    climb.slope.limit.sum.at(climb.slope.centers),
+    so_far,
+    level.rise.value(),
+    climb.unit,
+  )
   prove climb.has_got_to(after, at + 1, plan)
 }
 
@@ -254,7 +326,7 @@ proof fn a_move_is_left(
   plan: [Int],
 ) {
   require climb.leaves(before, plan) and is_moved(after, before, quantity, end)
-  require is_open_unless(ruled_out_by, quantity, end, climb.slope, climb.outlook)
+  require is_open_unless(ruled_out_by, quantity, end, climb.slope.readings, climb.outlook)
     and not meets(plan, ruled_out_by)
   claim climb.leaves(after, plan)
 }
