@@ -1,13 +1,14 @@
-// Finds the set of methods with the lowest price that reaches a goal. Judging a set from its
-// readings is slow, so that's only done for the cheapest set that meets every need found so far.
+// The outer search, which finds the picks with the lowest price that reach a goal. Judging picks
+// from their readings is slow, so it only judges the cheapest that meet every need found so far,
+// and learns more needs if those fall short. The inner search, in cover.stet, finds those picks.
 import big { Integer }
-import ./choice { meets, nothing_picked, rest_of }
+import ./choice { meets, nothing_taken, rest_of }
 import ./cover { cheapest_cover, most_shared }
 import ./method { are_positions }
 import ./need { Need, meets_all, open_needs }
 import ./need_finder { NeedFinder }
 import ./outlook { Outlook, more_methods_never_hurt }
-import ./price { has_no_negatives, picking_one_more, price_of, total_price }
+import ./price { has_no_negatives, price_of, taking_one_more, total_price }
 
 // `best` has the positions of the cheapest methods so far that reach the goal.
 type Progress {
@@ -24,18 +25,18 @@ spec fn Progress.is_true_of(self, outlook: Outlook, prices: [Integer]) -> Bool {
     and every need in @needs { outlook.has_need(need) }
 }
 
-// Whether no way to complete the picks has a lower price than this.
+// Whether no way to add to the taken methods, without a banned one, has a lower price than this.
 spec fn is_unbeaten(
   price: Integer,
-  picks: [Int],
+  taken: [Int],
   banned: [Int],
   outlook: Outlook,
   prices: [Integer],
 ) -> Bool {
   opaque
-  every plan: [Int] {
-    if outlook.is_reached_by(plan) and not meets(rest_of(plan, picks), banned) {
-      price.value() <= price_of(picks, prices) + price_of(rest_of(plan, picks), prices)
+  every picks: [Int] {
+    if outlook.is_reached_by(picks) and not meets(rest_of(picks, taken), banned) {
+      price.value() <= price_of(taken, prices) + price_of(rest_of(picks, taken), prices)
     }
   }
 }
@@ -70,50 +71,52 @@ pub fn find_cheapest(outlook: Outlook, prices: [Integer]) -> List<Int>? {
   picks
 }
 
-// Tries the plans that have all of the picked methods, and none that's banned.
-fn Progress.explore(edit self, picks: [Int], banned: [Int], outlook: Outlook, prices: [Integer]) {
+// Tries the picks that have all of the taken methods, and none that's banned.
+fn Progress.explore(edit self, taken: [Int], banned: [Int], outlook: Outlook, prices: [Integer]) {
   proved require has_no_negatives(prices) and @is_true_of(outlook, prices)
   claim @is_true_of(outlook, prices) and @best_price.value() <= (old @best_price).value()
-  claim is_unbeaten(@best_price, picks, banned, outlook, prices)
+  claim is_unbeaten(@best_price, taken, banned, outlook, prices)
 
-  prove every plan: [Int] {
-    if outlook.is_reached_by(plan) { meets_all(plan, @needs) }
+  prove every picks: [Int] {
+    if outlook.is_reached_by(picks) { meets_all(picks, @needs) }
   }
 
-  budget = @best_price.sub(total_price(picks, prices))
-  rest = cheapest_cover(open_needs(@needs, picks, banned), prices, budget) else return
-  if @try_out(picks + rest, outlook, prices) { return }
+  budget = @best_price.sub(total_price(taken, prices))
+  rest = cheapest_cover(open_needs(@needs, taken, banned), prices, budget) else return
+  if @try_out(taken + rest, outlook, prices) { return }
 
-  // There may be thousands more needs to find, so each new search gets only part of the plans.
-  pick = most_shared(open_needs(@needs, picks, banned), prices)
+  // Just asking for another cover would reach the same answer. But there may be thousands more
+  // needs to find, and the inner search would start from scratch for each. Branching here leaves it
+  // fewer methods to decide on each time.
+  pick = most_shared(open_needs(@needs, taken, banned), prices)
 
-  // allow(may-not-terminate): each level picks or bans one more of the methods.
-  @explore(picks + [pick], banned, outlook, prices)
+  // allow(may-not-terminate): each level takes or bans one more of the methods.
+  @explore(taken + [pick], banned, outlook, prices)
   spec with_it = @best_price
-  @explore(picks, banned + [pick], outlook, prices)
-  proof a_plan_has_it_or_not(with_it, @best_price, picks, banned, pick, outlook, prices)
+  @explore(taken, banned + [pick], outlook, prices)
+  proof neither_branch_beats_it(with_it, @best_price, taken, banned, pick, outlook, prices)
 }
 
-proof fn a_plan_has_it_or_not(
+proof fn neither_branch_beats_it(
   with_it: Integer,
   price: Integer,
-  picks: [Int],
+  taken: [Int],
   banned: [Int],
   pick: Int,
   outlook: Outlook,
   prices: [Integer],
 ) {
   require has_no_negatives(prices) and price.value() <= with_it.value()
-  require is_unbeaten(with_it, picks + [pick], banned, outlook, prices)
-  require is_unbeaten(price, picks, banned + [pick], outlook, prices)
-  claim is_unbeaten(price, picks, banned, outlook, prices)
+  require is_unbeaten(with_it, taken + [pick], banned, outlook, prices)
+  require is_unbeaten(price, taken, banned + [pick], outlook, prices)
+  claim is_unbeaten(price, taken, banned, outlook, prices)
 
-  prove every plan: [Int] {
-    if outlook.is_reached_by(plan) and not meets(rest_of(plan, picks), banned) {
-      price.value() <= price_of(picks, prices) + price_of(rest_of(plan, picks), prices)
+  prove every picks: [Int] {
+    if outlook.is_reached_by(picks) and not meets(rest_of(picks, taken), banned) {
+      price.value() <= price_of(taken, prices) + price_of(rest_of(picks, taken), prices)
     }
   } by {
-    picking_one_more(plan, picks, pick, prices)
+    taking_one_more(picks, taken, pick, prices)
   }
 }
 
@@ -124,15 +127,15 @@ fn Progress.try_out(edit self, picks: [Int], outlook: Outlook, prices: [Integer]
   claim @is_true_of(outlook, prices) and @best_price.value() <= (old @best_price).value()
   claim if result { @best_price.value() <= price_of(picks, prices) }
 
-  var plan = copy picks
-  while @finder.unmet_need(plan, outlook) is some(need) {
-    plan = topped_up(plan, need, prices)
+  var fuller = copy picks
+  while @finder.unmet_need(fuller, outlook) is some(need) {
+    fuller = topped_up(fuller, need, prices)
     @needs.push(need)
   }
 
-  price = total_price(plan, prices)
-  if price.compare(@best_price) < 0 { (@best, @best_price) = (plan, price) }
-  plan == picks
+  price = total_price(fuller, prices)
+  if price.compare(@best_price) < 0 { (@best, @best_price) = (fuller, price) }
+  fuller == picks
 }
 
 // Adds a need's methods to the picks, with the cheapest first, until they meet it.

@@ -7,26 +7,26 @@ pub spec fn meets(picks: [Int], choice: [Int]) -> Bool {
   any at in choice { picks.has(at) }
 }
 
-// What a plan has apart from these picks.
-pub spec fn rest_of(plan: [Int], picks: [Int]) -> [Int] { plan.filter(at => not picks.has(at)) }
+// The picks apart from those that a search has taken already.
+pub spec fn rest_of(picks: [Int], taken: [Int]) -> [Int] { picks.filter(at => not taken.has(at)) }
 
-// Each of the plan's methods is picked, or else is in the rest and isn't banned.
-pub spec fn is_rest(rest: [Int], plan: [Int], picked: Set<Int>, banned: Set<Int>) -> Bool {
-  every at in plan { picked.has(at) or (rest.has(at) and not banned.has(at)) }
+// Each of the picks is taken, or else is in the rest and isn't banned.
+pub spec fn is_rest(rest: [Int], picks: [Int], taken: Set<Int>, banned: Set<Int>) -> Bool {
+  every at in picks { taken.has(at) or (rest.has(at) and not banned.has(at)) }
 }
 
-pub spec fn is_choice_left(open: [Int], choice: [Int], picked: Set<Int>, banned: Set<Int>) -> Bool {
-  every at in choice { not picked.has(at) and (banned.has(at) or open.has(at)) }
+pub spec fn is_choice_left(open: [Int], choice: [Int], taken: Set<Int>, banned: Set<Int>) -> Bool {
+  every at in choice { not taken.has(at) and (banned.has(at) or open.has(at)) }
 }
 
-pub fn is_met(choice: Choice, picked: Set<Int>) -> Bool { choice.any(at => picked.has(at)) }
+pub fn is_met(choice: Choice, picks: Set<Int>) -> Bool { choice.any(at => picks.has(at)) }
 
-// Returns the methods that are still to choose from, or none if one has been picked.
-pub fn open_choice(choice: Choice, picked: Set<Int>, banned: Set<Int>) -> Choice? {
-  claim if result is some(open) { is_choice_left(open, choice, picked, banned) }
+// Returns the methods that are still to choose from, or none if one has been taken.
+pub fn open_choice(choice: Choice, taken: Set<Int>, banned: Set<Int>) -> Choice? {
+  claim if result is some(open) { is_choice_left(open, choice, taken, banned) }
 
-  if is_met(choice, picked) { return none }
+  if is_met(choice, taken) { return none }
   choice.filter(at => not banned.has(at))
 }
 
-pub proof fn nothing_picked(plan: [Int]) { claim identical(rest_of(plan, []), plan) }
+pub proof fn nothing_taken(picks: [Int]) { claim identical(rest_of(picks, []), picks) }

@@ -1,13 +1,15 @@
-// Finds the methods with the lowest price that meet some needs, by branch and bound.
+// The inner search, which finds the picks with the lowest price that meet some needs, by branch and
+// bound. It never looks at the grades, so its steps are quick, but it only knows the needs that
+// cheapest.stet has found so far.
 
 part cover_lemmas
 
 import big { Integer }
-import ./choice { nothing_picked, rest_of }
+import ./choice { nothing_taken, rest_of }
 import ./estimate { Estimate, estimate }
 import ./need { Need, are_left_of, count_uses, meets_all, open_needs }
 import ./price {
-  each_pick_is_paid_for, has_no_negatives, no_method_is_paid_for_twice, picking_one_more, price_of,
+  each_pick_is_paid_for, has_no_negatives, no_method_is_paid_for_twice, price_of, taking_one_more,
   total_price,
 }
 import ./split { Split, split }
@@ -23,8 +25,8 @@ pub spec fn is_cheapest(found: List<Int>?, needs: [Need], prices: [Integer], bud
 
 pub spec fn is_floor(floor: Int, needs: [Need], prices: [Integer]) -> Bool {
   opaque
-  every plan: [Int] {
-    if meets_all(plan, needs) { floor <= price_of(plan, prices) }
+  every picks: [Int] {
+    if meets_all(picks, needs) { floor <= price_of(picks, prices) }
   }
 }
 
@@ -57,6 +59,9 @@ fn undercut(
   banned = too_dear(estimated.surcharges, spare)
   open = open_needs(needs, [], banned)
   proof banning_the_dearest(open, banned, estimated, needs, prices, budget.value())
+
+  // Ties go by surcharge, and not by price, since a dear method whose price the estimate has used
+  // up is likelier to be in the cheapest cover than a cheap one that it had no use for.
   pick = most_shared(open, take estimated.surcharges)
   if split(open, prices.size) is some(sides) { return separately(sides, open, prices, budget) }
   with_and_without(pick, open, prices, budget)
@@ -70,13 +75,15 @@ fn too_dear(surcharges: [Integer], spare: Integer) -> List<Int> {
   List.filled_by(surcharges.size, at => Int(at)).filter(at => surcharges[at].compare(spare) >= 0)
 }
 
-// Returns the method that the most needs could use, or the cheapest of several. An estimate is
-// only too low where a method's price is shared, so this is the one to decide on first.
-pub fn most_shared(needs: [Need], prices: [Integer]) -> Int {
-  uses = count_uses(needs, prices.size)
+// Returns the method that the most needs could use, or of several, the one whose tie-breaker is
+// lowest. An estimate is only too low where a method's price is shared, so this is the one to
+// decide on first.
+pub fn most_shared(needs: [Need], tie_breakers: [Integer]) -> Int {
+  uses = count_uses(needs, tie_breakers.size)
   var pick = 0
   for at, count in uses {
-    if count > uses[pick] or (count == uses[pick] and prices[at].compare(prices[pick]) < 0) {
+    if count > uses[pick]
+        or (count == uses[pick] and tie_breakers[at].compare(tie_breakers[pick]) < 0) {
       pick = at
     }
   }
@@ -90,7 +97,7 @@ fn separately(sides: Split, needs: [Need], prices: [Integer], budget: Integer) -
 
   // Each side has the needs that would be left by all of the other's methods.
   (few, many) = (open_needs(needs, sides.larger, []), open_needs(needs, sides.smaller, []))
-  proof a_plan_pays_for_both_sides(sides, few, many, needs, prices)
+  proof a_cover_pays_for_both_sides(sides, few, many, needs, prices)
   reserved = try floor_of(many, prices, budget)
 
   // allow(may-not-terminate): each side has fewer needs.
@@ -107,12 +114,13 @@ fn floor_of(needs: [Need], prices: [Integer], budget: Integer) -> Integer? {
   estimated.floor
 }
 
+// Finds the cheapest cover that has this method, and then tries to beat it with one that doesn't.
 fn with_and_without(pick: Int, needs: [Need], prices: [Integer], budget: Integer) -> List<Int>? {
   proved require has_no_negatives(prices)
   claim is_cheapest(result, needs, prices, budget.value())
 
   (with_it, without_it) = (open_needs(needs, [pick], []), open_needs(needs, [], [pick]))
-  proof a_plan_has_it_or_not(pick, with_it, without_it, needs, prices)
+  proof a_cover_has_it_or_not(pick, with_it, without_it, needs, prices)
 
   // allow(may-not-terminate): each level has fewer methods.
   rest = cheapest_cover(with_it, prices, budget.sub(prices[pick]))

@@ -30,14 +30,14 @@ proof fn banning_the_dearest(
     if is_cheapest(found, open, prices, budget) { is_cheapest(found, needs, prices, budget) }
   }
 
-  prove every plan: [Int] {
-    if meets_all(plan, needs) and price_of(plan, prices) < budget { meets_all(plan, open) }
+  prove every picks: [Int] {
+    if meets_all(picks, needs) and price_of(picks, prices) < budget { meets_all(picks, open) }
   } by {
-    each_pick_is_paid_for(plan, estimated.surcharges)
+    each_pick_is_paid_for(picks, estimated.surcharges)
   }
 }
 
-proof fn a_plan_has_it_or_not(
+proof fn a_cover_has_it_or_not(
   pick: Int,
   with_it: [Need],
   without_it: [Need],
@@ -46,21 +46,21 @@ proof fn a_plan_has_it_or_not(
 ) {
   require has_no_negatives(prices)
   require are_left_of(with_it, needs, [pick], []) and are_left_of(without_it, needs, [], [pick])
-  claim every plan: [Int] {
-    if meets_all(plan, needs) and not meets_all(plan, without_it) {
-      meets_all(rest_of(plan, [pick]), with_it)
-        and price_of(rest_of(plan, [pick]), prices) + price_of([pick], prices)
-          <= price_of(plan, prices)
+  claim every picks: [Int] {
+    if meets_all(picks, needs) and not meets_all(picks, without_it) {
+      meets_all(rest_of(picks, [pick]), with_it)
+        and price_of(rest_of(picks, [pick]), prices) + price_of([pick], prices)
+          <= price_of(picks, prices)
     }
   } by {
-    nothing_picked(plan)
+    nothing_taken(picks)
 
-    // A plan that has the pick pays for it, on top of the rest.
-    picking_one_more(plan, [], pick, prices)
+    // A cover that has the pick pays for it, on top of the rest.
+    taking_one_more(picks, [], pick, prices)
   }
 }
 
-proof fn a_plan_pays_for_both_sides(
+proof fn a_cover_pays_for_both_sides(
   sides: Split,
   few: [Need],
   many: [Need],
@@ -69,16 +69,16 @@ proof fn a_plan_pays_for_both_sides(
 ) {
   require has_no_negatives(prices) and sides.has_all(prices.size)
   require are_left_of(few, needs, sides.larger, []) and are_left_of(many, needs, sides.smaller, [])
-  claim every plan: [Int] {
-    if meets_all(plan, needs) {
-      meets_all(rest_of(plan, sides.larger), few)
-        and meets_all(rest_of(plan, sides.smaller), many)
+  claim every picks: [Int] {
+    if meets_all(picks, needs) {
+      meets_all(rest_of(picks, sides.larger), few)
+        and meets_all(rest_of(picks, sides.smaller), many)
         and 0
-          <= price_of(rest_of(plan, sides.larger), prices)
-          <= price_of(plan, prices) - price_of(rest_of(plan, sides.smaller), prices)
+          <= price_of(rest_of(picks, sides.larger), prices)
+          <= price_of(picks, prices) - price_of(rest_of(picks, sides.smaller), prices)
     }
   } by {
     // This is all that the split has to get right. A poor one would only leave needs unmet.
-    no_method_is_paid_for_twice(plan, sides.smaller, sides.larger, prices)
+    no_method_is_paid_for_twice(picks, sides.smaller, sides.larger, prices)
   }
 }

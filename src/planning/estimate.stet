@@ -17,9 +17,9 @@ import ./stack {
 pub data Estimate { floor: Integer, surcharges: List<Integer>, guess: Set<Int> = Set() }
 
 pub spec fn Estimate.is_true_of(self, needs: [Need], prices: [Integer], budget: Int) -> Bool {
-  has_no_negatives(@surcharges) and every plan: [Int] {
-    if meets_all(plan, needs) and price_of(plan, prices) < budget {
-      @floor.value() + price_of(plan, @surcharges) <= price_of(plan, prices)
+  has_no_negatives(@surcharges) and every picks: [Int] {
+    if meets_all(picks, needs) and price_of(picks, prices) < budget {
+      @floor.value() + price_of(picks, @surcharges) <= price_of(picks, prices)
     }
   }
 }
@@ -31,8 +31,8 @@ pub fn estimate(needs: [Need], prices: [Integer], budget: Integer) -> Estimate? 
   proved require has_no_negatives(prices)
   claim match result {
     some(found) => found.is_true_of(needs, prices, budget.value())
-    none => every plan: [Int] {
-      not meets_all(plan, needs) or budget.value() <= price_of(plan, prices)
+    none => every picks: [Int] {
+      not meets_all(picks, needs) or budget.value() <= price_of(picks, prices)
     }
   }
 
@@ -89,10 +89,11 @@ fn price_alone(stack: Stack, take prices: List<Integer>, budget: Integer) -> Int
 fn Estimate.take_share_for(edit self, need: Need, budget: Integer) -> Integer? {
   proved require has_no_negatives(@surcharges)
   claim has_no_negatives(@surcharges) and @floor == old @floor
-  claim every plan: [Int] {
-    if need.is_met_by(plan) and @floor.value() + price_of(plan, old @surcharges) < budget.value() {
+  claim every picks: [Int] {
+    if need.is_met_by(picks)
+        and @floor.value() + price_of(picks, old @surcharges) < budget.value() {
       result is some(share)
-        and share.value() + price_of(plan, @surcharges) <= price_of(plan, old @surcharges)
+        and share.value() + price_of(picks, @surcharges) <= price_of(picks, old @surcharges)
     }
   }
 
@@ -127,11 +128,11 @@ fn take_share(edit prices: List<Integer>, choice: Choice, share: Integer) {
   require share.sign() >= 0
   proved require has_no_negatives(prices)
   claim has_no_negatives(prices)
-  claim every plan: [Int] {
-    price_of(plan, prices) + (if meets(plan, choice) { share.value() } else { 0 })
-      <= price_of(plan, old prices)
+  claim every picks: [Int] {
+    price_of(picks, prices) + (if meets(picks, choice) { share.value() } else { 0 })
+      <= price_of(picks, old prices)
   } by {
-    paying_a_share(plan, choice, share.value(), old prices, prices)
+    paying_a_share(picks, choice, share.value(), old prices, prices)
   }
 
   if share.is_zero() { return }

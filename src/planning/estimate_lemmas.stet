@@ -24,16 +24,16 @@ proof fn paying_a_share(
 }
 
 // One of the ways leaves room for the plan's other terms, at no more than the plan has paid.
-spec fn keep_up_with(ways: [Way], plan: [Int], stack: Stack, done: Int, paid: Int) -> Bool {
+spec fn keep_up_with(ways: [Way], picks: [Int], stack: Stack, done: Int, paid: Int) -> Bool {
   0 <= done <= stack.terms.size
-    and offer(ways, stack.room.value() - total_rise(stack.terms[done..], plan), paid)
+    and offer(ways, stack.room.value() - total_rise(stack.terms[done..], picks), paid)
 }
 
 proof fn keeping_up(
   ways: [Way],
   earlier: [Way],
   next: [Way],
-  plan: [Int],
+  picks: [Int],
   stack: Stack,
   done: Int,
   paid: Int,
@@ -49,9 +49,9 @@ proof fn keeping_up(
     stack.room.value(),
     budget,
   )
-  require keep_up_with(earlier, plan, stack, done, paid)
-    and offer(next, rise_left(stack.terms[done], plan), extra)
-  claim keep_up_with(ways, plan, stack, done + 1, paid + extra)
+  require keep_up_with(earlier, picks, stack, done, paid)
+    and offer(next, rise_left(stack.terms[done], picks), extra)
+  claim keep_up_with(ways, picks, stack, done + 1, paid + extra)
 
-  taking_the_next_term(stack.terms, done, plan)
+  taking_the_next_term(stack.terms, done, picks)
 }

@@ -20,10 +20,10 @@ spec fn offer(ways: [Way], rise: Int, price: Int) -> Bool {
 fn cheapest_way(stack: Stack, edit prices: List<Integer>, budget: Integer) -> Way? {
   proved require has_no_negatives(prices)
   claim has_no_negatives(prices)
-  claim every plan: [Int] {
-    if stack.is_met_by(plan) and price_of(plan, old prices) < budget.value() {
+  claim every picks: [Int] {
+    if stack.is_met_by(picks) and price_of(picks, old prices) < budget.value() {
       result is some(way)
-        and way.price.value() + price_of(plan, prices) <= price_of(plan, old prices)
+        and way.price.value() + price_of(picks, prices) <= price_of(picks, old prices)
     }
   }
 
@@ -34,9 +34,15 @@ fn cheapest_way(stack: Stack, edit prices: List<Integer>, budget: Integer) -> Wa
   var enough = stack.room.sub(highest_total(stack.terms))
   for done, term in stack.terms {
     invariant enough.value() == stack.room.value() - total_rise(stack.terms[done..], [])
-    invariant every plan: [Int] {
-      if stack.is_met_by(plan) and price_of(plan, old prices) < budget.value() {
-        keep_up_with(ways, plan, stack, done, price_of(plan, old prices) - price_of(plan, prices))
+    invariant every picks: [Int] {
+      if stack.is_met_by(picks) and price_of(picks, old prices) < budget.value() {
+        keep_up_with(
+          ways,
+          picks,
+          stack,
+          done,
+          price_of(picks, old prices) - price_of(picks, prices),
+        )
       }
     }
 
@@ -46,14 +52,14 @@ fn cheapest_way(stack: Stack, edit prices: List<Integer>, budget: Integer) -> Wa
     enough = enough.add(highest_rise(term))
     proof taking_the_next_term(stack.terms, done, [])
     ways = combined(ways, next, enough, stack.room, budget)
-    prove every plan: [Int] {
-      if stack.is_met_by(plan) and price_of(plan, old prices) < budget.value() {
+    prove every picks: [Int] {
+      if stack.is_met_by(picks) and price_of(picks, old prices) < budget.value() {
         keep_up_with(
           ways,
-          plan,
+          picks,
           stack,
           done + 1,
-          price_of(plan, old prices) - price_of(plan, prices),
+          price_of(picks, old prices) - price_of(picks, prices),
         )
       }
     } by {
@@ -61,11 +67,11 @@ fn cheapest_way(stack: Stack, edit prices: List<Integer>, budget: Integer) -> Wa
         ways,
         earlier,
         next,
-        plan,
+        picks,
         stack,
         done,
-        price_of(plan, old prices) - price_of(plan, before),
-        price_of(plan, before) - price_of(plan, prices),
+        price_of(picks, old prices) - price_of(picks, before),
+        price_of(picks, before) - price_of(picks, prices),
         budget.value(),
       )
     }
@@ -100,16 +106,16 @@ fn cheapest_of(ways: [Way]) -> Way? {
 fn ways_to_measure(term: Term, shares: [Integer], edit prices: List<Integer>) -> List<Way> {
   proved require has_no_negatives(prices)
   claim has_no_negatives(prices)
-  claim every plan: [Int] {
-    offer(result, rise_left(term, plan), price_of(plan, old prices) - price_of(plan, prices))
+  claim every picks: [Int] {
+    offer(result, rise_left(term, picks), price_of(picks, old prices) - price_of(picks, prices))
   }
 
   var ways = List<Way>(), so_far = Way()
   for level in term {
     // A plan has either stopped at a level, or paid for ruling out each one so far.
-    invariant every plan: [Int] {
-      offer(ways, rise_left(term, plan), price_of(plan, old prices) - price_of(plan, prices))
-        or so_far.price.value() <= price_of(plan, old prices) - price_of(plan, prices)
+    invariant every picks: [Int] {
+      offer(ways, rise_left(term, picks), price_of(picks, old prices) - price_of(picks, prices))
+        or so_far.price.value() <= price_of(picks, old prices) - price_of(picks, prices)
     }
 
     ways.push(Way { ..so_far, rise: level.rise })

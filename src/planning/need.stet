@@ -4,60 +4,61 @@ import ./stack { Stack, methods_for }
 
 pub type Need = one_of(Choice) | stack(Stack)
 
-pub spec fn Need.is_met_by(self, plan: [Int]) -> Bool {
+pub spec fn Need.is_met_by(self, picks: [Int]) -> Bool {
   match self {
-    :one_of(choice) => meets(plan, choice)
-    :stack(stack) => stack.is_met_by(plan)
+    :one_of(choice) => meets(picks, choice)
+    :stack(stack) => stack.is_met_by(picks)
   }
 }
 
-pub spec fn meets_all(plan: [Int], needs: [Need]) -> Bool {
-  every need in needs { need.is_met_by(plan) }
+pub spec fn meets_all(picks: [Int], needs: [Need]) -> Bool {
+  every need in needs { need.is_met_by(picks) }
 }
 
-pub fn Need.is_met(self, picked: Set<Int>) -> Bool {
+pub fn Need.is_met(self, picks: Set<Int>) -> Bool {
   match self {
-    :one_of(choice) => is_met(choice, picked)
-    :stack(stack) => stack.is_met(picked)
+    :one_of(choice) => is_met(choice, picks)
+    :stack(stack) => stack.is_met(picks)
   }
 }
 
-pub spec fn are_left_of(open: [Need], needs: [Need], picks: [Int], banned: [Int]) -> Bool {
+pub spec fn are_left_of(open: [Need], needs: [Need], taken: [Int], banned: [Int]) -> Bool {
   opaque
-  every plan: [Int] {
-    if meets_all(plan, needs) and not meets(rest_of(plan, picks), banned) {
-      meets_all(rest_of(plan, picks), open)
+  every picks: [Int] {
+    if meets_all(picks, needs) and not meets(rest_of(picks, taken), banned) {
+      meets_all(rest_of(picks, taken), open)
     }
   }
 }
 
-// Returns what the rest of a plan needs, if it may use the picks, and has no banned method.
-pub fn open_needs(needs: [Need], picks: [Int], banned: [Int]) -> List<Need> {
-  claim are_left_of(result, needs, picks, banned)
+// Returns what the rest of a plan needs, if it may use the taken methods, and has no banned method.
+pub fn open_needs(needs: [Need], taken: [Int], banned: [Int]) -> List<Need> {
+  claim are_left_of(result, needs, taken, banned)
 
-  (picked, left_out) = (Set.of(picks), Set.of(banned))
-  prove every plan: [Int] {
-    meets(rest_of(plan, picks), banned) or is_rest(rest_of(plan, picks), plan, picked, left_out)
+  (taken_set, banned_set) = (Set.of(taken), Set.of(banned))
+  prove every picks: [Int] {
+    meets(rest_of(picks, taken), banned)
+      or is_rest(rest_of(picks, taken), picks, taken_set, banned_set)
   }
 
-  needs.filter_map(need => need.open(picked, left_out))
+  needs.filter_map(need => need.open(taken_set, banned_set))
 }
 
-spec fn Need.is_left_of(self, need: Need, picked: Set<Int>, banned: Set<Int>) -> Bool {
+spec fn Need.is_left_of(self, need: Need, taken: Set<Int>, banned: Set<Int>) -> Bool {
   opaque
-  every plan: [Int] {
+  every picks: [Int] {
     every rest: [Int] {
-      if need.is_met_by(plan) and is_rest(rest, plan, picked, banned) { @is_met_by(rest) }
+      if need.is_met_by(picks) and is_rest(rest, picks, taken, banned) { @is_met_by(rest) }
     }
   }
 }
 
-fn Need.open(self, picked: Set<Int>, banned: Set<Int>) -> Need? {
-  claim if result is some(open) { open.is_left_of(self, picked, banned) }
+fn Need.open(self, taken: Set<Int>, banned: Set<Int>) -> Need? {
+  claim if result is some(open) { open.is_left_of(self, taken, banned) }
 
   match self {
-    :one_of(choice) => :one_of(try open_choice(choice, picked, banned))
-    :stack(stack) => :stack(try stack.open(picked, banned))
+    :one_of(choice) => :one_of(try open_choice(choice, taken, banned))
+    :stack(stack) => :stack(try stack.open(taken, banned))
   }
 }
 

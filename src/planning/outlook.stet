@@ -23,8 +23,8 @@ pub spec fn Outlook.is_reached_by(self, picks: [Int]) -> Bool {
 
 pub spec fn Outlook.has_need(self, need: Need) -> Bool {
   opaque
-  every plan: [Int] {
-    if @is_reached_by(plan) { need.is_met_by(plan) }
+  every picks: [Int] {
+    if @is_reached_by(picks) { need.is_met_by(picks) }
   }
 }
 

@@ -108,21 +108,28 @@ pub proof fn each_pick_is_paid_for(picks: [Int], prices: [Integer]) {
   if picks.size > 0 { each_pick_is_paid_for(picks[..picks.size - 1], prices) }
 }
 
-pub proof fn picking_one_more(plan: [Int], picks: [Int], pick: Int, prices: [Integer]) {
+pub proof fn taking_one_more(picks: [Int], taken: [Int], pick: Int, prices: [Integer]) {
   require has_no_negatives(prices)
-  claim price_of(rest_of(plan, picks + [pick]), prices)
-      + (if plan.has(pick) and not picks.has(pick) { price_of([pick], prices) } else { 0 })
-    <= price_of(rest_of(plan, picks), prices)
+  claim price_of(rest_of(picks, taken + [pick]), prices)
+      + (if picks.has(pick) and not taken.has(pick) { price_of([pick], prices) } else { 0 })
+    <= price_of(rest_of(picks, taken), prices)
 
-  if plan.size > 0 { picking_one_more(plan[..plan.size - 1], picks, pick, prices) }
+  if picks.size > 0 {
+    taking_one_more(picks[..picks.size - 1], taken, pick, prices)
+  }
 }
 
-pub proof fn no_method_is_paid_for_twice(plan: [Int], one: [Int], other: [Int], prices: [Integer]) {
+pub proof fn no_method_is_paid_for_twice(
+  picks: [Int],
+  one: [Int],
+  other: [Int],
+  prices: [Integer],
+) {
   require has_no_negatives(prices) and every at in 0..prices.size { one.has(at) or other.has(at) }
-  claim price_of(rest_of(plan, one), prices) + price_of(rest_of(plan, other), prices)
-    <= price_of(plan, prices)
+  claim price_of(rest_of(picks, one), prices) + price_of(rest_of(picks, other), prices)
+    <= price_of(picks, prices)
 
-  if plan.size > 0 {
-    no_method_is_paid_for_twice(plan[..plan.size - 1], one, other, prices)
+  if picks.size > 0 {
+    no_method_is_paid_for_twice(picks[..picks.size - 1], one, other, prices)
   }
 }

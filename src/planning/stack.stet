@@ -16,28 +16,30 @@ pub type Term = List<Level<Integer>>
 // from.
 pub data Level<Rise> { rise: Rise, ruled_out_by: Choice }
 
-pub spec fn Stack.is_met_by(self, plan: [Int]) -> Bool { total_rise(@terms, plan) <= @room.value() }
-
-pub spec fn total_rise(terms: [Term], plan: [Int]) -> Int {
-  terms.sum(term => rise_left(term, plan))
+pub spec fn Stack.is_met_by(self, picks: [Int]) -> Bool {
+  total_rise(@terms, picks) <= @room.value()
 }
 
-// The highest level that the plan doesn't rule out, or else 0.
-pub spec fn rise_left(term: [Level<Integer>], plan: [Int]) -> Int {
+pub spec fn total_rise(terms: [Term], picks: [Int]) -> Int {
+  terms.sum(term => rise_left(term, picks))
+}
+
+// The highest level that the picks don't rule out, or else 0.
+pub spec fn rise_left(term: [Level<Integer>], picks: [Int]) -> Int {
   opaque
 
   claim result >= 0
   claim every level in term {
-    meets(plan, level.ruled_out_by) or level.rise.value() <= result
+    meets(picks, level.ruled_out_by) or level.rise.value() <= result
   }
 
   claim result == 0 or any level in term {
-    not meets(plan, level.ruled_out_by) and level.rise.value() == result
+    not meets(picks, level.ruled_out_by) and level.rise.value() == result
   }
 
   last = term.last() else return 0
-  rest = rise_left(term[..term.size - 1], plan)
-  if meets(plan, last.ruled_out_by) { rest } else { max(rest, last.rise.value()) }
+  rest = rise_left(term[..term.size - 1], picks)
+  if meets(picks, last.ruled_out_by) { rest } else { max(rest, last.rise.value()) }
 }
 
 pub fn highest_total(terms: [Term]) -> Integer {
@@ -59,10 +61,10 @@ pub fn highest_rise(term: Term) -> Integer {
   highest
 }
 
-pub fn Stack.is_met(self, picked: Set<Int>) -> Bool {
+pub fn Stack.is_met(self, picks: Set<Int>) -> Bool {
   var total = Integer.from_int(0)
   for term in @terms {
-    level = term.first_where(each => not is_met(each.ruled_out_by, picked)) else continue
+    level = term.first_where(each => not is_met(each.ruled_out_by, picks)) else continue
     total = total.add(level.rise)
   }
 
@@ -72,40 +74,40 @@ pub fn Stack.is_met(self, picked: Set<Int>) -> Bool {
 spec fn are_levels_left(
   open: [Level<Integer>],
   term: [Level<Integer>],
-  picked: Set<Int>,
+  taken: Set<Int>,
   banned: Set<Int>,
 ) -> Bool {
   opaque
   every left in open {
     any level in term {
       left.rise == level.rise
-        and is_choice_left(left.ruled_out_by, level.ruled_out_by, picked, banned)
+        and is_choice_left(left.ruled_out_by, level.ruled_out_by, taken, banned)
     }
   }
 }
 
-// Returns the levels that are still to rule out, or none if the picked methods are enough.
-pub fn Stack.open(self, picked: Set<Int>, banned: Set<Int>) -> Stack? {
+// Returns the levels that are still to rule out, or none if the taken methods are enough.
+pub fn Stack.open(self, taken: Set<Int>, banned: Set<Int>) -> Stack? {
   claim if result is some(open) {
-    every plan: [Int] {
+    every picks: [Int] {
       every rest: [Int] {
-        if @is_met_by(plan) and is_rest(rest, plan, picked, banned) { open.is_met_by(rest) }
+        if @is_met_by(picks) and is_rest(rest, picks, taken, banned) { open.is_met_by(rest) }
       }
     }
   }
 
-  if @is_met(picked) { return none }
-  terms = @terms.map(term => open_levels(term, picked, banned))
-  proof open_terms_rise_no_more(terms, @terms, picked, banned)
+  if @is_met(taken) { return none }
+  terms = @terms.map(term => open_levels(term, taken, banned))
+  proof open_terms_rise_no_more(terms, @terms, taken, banned)
   Stack { terms, room: @room }
 }
 
-fn open_levels(term: Term, picked: Set<Int>, banned: Set<Int>) -> Term {
-  claim are_levels_left(result, term, picked, banned)
+fn open_levels(term: Term, taken: Set<Int>, banned: Set<Int>) -> Term {
+  claim are_levels_left(result, term, taken, banned)
 
   term.filter_map(level => Level {
     rise: level.rise,
-    ruled_out_by: try open_choice(level.ruled_out_by, picked, banned),
+    ruled_out_by: try open_choice(level.ruled_out_by, taken, banned),
   })
 }
 
@@ -117,12 +119,12 @@ pub fn methods_for(term: Term) -> [Int] {
 // Adds together the terms that have the same methods at each level, so that a machine's price isn't
 // shared among terms that it can only measure together.
 pub fn merged(terms: [Term]) -> List<Term> {
-  claim every plan: [Int] { total_rise(result, plan) <= total_rise(terms, plan) }
+  claim every picks: [Int] { total_rise(result, picks) <= total_rise(terms, picks) }
 
   var distinct = List<Term>()
   for done, term in terms {
-    invariant every plan: [Int] {
-      total_rise(distinct, plan) <= total_rise(terms[..done], plan)
+    invariant every picks: [Int] {
+      total_rise(distinct, picks) <= total_rise(terms[..done], picks)
     }
 
     match distinct.find_where(other => are_alike(other, term)) {
@@ -145,8 +147,8 @@ fn are_alike(one: Term, other: Term) -> Bool {
 
 fn added(one: Term, other: Term) -> Term {
   proved require are_alike(one, other)
-  claim every plan: [Int] {
-    rise_left(result, plan) <= rise_left(one, plan) + rise_left(other, plan)
+  claim every picks: [Int] {
+    rise_left(result, picks) <= rise_left(one, picks) + rise_left(other, picks)
   }
 
   List.filled_by(one.size, at => Level { ..one[at], rise: one[at].rise.add(other[at].rise) })

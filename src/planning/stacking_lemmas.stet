@@ -124,20 +124,20 @@ spec fn Climb.has_level(
     and is_open_unless(level.ruled_out_by, quantity, end, @slope.readings, @outlook)
 }
 
-spec fn Climb.leaves(self, values: Values, plan: [Int]) -> Bool {
+spec fn Climb.leaves(self, values: Values, picks: [Int]) -> Bool {
   opaque
-  are_left_by(values, plan, @outlook.forecasts, @outlook.present) and @slope.readings.allow(values)
+  are_left_by(values, picks, @outlook.forecasts, @outlook.present) and @slope.readings.allow(values)
 }
 
 // The first terms have risen as far as the plan lets them, and the limit still holds.
-spec fn Climb.has_got_to(self, values: Values, done: Int, plan: [Int]) -> Bool {
+spec fn Climb.has_got_to(self, values: Values, done: Int, picks: [Int]) -> Bool {
   opaque
   @unit > 0
     and 0 <= done <= @terms.size
-    and @leaves(values, plan)
+    and @leaves(values, picks)
     and @slope.limit.holds(values)
-    and @slope.limit.sum.at(values)
-      == @slope.limit.sum.at(@slope.centers).plus(quotient(total_rise(@terms[..done], plan), @unit))
+    and @slope.limit.sum.at(values) == @slope.limit.sum.at(@slope.centers)
+      .plus(quotient(total_rise(@terms[..done], picks), @unit))
     and every at, entry in @slope.limit.sum.weights.entry_list() {
       at < done or values.get(entry.key) == @slope.centers.get(entry.key)
     }
@@ -184,22 +184,22 @@ proof fn counting_keeps_the_levels(
 
 proof fn every_plan_has_room(climb: Climb, stack: Stack, margin: Int) {
   require climb.is_sound() and climb.slope.limit.holds(climb.slope.centers)
-  require every plan: [Int] { climb.leaves(climb.slope.centers, plan) }
+  require every picks: [Int] { climb.leaves(climb.slope.centers, picks) }
   require climb.slope.limit.bound.value().minus(climb.slope.limit.sum.at(climb.slope.centers))
     == quotient(margin, climb.unit)
   require stack.room.value() == margin - if climb.slope.limit.relation.is_strict { 1 } else { 0 }
-  require every plan: [Int] {
-    total_rise(stack.terms, plan) <= total_rise(climb.terms, plan)
+  require every picks: [Int] {
+    total_rise(stack.terms, picks) <= total_rise(climb.terms, picks)
   }
 
-  claim every plan: [Int] {
-    if climb.outlook.is_reached_by(plan) { stack.is_met_by(plan) }
+  claim every picks: [Int] {
+    if climb.outlook.is_reached_by(picks) { stack.is_met_by(picks) }
   } by {
-    climbing(climb, climb.terms.size, plan)
+    climbing(climb, climb.terms.size, picks)
     staying_within_the_margin(
       climb.slope.limit,
       climb.slope.limit.sum.at(climb.slope.centers),
-      total_rise(climb.terms, plan),
+      total_rise(climb.terms, picks),
       margin,
       climb.unit,
     )
@@ -224,43 +224,44 @@ proof fn staying_within_the_margin(
   over_one_bottom([start, limit.bound.value(), quotient(rise, unit)])
 }
 
-proof fn climbing(climb: Climb, done: Int, plan: [Int]) {
-  require climb.is_sound() and climb.outlook.is_reached_by(plan) and 0 <= done <= climb.terms.size
-  require climb.leaves(climb.slope.centers, plan) and climb.slope.limit.holds(climb.slope.centers)
+proof fn climbing(climb: Climb, done: Int, picks: [Int]) {
+  require climb.is_sound() and climb.outlook.is_reached_by(picks) and 0 <= done <= climb.terms.size
+  require climb.leaves(climb.slope.centers, picks) and climb.slope.limit.holds(climb.slope.centers)
   decreases done
-  claim any values: Values { climb.has_got_to(values, done, plan) }
+  claim any values: Values { climb.has_got_to(values, done, picks) }
 
   if done == 0 {
     canceling(0, 1, climb.unit)
     over_one_bottom([climb.slope.limit.sum.at(climb.slope.centers)])
   } else {
-    climbing(climb, done - 1, plan)
+    climbing(climb, done - 1, picks)
     prove every before: Values {
-      if climb.has_got_to(before, done - 1, plan) {
-        any values: Values { climb.has_got_to(values, done, plan) }
+      if climb.has_got_to(before, done - 1, picks) {
+        any values: Values { climb.has_got_to(values, done, picks) }
       }
     } by {
-      raising_a_term(climb, before, done - 1, plan)
+      raising_a_term(climb, before, done - 1, picks)
     }
   }
 }
 
-proof fn raising_a_term(climb: Climb, before: Values, at: Int, plan: [Int]) {
-  require climb.is_sound() and climb.outlook.is_reached_by(plan) and 0 <= at < climb.terms.size
-  require climb.has_got_to(before, at, plan)
-  claim any values: Values { climb.has_got_to(values, at + 1, plan) }
+proof fn raising_a_term(climb: Climb, before: Values, at: Int, picks: [Int]) {
+  require climb.is_sound() and climb.outlook.is_reached_by(picks) and 0 <= at < climb.terms.size
+  require climb.has_got_to(before, at, picks)
+  claim any values: Values { climb.has_got_to(values, at + 1, picks) }
 
-  (entry, rise) = (climb.slope.limit.sum.weights.entry_list()[at], rise_left(climb.terms[at], plan))
+  (entry, rise) =
+    (climb.slope.limit.sum.weights.entry_list()[at], rise_left(climb.terms[at], picks))
   prove every level in climb.terms[at] {
     every end: Number {
       if level.rise.value() == rise
-          and not meets(plan, level.ruled_out_by)
+          and not meets(picks, level.ruled_out_by)
           and climb.has_level(level, entry.key, entry.value, end) {
-        any values: Values { climb.has_got_to(values, at + 1, plan) }
+        any values: Values { climb.has_got_to(values, at + 1, picks) }
       }
     }
   } by {
-    raising_to_a_level(climb, before, at, level, end, plan)
+    raising_to_a_level(climb, before, at, level, end, picks)
   }
 }
 
@@ -270,22 +271,22 @@ proof fn raising_to_a_level(
   at: Int,
   level: Level<Integer>,
   end: Number,
-  plan: [Int],
+  picks: [Int],
 ) {
-  require climb.is_sound() and climb.outlook.is_reached_by(plan) and 0 <= at < climb.terms.size
+  require climb.is_sound() and climb.outlook.is_reached_by(picks) and 0 <= at < climb.terms.size
 
   spec entries = climb.slope.limit.sum.weights.entry_list()
 
-  require climb.has_got_to(before, at, plan)
+  require climb.has_got_to(before, at, picks)
     and climb.has_level(level, entries[at].key, entries[at].value, end)
-  require level.rise.value() == rise_left(climb.terms[at], plan)
-    and not meets(plan, level.ruled_out_by)
+  require level.rise.value() == rise_left(climb.terms[at], picks)
+    and not meets(picks, level.ruled_out_by)
 
-  claim any values: Values { climb.has_got_to(values, at + 1, plan) }
+  claim any values: Values { climb.has_got_to(values, at + 1, picks) }
 
-  (so_far, rise) = (total_rise(climb.terms[..at], plan), quotient(level.rise.value(), climb.unit))
+  (so_far, rise) = (total_rise(climb.terms[..at], picks), quotient(level.rise.value(), climb.unit))
   after = with_value(before, entries[at].key, end)
-  a_move_is_left(climb, before, after, entries[at].key, end, level.ruled_out_by, plan)
+  a_move_is_left(climb, before, after, entries[at].key, end, level.ruled_out_by, picks)
   prove climb.slope.limit.sum.at(after) == climb.slope.limit.sum.at(before).plus(rise) by {
     moving_one_term(entries, at, before, after)
   }
@@ -299,14 +300,14 @@ proof fn raising_to_a_level(
     )
   }
 
-  prove total_rise(climb.terms[..at + 1], plan) == so_far + level.rise.value()
+  prove total_rise(climb.terms[..at + 1], picks) == so_far + level.rise.value()
   adding_units(
     climb.slope.limit.sum.at(climb.slope.centers),
     so_far,
     level.rise.value(),
     climb.unit,
   )
-  prove climb.has_got_to(after, at + 1, plan)
+  prove climb.has_got_to(after, at + 1, picks)
 }
 
 proof fn adding_units(start: Fraction, a: Int, b: Int, unit: Int) {
@@ -323,12 +324,12 @@ proof fn a_move_is_left(
   quantity: Text,
   end: Number,
   ruled_out_by: [Int],
-  plan: [Int],
+  picks: [Int],
 ) {
-  require climb.leaves(before, plan) and is_moved(after, before, quantity, end)
+  require climb.leaves(before, picks) and is_moved(after, before, quantity, end)
   require is_open_unless(ruled_out_by, quantity, end, climb.slope.readings, climb.outlook)
-    and not meets(plan, ruled_out_by)
-  claim climb.leaves(after, plan)
+    and not meets(picks, ruled_out_by)
+  claim climb.leaves(after, picks)
 }
 
 proof fn moving_one_term(terms: [MapEntry<Text, Number>], at: Int, before: Values, after: Values) {
