@@ -1,4 +1,5 @@
-// The cheapest measurements that would settle a verdict, or decide a target grade.
+// The cheapest measurements that would settle a verdict, or decide a target grade. This is the way
+// into the planner, and README.md in this folder says how its modules fit together.
 
 part plan_lemmas
 
