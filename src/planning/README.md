@@ -6,8 +6,8 @@ plan.stet, which has the answer's types and what's claimed of them, and then rea
 ## Its words
 - **Picks** are some of the caller's methods, given by their positions on the list. A `Plan` is only
   made from the winning picks. A search's branch has some methods **taken**, and some **banned**.
-- The **goal** is to have the conclusion that the centers of the readings have. Picks reach it if all
-  of the values that they'd leave meet it. A **miss** is some values that don't.
+- The **goal** is to have the conclusion that the centers of the readings have. Picks reach it if
+  all of the values that they'd leave meet it. A **miss** is some values that don't.
 - A **need** is something that all picks that reach the goal must have, in terms of methods alone.
   It's a **choice**, which any one of its methods meets, or a **stack**, which limits how far the
   terms of a sum may rise in total. A **cover** is some picks that meet a list of needs.
