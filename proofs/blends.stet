@@ -29,7 +29,6 @@ fn blend(from: Values, to: Values, step: Number, readings: Readings) -> Values {
       number.value() == partway(value_of(each, from), value_of(each, to), step.value())
     }
 
-    proof unfold partway(value_of(quantity, from), value_of(quantity, to), step.value())
     blended[quantity] = Number.from_int(1).sub(step).mul(from[quantity]).add(step.mul(to[quantity]))
   }
 

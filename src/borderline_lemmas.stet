@@ -106,7 +106,6 @@ proof fn another_quantity_settles_nothing(quantity: Text, limit: Limit, readings
     if finer.remeasures(readings, quantity) { limit.is_open(finer) }
   } by {
     keeping_the_centers(limit.sum.weights.entry_list(), readings, finer)
-    remeasuring(limit.sum, readings, finer, quantity)
   }
 
   unfold is_needed_alone(none, quantity, limit, readings)

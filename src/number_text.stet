@@ -43,7 +43,6 @@ pub Number is Shown {
     if not scaled.remainder.is_zero() { return "{@numerator}/{@denominator}" }
 
     sign = if @numerator.negative { "-" } else { "" }
-    proof reading_a_decimal(scaled.quotient.magnitude.value())
     "{sign}{without_trailing_zeros(with_point(scaled.quotient.magnitude.decimal(), places))}"
   }
 }
